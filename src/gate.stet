@@ -1,0 +1,41 @@
+// Signing up and signing in.
+import server/account
+import server/credentials
+import server/listener
+import server/rate
+import ./names { Name }
+import ./refusal { Refusal }
+import ./state { database }
+
+const sign_ups = rate.Rate { name: "sign-ups", n: 100, per: 1h }
+
+pub fn join(connection: listener.Connection, typed_name: Str, password: Str) -> Name {
+  name = names.parse(typed_name) else fail Refusal.bad_name
+
+  // This only saves the work of a hash. The change below decides who gets the name.
+  if database.state().gardeners.has(name) { fail Refusal.name_taken }
+  if not rate.spend(sign_ups, "{connection.source()}", 1) { fail Refusal.too_fast }
+  hash = account.check_and_hash(password, account.PasswordRules {}) catch e {
+    fail if e.status == 400 { Refusal.bad_password } else { refusal.for_trouble(e) }
+  }
+
+  state.change(garden => garden.add_gardener(name, hash))
+  name
+}
+
+pub fn log_in(connection: listener.Connection, typed_name: Str, password: Str) -> Name {
+  name = names.parse(typed_name) else fail Refusal.bad_name
+  attempt = credentials.wrap_password(name, password)
+  match account.authenticate_conn(connection.socket, attempt, _ => find_credentials(name)) {
+    :known(_) => name
+    :bad | :bad_with_reason(_) | :unknown | :expired => fail Refusal.wrong_password
+    :down => fail Refusal.too_fast
+    :failed(failure) => fail refusal.for_trouble(failure)
+  }
+}
+
+// Returns the name, the password's hash and the role, which is the same for everyone.
+fn find_credentials(name: Name) -> (Text, Text, Int)? {
+  gardener = try database.state().gardeners.get(name)
+  (name, gardener.password_hash, 0)
+}

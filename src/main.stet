@@ -1,0 +1,42 @@
+// garden --listen HOST:PORT [--data DIR]
+//
+// The Sinkhole Garden, a shared game that's played a line at a time over TCP.
+import cli
+import net
+import system
+import tasks
+import server/account
+import server/listener
+import server/saved_state
+import ./state { database }
+import ./talk
+
+data Options is cli.Cli {
+  listen: net.Address,  // where gardeners connect
+  data: cli.File?,      // the folder that holds the garden (data by default)
+}
+
+fn serve(options: Options) {
+  has_listened = listener.serve(
+    options.listen.host,
+    options.listen.port,
+    talk.options,
+    port => Console.line("listening on {options.listen.line_with_port(port)}"),
+    connection => talk.handle_connection(edit connection),
+    talk.send_goodbye,
+  )
+  if not has_listened { tasks.quit(1) }
+}
+
+// The exit code is 2 for a bad option, 3 if the data is in use, 4 if it's damaged, and 1 for any
+// other failure.
+fn main() {
+  system.private_file_modes()  // so that this machine's other users can't read what it saves
+  options = cli.read<Options>("garden")
+  account.reserve_hash_memory()
+  data: Path = options.data?.path() else "data"
+  with account.LoginCache = account.MemoryLoginCache.new(),
+      saved_state.Store = database.open_in(data) {
+    database.upkeep().run(() => serve(options))
+  }
+}

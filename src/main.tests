@@ -1,0 +1,92 @@
+// These tests run the real main on a simulated network, disk and clock.
+import tasks
+import server/scenarios {
+  checkpoint, count_writes_containing, power_loss, send_sigterm, start, write_bytes,
+}
+
+with scenarios
+
+fn with_server(scene: fn()) {
+  scenarios.run(main, settings: ["--listen", "127.0.0.1:8090"], scene)
+}
+
+// Sends a line on the named connection, which stays open, and returns what comes back.
+fn send(connection: Str, line: Str) -> Text {
+  write_bytes(connection, "{line}\n", 2s).bytes().utf8_lossy().trim_end()
+}
+
+fn connect(connection: Str) {
+  expect send(connection, "").starts_with("The Sinkhole Garden")
+}
+
+// Signs up a gardener on a connection of the same name.
+fn join(name: Str) {
+  connect(name)
+  expect send(name, "join {name} moss-and-stone").starts_with("Welcome, {name}.")
+}
+
+fn log_in(connection: Str, name: Str) {
+  connect(connection)
+  expect send(connection, "login {name} moss-and-stone").starts_with("Welcome, {name}.")
+}
+
+test "a gardener can come back after a power failure, and only with the right password" {
+  with_server(() => {
+    join("ann")
+    power_loss()
+    start([])
+    log_in("back", "ann")
+    expect count_writes_containing("moss-and-stone") == 0
+
+    connect("thief")
+    refused = write_bytes("thief", "login ann stone-and-moss\n", 2s)
+    expect refused.bytes() == "Sorry, that name and password don't match.\n\n"
+    expect refused.is_closed()
+  })
+}
+
+test "a mistake in joining is explained, and can be put right" {
+  with_server(() => {
+    join("ann")
+    connect("new")
+    expect send("new", "join bo") == "Sorry, that goes: join NAME PASSWORD"
+    expect send("new", "join ANN moss-and-stone") == "Sorry, that name is taken."
+    expect send("new", "join b* moss-and-stone").starts_with("Sorry, a name is")
+    expect send("new", "join bo short").starts_with("Sorry, choose a password")
+    expect send("new", "JOIN Bo moss-and-stone").starts_with("Welcome, bo.")
+  })
+}
+
+test "of several who ask for one name at once, just one gets it" {
+  with_server(() => {
+    for i in 0..3 { connect("client-{i}") }
+    replies = simulate(only: [], () => {
+      tasks.map_index(3, i => send("client-{i}", "join ann moss-and-stone"))
+    })
+
+    expect replies.count(reply => reply.starts_with("Welcome")) == 1
+    expect replies.count(reply => reply == "Sorry, that name is taken.") == 2
+  })
+}
+
+test "a stranger's bad line closes the connection, and a gardener's doesn't" {
+  with_server(() => {
+    connect("stranger")
+    refused = write_bytes("stranger", "EHLO\njoin ann moss-and-stone\n", 2s)
+    expect refused.bytes() == "Sorry, join or login first.\n\n" and refused.is_closed()
+
+    join("ann")
+    expect send("ann", "dance") == "Sorry, there's no such command. Try: help"
+    expect send("ann", "quit") == "Goodbye."
+  })
+}
+
+test "a shutdown doesn't wait for an idle gardener" {
+  with_server(() => {
+    join("ann")
+    since = checkpoint()
+    send_sigterm()
+    expect since.exit_codes() == [0]
+    expect checkpoint().at - since.at < 1000
+  })
+}

@@ -1,0 +1,36 @@
+// Why the garden won't do what a gardener asked. A refused command changes nothing, unless the
+// refusal is `:unsure`.
+import error
+
+pub type Refusal =
+  | usage(Text)  // The command's words don't fit this form.
+  | unknown_command
+  | bad_name
+  | name_taken
+  | bad_password
+  | wrong_password
+  | too_many_gardeners
+  | too_fast
+  | down
+  | unsure  // The disk failed at a bad moment.
+
+pub fn Refusal.message(self) -> Text {
+  match self {
+    :usage(form) => "that goes: {form}"
+    :unknown_command => "there's no such command. Try: help"
+    :bad_name => "a name is 2 to 16 letters, digits or hyphens, and starts with a letter."
+    :name_taken => "that name is taken."
+    :bad_password => "choose a password of 8 characters or more that isn't a common one."
+    :wrong_password => "that name and password don't match."
+    :too_many_gardeners => "the garden has no room for another gardener."
+    :too_fast => "that's too many too quickly. Try again in a while."
+    :down => "the garden can't do that just now. Nothing has changed."
+    :unsure => "the garden can't tell whether that was saved. Look before you try again."
+  }
+}
+
+// Logs a failure of the server's own, and returns what the gardener may be told about it.
+pub fn for_trouble(trouble: error.Error) -> Refusal {
+  Log.line("the server is in trouble: {trouble}")
+  if trouble.had_no_effect() { :down } else { :unsure }
+}

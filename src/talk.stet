@@ -1,0 +1,103 @@
+// Handles one connection. Each reply ends with an empty line, and is sent only once what it reports
+// is on disk.
+import net
+import tasks
+import server/account
+import server/listener
+import ./gate
+import ./names { Name }
+import ./refusal { Refusal }
+
+const max_line_size = 400
+
+pub const options: listener.Options = listener.Options {
+  idle_timeout: 5m,
+  shutdown_timeout: 4s,
+  files_per_connection: 0,
+  limits: tasks.Limits { cpu: :per_slice(10s), memory: account.hash_memory_bytes + (8 << 20) },
+}
+
+const how_to_enter = """
+  New here?     join NAME PASSWORD
+  Been before?  login NAME PASSWORD
+  """
+
+const greeting = """
+  The Sinkhole Garden
+  Far above you, one small opening lets in one beam of sun.
+  {how_to_enter}
+  """
+
+pub fn handle_connection(edit connection: listener.Connection) {
+  reply(edit connection, greeting)
+  name = admit(edit connection) else return
+  reply(edit connection, "Welcome, {name}.")
+  loop {
+    line = read_line(edit connection)
+    match line.lower_ascii().words().list() {
+      [] => {}
+      ["quit"] => return reply(edit connection, "Goodbye.")
+      else => reply(edit connection, apology(Refusal.unknown_command))
+    }
+  }
+}
+
+// Returns the gardener who signed in, or none if the connection should close. It closes at any line
+// that isn't a command, since the client may be speaking some other protocol.
+fn admit(edit connection: listener.Connection) -> Name? {
+  loop {
+    line = read_line(edit connection)
+    words = line.words().list()
+    verb = (words.first() else continue).lower_ascii()
+    if verb == "help" {
+      reply(edit connection, how_to_enter)
+      continue
+    }
+
+    if verb != "join" and verb != "login" {
+      reply(
+        edit connection,
+        if verb == "quit" { "Goodbye." } else { "Sorry, join or login first." },
+      )
+      return none
+    }
+
+    return sign_in(connection, verb, words[1..]) catch e {
+      reply(edit connection, apology(e))
+      if e is :wrong_password { return none }
+      continue
+    }
+  }
+}
+
+fn sign_in(connection: listener.Connection, verb: Str, arguments: [Str]) -> Name {
+  [name, password] = arguments else fail Refusal.usage("{verb} NAME PASSWORD")
+  if verb == "join" {
+    gate.join(connection, name, password)
+  } else {
+    gate.log_in(connection, name, password)
+  }
+}
+
+fn read_line(edit connection: listener.Connection) -> Text {
+  connection.mark_idle()  // A shutdown doesn't wait for a connection that is between requests.
+  connection.read_line(max_line_size).utf8_lossy()
+}
+
+fn reply(edit connection: listener.Connection, text: Str) {
+  connection.send("{text.trim_end()}\n\n")
+}
+
+fn apology(refusal: Refusal) -> Text { "Sorry, {refusal.message()}" }
+
+pub fn send_goodbye(socket: net.Conn, reason: listener.EndReason) {
+  message = match reason {
+    :full => "Sorry, the garden is crowded. Come back later."
+    :idle => "You've been quiet for a long time. Goodbye."
+    :draining => "The garden is closing. Goodbye."
+    :too_long => "Sorry, that line is too long. Goodbye."
+    :stopped(_) | :closed | :aborted => return
+  }
+
+  _ = Net.write(socket, "{message}\n\n")
+}
