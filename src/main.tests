@@ -90,3 +90,12 @@ test "a shutdown doesn't wait for an idle gardener" {
     expect checkpoint().at - since.at < 1000
   })
 }
+
+test "the map shows the ledges, and a level shows the rock" {
+  with_server(() => {
+    join("ann")
+    expect send("ann", "help").contains("map [LEVEL]")
+    expect send("ann", "map").lines()[1] == " 1              6 6 6 6 6 7 7"
+    expect send("ann", "map 6").lines()[1] == " 1  ############. . . . . ################"
+  })
+}

@@ -6,6 +6,8 @@ import server/account
 import server/listener
 import ./gate
 import ./names { Name }
+import ./protocol
+import ./queries
 import ./refusal { Refusal }
 
 const max_line_size = 400
@@ -31,14 +33,21 @@ const greeting = """
 pub fn handle_connection(edit connection: listener.Connection) {
   reply(edit connection, greeting)
   name = admit(edit connection) else return
-  reply(edit connection, "Welcome, {name}.")
+  reply(edit connection, "Welcome, {name}. Type help to see what you can do.")
   loop {
     line = read_line(edit connection)
-    match line.lower_ascii().words().list() {
-      [] => {}
-      ["quit"] => return reply(edit connection, "Goodbye.")
-      else => reply(edit connection, apology(Refusal.unknown_command))
-    }
+    response = respond(line) catch e { apology(e) }
+    text = response else return reply(edit connection, "Goodbye.")
+    if not text.is_empty() { reply(edit connection, text) }
+  }
+}
+
+// Returns none if the gardener is leaving.
+fn respond(line: Str) -> Text? {
+  match protocol.parse(line) {
+    :query(query) => queries.answer(query)
+    :blank => ""
+    :quit => none
   }
 }
 
