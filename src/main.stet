@@ -1,4 +1,4 @@
-// garden --listen HOST:PORT [--data DIR]
+// garden --listen HOST:PORT [--data DIR] [--hour 10s]
 //
 // The Sinkhole Garden, a shared game that's played a line at a time over TCP.
 import cli
@@ -8,12 +8,14 @@ import tasks
 import server/account
 import server/listener
 import server/saved_state
+import ./clock
 import ./state { database }
 import ./talk
 
 data Options is cli.Cli {
-  listen: net.Address,  // where gardeners connect
-  data: cli.File?,      // the folder that holds the garden (data by default)
+  listen: net.Address,           // where gardeners connect
+  data: cli.File?,               // the folder that holds the garden (data by default)
+  hour: clock.HourLength = 10s,  // how long one of the garden's hours lasts
 }
 
 fn serve(options: Options) {
@@ -24,6 +26,7 @@ fn serve(options: Options) {
     port => Console.line("listening on {options.listen.line_with_port(port)}"),
     connection => talk.handle_connection(edit connection),
     talk.send_goodbye,
+    background: () => clock.keep_time(options.hour),
   )
   if not has_listened { tasks.quit(1) }
 }

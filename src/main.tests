@@ -1,13 +1,13 @@
 // These tests run the real main on a simulated network, disk and clock.
 import tasks
 import server/scenarios {
-  checkpoint, count_writes_containing, power_loss, send_sigterm, start, write_bytes,
+  checkpoint, count_writes_containing, power_loss, send_sigterm, start, wait, write_bytes,
 }
 
 with scenarios
 
 fn with_server(scene: fn()) {
-  scenarios.run(main, settings: ["--listen", "127.0.0.1:8090"], scene)
+  scenarios.run(main, settings: ["--listen", "127.0.0.1:8090", "--hour", "1m"], scene)
 }
 
 // Sends a line on the named connection, which stays open, and returns what comes back.
@@ -95,7 +95,23 @@ test "the map shows the ledges, and a level shows the rock" {
   with_server(() => {
     join("ann")
     expect send("ann", "help").contains("map [LEVEL]")
-    expect send("ann", "map").lines()[1] == " 1              6 6 6 6 6 7 7"
-    expect send("ann", "map 6").lines()[1] == " 1  ############. . . . . ################"
+    expect send("ann", "map").lines()[2] == " 1              6 6 6 6 6 7 7"
+    expect send("ann", "map 6").lines()[2] == " 1  ############. . . . . ################"
+  })
+}
+
+test "the beam moves on each hour, and time stands still while the server is stopped" {
+  with_server(() => {
+    join("ann")
+    wait(4m)
+    noon = send("ann", "map")
+    expect noon.starts_with("It's 12:00 on spring 1, year 1.")
+    expect noon.lines()[8] == " 7  5 5 5 3 3 3 2 .*.*.*.*.*. 2 2 4 8 8 8"
+
+    power_loss()
+    wait(5m)
+    start([])
+    log_in("back", "ann")
+    expect send("back", "map") == noon
   })
 }

@@ -1,14 +1,41 @@
 // Draws the garden in plain text. Each place takes two characters, so that it looks square.
-import ./shaft { Level, Spot, width }
+import ./calendar
+import ./shaft { Cell, Level, Spot, width }
+import ./state { State }
+import ./sun
 
-pub fn from_above() -> Text {
-  grid(spot => "{ledge_mark(spot)} ")
-    + "North is up. Digits are ledges, by level, and . is the floor."
+pub fn from_above(garden: State) -> Text {
+  lit = sunlit_cells(garden)
+  picture = grid(spot => {
+    is_lit = spot.ground() is some(ground) and lit.has(ground)
+    "{ledge_mark(spot)}{if is_lit { "*" } else { " " }}"
+  })
+
+  framed(garden, picture, "Digits are ledges, by level, and . is the floor. * is in the sun.")
 }
 
-pub fn slice(level: Level) -> Text {
-  grid(spot => if spot.at(level).is_rock() { "##" } else { ". " })
-    + "Level {level}. # is rock, and . is air."
+pub fn slice(garden: State, level: Level) -> Text {
+  lit = sunlit_cells(garden)
+  picture = grid(spot => {
+    cell = spot.at(level)
+    if cell.is_rock() { "##" } else if lit.has(cell) { ".*" } else { ". " }
+  })
+
+  framed(garden, picture, "This is level {level}. # is rock, and . is air. * is in the sun.")
+}
+
+// Every cell that a ray passes through or ends in.
+fn sunlit_cells(garden: State) -> Set<Cell> {
+  var lit = Set<Cell>()
+  for ray in sun.rays(garden.hour) {
+    for level in ray.landing(Map<Cell, ()>()).level..shaft.height { lit.add(ray.cell_at(level)) }
+  }
+
+  lit
+}
+
+fn framed(garden: State, picture: Str, legend: Str) -> Text {
+  "It's {calendar.describe(garden.hour)}.\n{picture}{legend}"
 }
 
 fn ledge_mark(spot: Spot) -> Text {

@@ -3,6 +3,7 @@ import error
 import server/rules
 import server/saved_state
 import server/store
+import ./calendar { Hour }
 import ./names { Name }
 import ./refusal { Refusal }
 
@@ -10,7 +11,10 @@ const max_gardeners = 100_000
 
 pub data Gardener { password_hash: Text }
 
-pub type State { pub readonly gardeners: store.Table<Name, Gardener> = store.Table() }
+pub type State {
+  pub readonly hour: Hour = 0,  // The hour whose light has yet to be absorbed.
+  pub readonly gardeners: store.Table<Name, Gardener> = store.Table(),
+}
 
 pub State is store.Tables
 
@@ -37,3 +41,5 @@ pub fn State.add_gardener(edit self, name: Name, password_hash: Str) {
   if @gardeners.size() >= max_gardeners { fail Refusal.too_many_gardeners }
   @gardeners.insert(name, Gardener { password_hash })
 }
+
+pub fn State.pass_hour(edit self) { @hour += 1 }

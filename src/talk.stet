@@ -9,6 +9,7 @@ import ./names { Name }
 import ./protocol
 import ./queries
 import ./refusal { Refusal }
+import ./state { database }
 
 const max_line_size = 400
 
@@ -45,7 +46,7 @@ pub fn handle_connection(edit connection: listener.Connection) {
 // Returns none if the gardener is leaving.
 fn respond(line: Str) -> Text? {
   match protocol.parse(line) {
-    :query(query) => queries.answer(query)
+    :query(query) => queries.answer(database.state(), query)
     :blank => ""
     :quit => none
   }
