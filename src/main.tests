@@ -115,3 +115,13 @@ test "the beam moves on each hour, and time stands still while the server is sto
     expect send("back", "map") == noon
   })
 }
+
+test "of two gardeners who plant one spot at once, just one gets it" {
+  with_server(() => {
+    gardeners = ["ann", "bo"]
+    for name in gardeners { join(name) }
+    replies = simulate(only: [], () => tasks.map(gardeners, name => send(name, "plant fern j10")))
+    expect replies.count(reply => reply == "You plant fern 1 at j10:1.") == 1
+    expect replies.count(reply => reply.ends_with("fern 1 is already growing there.")) == 1
+  })
+}

@@ -1,18 +1,27 @@
 // Reads a signed-in gardener's line.
 import unicode
+import ./names { Name }
+import ./plants { PlantId }
 import ./refusal { Refusal }
-import ./shaft { Level }
+import ./shaft { Level, Spot }
+import ./species { Species }
 
-table Verb | form: Str     | purpose: Str {
-  map      | "map [LEVEL]" | "the garden from above, or one level of it"
-  help     | "help"        | "this list"
-  quit     | "quit"        | "leave"
+table Verb | form: Str                   | purpose: Str {
+  map      | "map [LEVEL]"               | "the garden from above, or one level of it"
+  plant    | "plant fern|vine|tree SPOT" | "sow a seed on a ledge or the floor"
+  plants   | "plants [NAME]"             | "list your plants, or someone else's"
+  uproot   | "uproot PLANT"              | "pull up a plant of yours"
+  help     | "help"                      | "this list"
+  quit     | "quit"                      | "leave"
 }
 
 // A request that only looks at the garden.
-pub type Query = map(Level?) | help
+pub type Query = map(Level?) | plants(Name?) | help
 
-pub type Request = query(Query) | quit | blank
+// A request that changes it.
+pub type Command = plant(Species, Spot) | uproot(PlantId)
+
+pub type Request = query(Query) | command(Command) | quit | blank
 
 pub fn parse(line: Str) -> Request {
   lowered = line.lower_ascii()
@@ -25,11 +34,20 @@ fn parse_arguments(verb: Verb, arguments: [Str]) -> Request? {
   match (verb, arguments) {
     (:map, []) => :query(:map(none))
     (:map, [level]) => :query(:map(try shaft.parse_level(level)))
+    (:plant, [kind, spot]) => {
+      :command(:plant(try Species.from_name(kind), try shaft.parse_spot(spot)))
+    }
+    (:plants, []) => :query(:plants(none))
+    (:plants, [name]) => :query(:plants(try names.parse(name)))
+    (:uproot, [plant]) => :command(:uproot(try parse_plant(plant)))
     (:help, _) => :query(:help)
     (:quit, []) => :quit
     else => none
   }
 }
+
+fn parse_number(word: Str) -> Size? { Size.of(try word.parse_digits(10)) }
+fn parse_plant(word: Str) -> PlantId? { PlantId(try parse_number(word)) }
 
 pub fn list_commands() -> Text {
   rows: List<List<Text>> = Verb.all.map(verb => ["  {verb.form}", verb.purpose])

@@ -11,6 +11,12 @@ pub type Refusal =
   | wrong_password
   | too_many_gardeners
   | too_fast
+  | no_such_gardener
+  | no_such_plant
+  | no_ledge
+  | spot_taken(Text)  // It holds this plant.
+  | too_many_plants(Int)
+  | not_yours
   | down
   | unsure  // The disk failed at a bad moment.
 
@@ -24,6 +30,12 @@ pub fn Refusal.message(self) -> Text {
     :wrong_password => "that name and password don't match."
     :too_many_gardeners => "the garden has no room for another gardener."
     :too_fast => "that's too many too quickly. Try again in a while."
+    :no_such_gardener => "there's no gardener of that name."
+    :no_such_plant => "there's no plant with that number."
+    :no_ledge => "that spot is inside the wall."
+    :spot_taken(title) => "{title} is already growing there."
+    :too_many_plants(most) => "you can tend only {most} plants. Uproot one first."
+    :not_yours => "only that plant's owner can do that."
     :down => "the garden can't do that just now. Nothing has changed."
     :unsure => "the garden can't tell whether that was saved. Look before you try again."
   }

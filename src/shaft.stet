@@ -16,6 +16,7 @@ pub data Spot { x: Across, y: Across }
 
 // A place in the shaft, such as h8:3. Everything outside the shaft is rock.
 pub data Cell { x: Int, y: Int, level: Int }
+pub Cell is Ordered
 
 // The level of the ledge at each spot, with north at the top. `#` is wall.
 const ledges: List<Text> = [

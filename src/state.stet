@@ -5,20 +5,39 @@ import server/saved_state
 import server/store
 import ./calendar { Hour }
 import ./names { Name }
+import ./plants { Plant, PlantId }
 import ./refusal { Refusal }
+import ./shaft { Cell, Spot }
+import ./species { Species }
 
 const max_gardeners = 100_000
+const max_plants_each = 6
 
 pub data Gardener { password_hash: Text }
+
+data PlantIndexes { owner: store.Index<Name>, cell: store.Index<Cell> }
+
+PlantIndexes is store.Indexes<PlantId, Plant> {
+  fn add_keys(edit self, _id: PlantId, plant: Plant) {
+    @owner.add(plant.owner)
+
+    // With this, the store refuses any change that puts two plants in one cell.
+    for _, shoot in plant.shoots { @cell.add_unique(shoot.cell) }
+  }
+}
 
 pub type State {
   pub readonly hour: Hour = 0,  // The hour whose light has yet to be absorbed.
   pub readonly gardeners: store.Table<Name, Gardener> = store.Table(),
+  pub readonly plants: store.Table<PlantId, Plant, store.InMemory, PlantIndexes> = store.Table(),
+  plants_sown: Size = 0,
 }
 
 pub State is store.Tables
 
 pub const database = saved_state.Database<State>.new()
+
+pub fn empty() -> State { State {} }
 
 pub State is saved_state.Stored {
   fn rules(before: State, after: State, edit tx: saved_state.Tx) {
@@ -36,10 +55,53 @@ pub fn change<T: Copy + Owned>(apply: pure fn(edit State) -> T fails Refusal use
   }
 }
 
+// ## Gardeners
+
 pub fn State.add_gardener(edit self, name: Name, password_hash: Str) {
   if @gardeners.has(name) { fail Refusal.name_taken }
   if @gardeners.size() >= max_gardeners { fail Refusal.too_many_gardeners }
   @gardeners.insert(name, Gardener { password_hash })
 }
+
+pub fn State.check_gardener(self, name: Name) {
+  if not @gardeners.has(name) { fail Refusal.no_such_gardener }
+}
+
+// ## Plants
+
+pub fn State.plant(self, id: PlantId) -> Plant { @plants.get(id) else fail Refusal.no_such_plant }
+
+// Both lists have the oldest first.
+pub fn State.all_plants(self) -> List<Plant> { @plants.all().values() }
+
+pub fn State.plants_of(self, owner: Name) -> List<(PlantId, Plant)> {
+  @plants.all_with_key(it => it.owner, owner).to_list()
+}
+
+pub fn State.sow(edit self, owner: Name, species: Species, spot: Spot) -> PlantId {
+  root = spot.ground() else fail Refusal.no_ledge
+  if @plants.find(it => it.cell, root) is some((id, plant)) {
+    fail Refusal.spot_taken(plant.title(id))
+  }
+
+  if @plants.count_by(it => it.owner, owner) >= max_plants_each {
+    fail Refusal.too_many_plants(max_plants_each)
+  }
+
+  @plants_sown += 1
+  id = PlantId(@plants_sown)
+  @plants.insert(id, Plant(owner, species, root))
+  id
+}
+
+pub fn State.uproot(edit self, by: Name, id: PlantId) {
+  claim succeeds == ((old @plants).row(id) is some(plant) and plant.owner == by)
+  claim @plants.differs_only_at(old @plants, id)
+
+  if @plant(id).owner != by { fail Refusal.not_yours }
+  @plants.remove(id)
+}
+
+// ## Time
 
 pub fn State.pass_hour(edit self) { @hour += 1 }

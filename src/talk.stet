@@ -4,6 +4,7 @@ import net
 import tasks
 import server/account
 import server/listener
+import ./commands
 import ./gate
 import ./names { Name }
 import ./protocol
@@ -37,16 +38,17 @@ pub fn handle_connection(edit connection: listener.Connection) {
   reply(edit connection, "Welcome, {name}. Type help to see what you can do.")
   loop {
     line = read_line(edit connection)
-    response = respond(line) catch e { apology(e) }
+    response = respond(name, line) catch e { apology(e) }
     text = response else return reply(edit connection, "Goodbye.")
     if not text.is_empty() { reply(edit connection, text) }
   }
 }
 
 // Returns none if the gardener is leaving.
-fn respond(line: Str) -> Text? {
+fn respond(gardener: Name, line: Str) -> Text? {
   match protocol.parse(line) {
-    :query(query) => queries.answer(database.state(), query)
+    :query(query) => queries.answer(database.state(), gardener, query)
+    :command(command) => state.change(garden => commands.run(edit garden, gardener, command))
     :blank => ""
     :quit => none
   }

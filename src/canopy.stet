@@ -1,0 +1,16 @@
+// Where all the garden's leaves are.
+import ./plants { Plant, ShootId }
+import ./shaft { Cell }
+
+// `plant` is a position in the list that the canopy was made from.
+pub data Leaf { plant: Size, shoot: ShootId }
+pub type Canopy = Map<Cell, Leaf>
+
+pub fn of(plants: [Plant]) -> Canopy {
+  var canopy: Canopy = Map()
+  for position, plant in plants {
+    for id, shoot in plant.shoots { canopy[shoot.cell] = Leaf { plant: position, shoot: id } }
+  }
+
+  canopy
+}

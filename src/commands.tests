@@ -1,0 +1,28 @@
+import ./helpers { new_garden, play }
+
+test "a seed goes on a free ledge" {
+  var garden = new_garden()
+  expect play(edit garden, "ann", "plant fern e6") == "You plant fern 1 at e6:3."
+  expect play(edit garden, "bo", "plant tree e6") fails :spot_taken("ann's fern 1")
+  expect play(edit garden, "bo", "plant tree a1") fails :no_ledge
+  expect play(edit garden, "bo", "plant tree f6") == "You plant tree 2 at f6:3."
+  expect play(edit garden, "ann", "map").lines()[7] == " 6    5*5*5*F*t*2 2 2 . . 2 2 2 4 8 8 8"
+  expect play(edit garden, "ann", "plants bo").lines()[1] == "tree 2  f6:3  1/48    24/96"
+}
+
+test "only its owner can uproot a plant, and its number isn't used again" {
+  var garden = new_garden()
+  _ = play(edit garden, "ann", "plant fern e6")
+  expect play(edit garden, "bo", "uproot 1") fails :not_yours
+  expect play(edit garden, "ann", "uproot 1") == "You pull up fern 1."
+  expect play(edit garden, "ann", "uproot 1") fails :no_such_plant
+  expect play(edit garden, "bo", "plant vine e6") == "You plant vine 2 at e6:3."
+}
+
+test "a gardener has at most six plants" {
+  var garden = new_garden()
+  for row in 1..=6 { _ = play(edit garden, "ann", "plant fern j{row}") }
+  expect play(edit garden, "ann", "plant fern j7") fails :too_many_plants(6)
+  _ = play(edit garden, "ann", "uproot 3")
+  expect play(edit garden, "ann", "plant fern j7") succeeds
+}
