@@ -1,4 +1,4 @@
-import ./helpers { new_garden, play }
+import ./helpers { new_garden, pass_hours, play }
 
 test "a seed goes on a free ledge" {
   var garden = new_garden()
@@ -7,7 +7,8 @@ test "a seed goes on a free ledge" {
   expect play(edit garden, "bo", "plant tree a1") fails :no_ledge
   expect play(edit garden, "bo", "plant tree f6") == "You plant tree 2 at f6:3."
   expect play(edit garden, "ann", "map").lines()[7] == " 6    5*5*5*F*t*2 2 2 . . 2 2 2 4 8 8 8"
-  expect play(edit garden, "ann", "plants bo").lines()[1] == "tree 2  f6:3  1/48    24/96"
+  expect play(edit garden, "ann", "plants bo").lines()[1]
+    == "tree 2  f6:3  1/48    24/96   0             0"
 }
 
 test "only its owner can uproot a plant, and its number isn't used again" {
@@ -25,4 +26,11 @@ test "a gardener has at most six plants" {
   expect play(edit garden, "ann", "plant fern j7") fails :too_many_plants(6)
   _ = play(edit garden, "ann", "uproot 3")
   expect play(edit garden, "ann", "plant fern j7") succeeds
+}
+
+test "in a spring day, a fern under the beam's path earns light, and one in the south doesn't" {
+  var garden = new_garden()
+  for spot in ["j7", "j17"] { _ = play(edit garden, "ann", "plant fern {spot}") }
+  pass_hours(edit garden, 9)
+  expect garden.all_plants().map(plant => plant.gathered > 0) == [true, false]
 }

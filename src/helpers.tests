@@ -22,3 +22,7 @@ pub fn play(edit garden: State, gardener: Name, line: Str) -> Text {
     else => panic("only a connection can handle that")
   }
 }
+
+pub fn pass_hours(edit garden: State, hours: Size) {
+  for _ in 0..hours { garden.pass_hour() }
+}

@@ -11,7 +11,11 @@ pub type ShootId = Size
 pub const base: ShootId = 1
 
 // A shoot is a length of stem with one leaf, and fills one cell. Only the base has no parent.
-pub data Shoot { parent: ShootId?, cell: Cell }
+pub data Shoot {
+  parent: ShootId?,
+  cell: Cell,
+  recent_light: Size = 0,  // What its leaf has caught, halved each night.
+}
 
 pub type Plant {
   pub readonly owner: Name,
@@ -19,6 +23,7 @@ pub type Plant {
   pub readonly root: Cell,
   pub readonly shoots: Map<ShootId, Shoot>,
   pub readonly energy: Size,
+  pub readonly gathered: Size = 0,  // All the light that it has ever caught.
 }
 
 pub Plant is store.Row
@@ -32,3 +37,22 @@ pub fn Plant.new(owner: Name, species: Species, root: Cell) -> Plant {
 
 // Names it for other gardeners, as in "ann's fern 3".
 pub fn Plant.title(self, id: PlantId) -> Text { "{@owner}'s {@species.name} {Int(id)}" }
+
+// ## Light
+
+// Takes in one unit of light, which has landed on that shoot's leaf.
+pub fn Plant.catch_light(edit self, id: ShootId) {
+  require @shoots.has(id)
+  claim @gathered == old @gathered + 1
+  claim @energy == old @energy + if old @energy < @species.max_energy() { 1 } else { 0 }
+
+  @shoots[id].recent_light += 1
+  @gathered += 1
+  if @energy < @species.max_energy() { @energy += 1 }
+}
+
+pub fn Plant.sleep(edit self) {
+  for id in @shoots.keys() { @shoots[id].recent_light /= 2 }
+}
+
+pub fn Plant.recent_light(self) -> Int { @shoots.values().sum(shoot => shoot.recent_light) }

@@ -7,13 +7,15 @@ import ./state { State }
 pub fn plants_of(garden: State, owner: Name) -> Text {
   owned = garden.plants_of(owner)
   if owned.is_empty() { return "Nothing of {owner}'s is growing here." }
-  var rows: List<List<Text>> = [["plant", "root", "shoots", "energy"]]
+  var rows: List<List<Text>> = [["plant", "root", "shoots", "energy", "recent light", "all light"]]
   for (id, plant) in owned {
     rows.push([
       "{plant.species.name} {Int(id)}",
       plant.root.label(),
       "{plant.shoots.size}/{plant.species.max_shoots}",
       "{plant.energy}/{plant.species.max_energy()}",
+      "{plant.recent_light()}",
+      "{plant.gathered}",
     ])
   }
 

@@ -4,11 +4,13 @@ import server/rules
 import server/saved_state
 import server/store
 import ./calendar { Hour }
+import ./daylight
 import ./names { Name }
 import ./plants { Plant, PlantId }
 import ./refusal { Refusal }
 import ./shaft { Cell, Spot }
 import ./species { Species }
+import ./sun
 
 const max_gardeners = 100_000
 const max_plants_each = 6
@@ -43,6 +45,10 @@ pub State is saved_state.Stored {
   fn rules(before: State, after: State, edit tx: saved_state.Tx) {
     gardeners_stay = after.gardeners.all_old_rows(before.gardeners, _ => false)
     tx.guard_rule("nobody takes over a gardener's name", gardeners_stay)
+
+    gathered = after.plants.total_change(before.plants, plant => plant.gathered)
+    shone = (after.hour - before.hour) * sun.rays_per_hour
+    tx.guard_rule("the plants gather no more light than has shone", gathered <= shone)
   }
 }
 
@@ -104,4 +110,16 @@ pub fn State.uproot(edit self, by: Name, id: PlantId) {
 
 // ## Time
 
-pub fn State.pass_hour(edit self) { @hour += 1 }
+pub fn State.pass_hour(edit self) {
+  var living = @all_plants()
+  daylight.shine(edit living, sun.rays(@hour))
+  @hour += 1
+  if calendar.hour_of_day(@hour) == 0 {
+    for edit plant in living { plant.sleep() }
+  }
+
+  // In most hours most plants are in the dark, and needn't be written again.
+  for position, id in @plants.all().keys() {
+    if @plants.get(id) != living[position] { @plants.put(id, living[position]) }
+  }
+}

@@ -1,0 +1,45 @@
+import ./calendar
+import ./shaft { Cell }
+
+const noon = 4
+
+// A fern with one leaf, wherever the test wants it.
+fn leaf_at(cell: Cell) -> Plant { Plant("ann", :fern, cell) }
+
+fn gathered_by(cells: [Cell], rays: [Ray]) -> List<Size> {
+  var garden = cells.map(cell => leaf_at(cell))
+  shine(edit garden, rays)
+  garden.map(plant => plant.gathered)
+}
+
+test "a leaf in the beam earns four units, and one beside it earns none" {
+  lit = sun.axis(noon).cell_at(6)
+  expect gathered_by([lit, Cell { ..lit, x: lit.x + 4 }], sun.rays(noon)) == [4, 0]
+}
+
+test "the higher leaf takes the light, whichever plant is older" {
+  ray = sun.axis(noon)
+  expect gathered_by([ray.cell_at(4), ray.cell_at(12)], [ray]) == [0, 1]
+  expect gathered_by([ray.cell_at(12), ray.cell_at(4)], [ray]) == [1, 0]
+}
+
+test "two whole layers of leaves gather each unit just once, all of it in the upper layer" {
+  hour = 13 * each(0..calendar.hours_per_year / 13)
+  var cells = List<Cell>()
+  for level in [14, 13] {
+    for i in 0..shaft.width * shaft.width {
+      cells.push(Cell { x: i % shaft.width, y: i / shaft.width, level })
+    }
+  }
+
+  gathered = gathered_by(cells, sun.rays(hour))
+  expect gathered[..cells.size / 2].sum() == 84 and gathered[cells.size / 2..].sum() == 0
+}
+
+test "a full store wastes light, and each night halves the memory of it" {
+  var garden: List<Plant> = [leaf_at(sun.axis(noon).cell_at(6))]
+  for _ in 0..10 { shine(edit garden, sun.rays(noon)) }
+  expect garden[0].energy == 36 and garden[0].gathered == 40
+  garden[0].sleep()
+  expect garden[0].recent_light() == 20
+}
