@@ -8,7 +8,7 @@ test "a seed goes on a free ledge" {
   expect play(edit garden, "bo", "plant tree f6") == "You plant tree 2 at f6:3."
   expect play(edit garden, "ann", "map").lines()[7] == " 6    5*5*5*F*t*2 2 2 . . 2 2 2 4 8 8 8"
   expect play(edit garden, "ann", "plants bo").lines()[1]
-    == "tree 2  f6:3  1/48    24/96   0             0"
+    == "tree 2  f6:3  1/36    24/96   0             0"
 }
 
 test "only its owner can uproot a plant, and its number isn't used again" {
@@ -33,4 +33,21 @@ test "in a spring day, a fern under the beam's path earns light, and one in the 
   for spot in ["j7", "j17"] { _ = play(edit garden, "ann", "plant fern {spot}") }
   pass_hours(edit garden, 9)
   expect garden.all_plants().map(plant => plant.gathered > 0) == [true, false]
+}
+
+test "a plant is shown as a tree of shoots" {
+  var garden = new_garden()
+  _ = play(edit garden, "ann", "plant fern j7")
+  pass_hours(edit garden, 9)
+  expect play(edit garden, "bo", "show 1").trim_end() == """
+    ann's fern 1 has 7 of 12 shoots, and 6 energy. A shoot costs 3.
+    shoot  place  recent light
+    1      j7:0   3
+    +-2    j7:1   2
+    | +-3  j7:2   2
+    | +-4  j8:2   -
+    | +-5  i7:2   -
+    | +-6  k7:2   -
+    +-7    j8:1   -
+    """
 }

@@ -24,7 +24,20 @@ pub type Plant {
   pub readonly shoots: Map<ShootId, Shoot>,
   pub readonly energy: Size,
   pub readonly gathered: Size = 0,  // All the light that it has ever caught.
+  pub readonly last_shoot: ShootId = base,
 }
+  // Every shoot that it has ever grown was paid for, by its seed or by light that it caught.
+  claim @energy + (@last_shoot - base) * @species.cost <= @species.seed_energy() + @gathered
+
+  // Every shoot was counted in that, and grows from an older one that's still there.
+  claim every id, shoot in @shoots {
+    base <= id <= @last_shoot
+      and if shoot.parent is some(parent) {
+        parent < id and @shoots.has(parent)
+      } else {
+        id == base
+      }
+  }
 
 pub Plant is store.Row
 pub Plant is Equal
@@ -56,3 +69,27 @@ pub fn Plant.sleep(edit self) {
 }
 
 pub fn Plant.recent_light(self) -> Int { @shoots.values().sum(shoot => shoot.recent_light) }
+
+// ## Growth
+
+pub fn Plant.can_sprout(self) -> Bool {
+  @energy >= @species.cost and @shoots.size < @species.max_shoots
+}
+
+pub fn Plant.can_reach(self, cell: Cell) -> Bool {
+  east = cell.x - @root.x
+  south = cell.y - @root.y
+  east * east + south * south <= @species.spread * @species.spread
+    and -@species.droop <= cell.level - @root.level <= @species.rise
+    and cell.level <= shaft.top_growing_level
+}
+
+pub fn Plant.sprout(edit self, parent: ShootId, cell: Cell) -> ShootId {
+  proved require @can_sprout() and @shoots.has(parent)
+  claim @shoots.size == old @shoots.size + 1 and @energy == old @energy - @species.cost
+
+  @energy -= @species.cost
+  @last_shoot += 1
+  @shoots[@last_shoot] = Shoot { parent, cell }
+  @last_shoot
+}

@@ -10,13 +10,14 @@ table Verb | form: Str                   | purpose: Str {
   map      | "map [LEVEL]"               | "the garden from above, or one level of it"
   plant    | "plant fern|vine|tree SPOT" | "sow a seed on a ledge or the floor"
   plants   | "plants [NAME]"             | "list your plants, or someone else's"
+  show     | "show PLANT"                | "a plant's shoots, and how they branch"
   uproot   | "uproot PLANT"              | "pull up a plant of yours"
   help     | "help"                      | "this list"
   quit     | "quit"                      | "leave"
 }
 
 // A request that only looks at the garden.
-pub type Query = map(Level?) | plants(Name?) | help
+pub type Query = map(Level?) | plants(Name?) | show(PlantId) | help
 
 // A request that changes it.
 pub type Command = plant(Species, Spot) | uproot(PlantId)
@@ -39,6 +40,7 @@ fn parse_arguments(verb: Verb, arguments: [Str]) -> Request? {
     }
     (:plants, []) => :query(:plants(none))
     (:plants, [name]) => :query(:plants(try names.parse(name)))
+    (:show, [plant]) => :query(:show(try parse_plant(plant)))
     (:uproot, [plant]) => :command(:uproot(try parse_plant(plant)))
     (:help, _) => :query(:help)
     (:quit, []) => :quit

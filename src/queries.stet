@@ -15,6 +15,7 @@ pub fn answer(garden: State, gardener: Name, query: Query) -> Text {
       garden.check_gardener(owner)
       reports.plants_of(garden, owner)
     }
+    :show(id) => reports.plant_in_full(id, garden.plant(id))
     :help => help()
   }
 }

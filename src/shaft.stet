@@ -51,6 +51,15 @@ pub fn Spot.at(self, level: Int) -> Cell { Cell { x: @x, y: @y, level } }
 
 pub fn Cell.spot(self) -> Spot? { Spot { x: try Across.of(@x), y: try Across.of(@y) } }
 
+// The 26 cells that touch this one, even at a corner.
+pub fn Cell.neighbors(self) -> List<Cell> {
+  block = List.filled_by(27, i => {
+    Cell { x: @x + i % 3 - 1, y: @y + i / 3 % 3 - 1, level: @level + i / 9 - 1 }
+  })
+
+  block.filter(cell => cell != self)
+}
+
 pub fn Cell.is_rock(self) -> Bool {
   ground = @spot()?.ground() else return true
   @level < ground.level or @level >= height or @is_in_roof()

@@ -7,7 +7,7 @@ type Small = Int where 0 <= it <= 100
 pub table Species | cost: Small | max_shoots: Small | spread: Small | rise: Small | droop: Small {
   fern            | 3           | 12                | 2             | 2           | 1
   vine            | 5           | 30                | 7             | 8           | 8
-  tree            | 8           | 48                | 4             | 10          | 0
+  tree            | 8           | 36                | 4             | 10          | 0
 }
 
 // A seed holds enough for three shoots.

@@ -5,6 +5,7 @@ import server/saved_state
 import server/store
 import ./calendar { Hour }
 import ./daylight
+import ./growth
 import ./names { Name }
 import ./plants { Plant, PlantId }
 import ./refusal { Refusal }
@@ -49,6 +50,13 @@ pub State is saved_state.Stored {
     gathered = after.plants.total_change(before.plants, plant => plant.gathered)
     shone = (after.hour - before.hour) * sun.rays_per_hour
     tx.guard_rule("the plants gather no more light than has shone", gathered <= shone)
+
+    is_in_air = after.plants.all_new_values(
+      before.plants,
+      plant => plant.shoots.values().map(shoot => shoot.cell),
+      cells => not cells.any(cell => cell.is_rock()),
+    )
+    tx.guard_rule("nothing grows into rock", is_in_air)
   }
 }
 
@@ -113,6 +121,7 @@ pub fn State.uproot(edit self, by: Name, id: PlantId) {
 pub fn State.pass_hour(edit self) {
   var living = @all_plants()
   daylight.shine(edit living, sun.rays(@hour))
+  growth.grow(edit living)
   @hour += 1
   if calendar.hour_of_day(@hour) == 0 {
     for edit plant in living { plant.sleep() }

@@ -1,0 +1,78 @@
+// Decides where each plant grows next.
+import ./canopy { Canopy, Leaf }
+import ./plants { Plant, ShootId }
+import ./shaft { Cell, height, middle }
+
+// A place for a new shoot.
+data Bud { parent: ShootId, cell: Cell }
+
+// A point that a plant reaches for, in hundredths of a cell.
+data Aim { x: Int, y: Int, level: Int }
+
+// Each plant that can afford it grows one shoot. The earlier plant gets a cell that two want.
+pub fn grow(edit garden: List<Plant>) {
+  claim garden.size == old garden.size
+  claim every i in 0..garden.size { has_paid_for_growth((old garden)[i], garden[i]) }
+
+  var leaves = canopy.of(garden)
+  for position in 0..garden.size {
+    plant = garden[position]
+    if not plant.can_sprout() { continue }
+    aim = best_light(plant) else continue
+    bud = nearest_bud(plant, aim, garden, leaves) else continue
+    shoot = garden[position].sprout(bud.parent, bud.cell)
+    leaves[bud.cell] = Leaf { plant: position, shoot }
+  }
+}
+
+spec fn has_paid_for_growth(before: Plant, after: Plant) -> Bool {
+  (after.shoots.size == before.shoots.size and after.energy == before.energy)
+    or (after.shoots.size == before.shoots.size + 1
+      and after.energy == before.energy - before.species.cost)
+}
+
+// Returns the point two levels up the beam from the leaf that has lately caught the most, or none
+// if the plant has been in the dark.
+fn best_light(plant: Plant) -> Aim? {
+  best = (try plant.shoots.entry_list().max_by(it => (it.value.recent_light, it.key))).value
+  if best.recent_light == 0 { return none }
+  depth = height - best.cell.level
+  Aim {
+    x: 100 * best.cell.x + 200 * (middle - best.cell.x) / depth,
+    y: 100 * best.cell.y + 200 * (middle - best.cell.y) / depth,
+    level: 100 * best.cell.level + 200,
+  }
+}
+
+fn Aim.squared_distance(self, cell: Cell) -> Int {
+  (100 * cell.x - @x).pow(2) + (100 * cell.y - @y).pow(2) + (100 * cell.level - @level).pow(2)
+}
+
+// Of equally near buds, this returns the one on the oldest shoot.
+fn nearest_bud(plant: Plant, aim: Aim, garden: [Plant], leaves: Canopy) -> Bud? {
+  claim if result is some(bud) {
+    plant.shoots.has(bud.parent) and not leaves.has(bud.cell) and not bud.cell.is_rock()
+  }
+
+  var best: Bud? = none
+  for parent, shoot in plant.shoots {
+    for cell in shoot.cell.neighbors() {
+      if best is some(bud) and aim.squared_distance(bud.cell) <= aim.squared_distance(cell) {
+        continue
+      }
+
+      if cell.is_rock() or leaves.has(cell) or not plant.can_reach(cell) { continue }
+      if plant.species is :vine and not has_support(cell, garden, leaves) { continue }
+      best = Bud { parent, cell }
+    }
+  }
+
+  best
+}
+
+// A vine has to touch rock or a tree.
+fn has_support(cell: Cell, garden: [Plant], leaves: Canopy) -> Bool {
+  cell.neighbors().any(near => {
+    near.is_rock() or (leaves.get(near) is some(leaf) and garden[leaf.plant].species is :tree)
+  })
+}
