@@ -1,14 +1,42 @@
 // The requests that change the garden. Each edits a draft, which is discarded if it's refused.
 import ./names { Name }
+import ./plants { PlantId }
 import ./protocol { Command }
 import ./state { State }
 
 // Returns the reply.
 pub fn run(edit garden: State, gardener: Name, command: Command) -> Text {
+  // No command changes or removes another gardener's plant, except a pruning that they've allowed.
+  claim every id: PlantId {
+    if (old garden).plants.row(id) is some(plant) and plant.owner != gardener {
+      identical(garden.plants.row(id), some(plant))
+        or (command is :prune(chosen, _) and chosen == id and plant.pruners.has(gardener))
+    }
+  }
+
   match command {
     :plant(species, spot) => {
       id = garden.sow(gardener, species, spot)
       "You plant {species.name} {Int(id)} at {garden.plant(id).root.label()}."
+    }
+    :prune(id, branch) => {
+      var plant = garden.plant(id)
+      fallen = plant.prune(gardener, branch)
+      garden.save_plant(id, plant)
+      "You cut {fallen.with_noun("shoot", "shoots")} from {plant.title(id)}."
+    }
+    :allow(helper, id) => {
+      garden.check_gardener(helper)
+      var plant = garden.plant(id)
+      plant.allow(gardener, helper)
+      garden.save_plant(id, plant)
+      "Now {helper} may prune {plant.title(id)}."
+    }
+    :revoke(helper, id) => {
+      var plant = garden.plant(id)
+      plant.revoke(gardener, helper)
+      garden.save_plant(id, plant)
+      "Now {helper} may not prune {plant.title(id)}."
     }
     :uproot(id) => {
       species = garden.plant(id).species

@@ -51,3 +51,41 @@ test "a plant is shown as a tree of shoots" {
     +-7    j8:1   -
     """
 }
+
+// Ann's fern 1, in the shape that the test above shows.
+fn garden_with_fern() -> State {
+  var garden = new_garden()
+  _ = play(edit garden, "ann", "plant fern j7")
+  pass_hours(edit garden, 9)
+  garden
+}
+
+test "pruning takes the branch, but can't take the base" {
+  var garden = garden_with_fern()
+  expect play(edit garden, "ann", "prune 1 1") fails :cuts_base
+  expect play(edit garden, "ann", "prune 1 8") fails :no_such_shoot
+  expect play(edit garden, "ann", "prune 1 4") == "You cut 1 shoot from ann's fern 1."
+  expect play(edit garden, "ann", "prune 1 2") == "You cut 4 shoots from ann's fern 1."
+  expect garden.plant(PlantId(1)).shoots.keys() == [1, 7]
+}
+
+test "permission is for one gardener and one plant, covers only pruning, and can be taken back" {
+  var garden = garden_with_fern()
+  _ = play(edit garden, "ann", "plant fern j17")
+  expect play(edit garden, "bo", "prune 1 4") fails :no_permission("ann")
+  expect play(edit garden, "bo", "allow bo 1") fails :not_yours
+  expect play(edit garden, "ann", "allow nobody 1") fails :no_such_gardener
+  expect play(edit garden, "ann", "allow ann 1") fails :is_owner
+
+  expect play(edit garden, "ann", "allow bo 1") == "Now bo may prune ann's fern 1."
+  expect play(edit garden, "cy", "show 1").lines()[1] == "Allowed to prune it: bo."
+  expect play(edit garden, "bo", "prune 1 4") succeeds
+  expect play(edit garden, "cy", "prune 1 5") fails :no_permission("ann")
+  expect play(edit garden, "bo", "prune 2 2") fails :no_permission("ann")
+  expect play(edit garden, "bo", "prune 1 1") fails :cuts_base
+  expect play(edit garden, "bo", each("allow cy 1", "revoke bo 1", "uproot 1")) fails :not_yours
+
+  expect play(edit garden, "ann", "revoke bo 1") == "Now bo may not prune ann's fern 1."
+  expect play(edit garden, "bo", "prune 1 5") fails :no_permission("ann")
+  expect play(edit garden, "ann", "revoke bo 1") fails :not_a_pruner
+}

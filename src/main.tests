@@ -125,3 +125,44 @@ test "of two gardeners who plant one spot at once, just one gets it" {
     expect replies.count(reply => reply.ends_with("fern 1 is already growing there.")) == 1
   })
 }
+
+// Ann's fern 1 has seven shoots when this returns. Shoots 3 to 6 grow from shoot 2.
+fn grow_fern() {
+  join("ann")
+  expect send("ann", "plant fern j7") == "You plant fern 1 at j7:0."
+  wait(9m)
+  expect shoots_of_fern("ann") == 7
+}
+
+fn shoots_of_fern(connection: Str) -> Int? { send(connection, "show 1").words().get(4)?.to_int() }
+
+test "when a pruning races the end of its permission, the reply says which won" {
+  with_server(() => {
+    grow_fern()
+    join("bo")
+    _ = send("ann", "allow bo 1")
+    (cut, _) = simulate(only: [], () => {
+      tasks.all(() => send("bo", "prune 1 2"), () => send("ann", "revoke bo 1"))
+    })
+
+    refused = "Sorry, you need ann's permission to prune that plant."
+    expect (cut, shoots_of_fern("bo")) == ("You cut 5 shoots from ann's fern 1.", some(2))
+      or (cut, shoots_of_fern("bo")) == (refused, some(7))
+    expect send("bo", "prune 1 7") == refused
+  })
+}
+
+// This runs many times, with a crash, a power loss, a full disk or a failed sync at each step.
+test "whatever fails, a pruning happens whole or not at all, and the reply is true" {
+  with_server(() => {
+    grow_fern()
+    reply = simulate(() => send("ann", "prune 1 2"))
+
+    log_in("back", "ann")
+    shown = send("back", "show 1")
+    left = [2, 3, 4, 5, 6].count(shoot => shown.contains("+-{shoot} "))
+    expect left == 0 or left == 5
+    if reply.starts_with("You cut") { expect left == 0 }
+    if reply.ends_with("Nothing has changed.") { expect left == 5 }
+  })
+}

@@ -1,8 +1,11 @@
 // One plant, and the rules for changing it. Other modules can't write its fields.
 import server/store
 import ./names { Name }
+import ./refusal { Refusal }
 import ./shaft { Cell }
 import ./species { Species }
+
+const max_pruners = 20
 
 pub type PlantId = distinct Int
 
@@ -25,6 +28,7 @@ pub type Plant {
   pub readonly energy: Size,
   pub readonly gathered: Size = 0,  // All the light that it has ever caught.
   pub readonly last_shoot: ShootId = base,
+  pub readonly pruners: Set<Name> = Set(),  // Who the owner has allowed to prune it.
 }
   // Every shoot that it has ever grown was paid for, by its seed or by light that it caught.
   claim @energy + (@last_shoot - base) * @species.cost <= @species.seed_energy() + @gathered
@@ -38,6 +42,17 @@ pub type Plant {
         id == base
       }
   }
+
+  // Only pruning takes a shoot away or moves it, and only the owner's word adds a pruner.
+  claim every method except [prune] { keeps_shoots((old self).shoots, @shoots) }
+  claim every method except [allow, revoke] { @pruners == old @pruners }
+  claim every method { @owner == old @owner }
+
+spec fn keeps_shoots(before: Map<ShootId, Shoot>, after: Map<ShootId, Shoot>) -> Bool {
+  every id, shoot in before {
+    after.get(id) is some(kept) and kept.parent == shoot.parent and kept.cell == shoot.cell
+  }
+}
 
 pub Plant is store.Row
 pub Plant is Equal
@@ -92,4 +107,86 @@ pub fn Plant.sprout(edit self, parent: ShootId, cell: Cell) -> ShootId {
   @last_shoot += 1
   @shoots[@last_shoot] = Shoot { parent, cell }
   @last_shoot
+}
+
+// ## Pruning
+
+// Cuts off a shoot with all that grows from it, and returns how many shoots fell.
+pub fn Plant.prune(edit self, by: Name, branch: ShootId) -> Size {
+  spec is_permitted = by == old @owner or (old @pruners).has(by)
+  claim succeeds == (is_permitted and branch != base and (old @shoots).has(branch))
+  claim if fails { identical(self, old self) }
+
+  // Exactly the branch goes. The other shoots, the energy and all else are as they were.
+  claim if succeeds {
+    every id: ShootId {
+      @shoots.get(id)
+        == if grows_from(old @shoots, id, branch) { none } else { (old @shoots).get(id) }
+    }
+  }
+
+  claim identical(self, Plant { ..old self, shoots: @shoots })
+
+  if by != @owner and not @pruners.has(by) { fail Refusal.no_permission(@owner) }
+  if not @shoots.has(branch) { fail Refusal.no_such_shoot }
+  if branch == base { fail Refusal.cuts_base }
+  kept = @shoots.filter((id, _) => not @is_in_branch(id, branch))
+  fallen = @shoots.size - kept.size
+  @shoots = kept
+  fallen
+}
+
+// A branch is one shoot, and each shoot whose parent is in the branch.
+spec fn grows_from(shoots: Map<ShootId, Shoot>, id: ShootId, branch: ShootId) -> Bool {
+  decreases id
+
+  id == branch
+    or (shoots.get(id)?.parent is some(parent)
+      and parent < id
+      and grows_from(shoots, parent, branch))
+}
+
+fn Plant.is_in_branch(self, id: ShootId, branch: ShootId) -> Bool {
+  claim result == grows_from(@shoots, id, branch)
+
+  var ancestor = id
+  while ancestor != branch {
+    invariant grows_from(@shoots, ancestor, branch) == grows_from(@shoots, id, branch)
+    decreases ancestor
+
+    ancestor = @shoots.get(ancestor)?.parent else return false
+  }
+
+  true
+}
+
+pub fn Plant.allow(edit self, by: Name, helper: Name) {
+  claim if succeeds { by == @owner and @pruners.has(helper) } else { identical(self, old self) }
+  claim every other: Name {
+    other == helper or @pruners.has(other) == (old @pruners).has(other)
+  }
+
+  @check_owner(by)
+  if helper == @owner { fail Refusal.is_owner }
+  if @pruners.size >= max_pruners and not @pruners.has(helper) {
+    fail Refusal.too_many_pruners(max_pruners)
+  }
+
+  @pruners.add(helper)
+}
+
+pub fn Plant.revoke(edit self, by: Name, helper: Name) {
+  claim succeeds == (by == @owner and (old @pruners).has(helper))
+  claim if succeeds { not @pruners.has(helper) } else { identical(self, old self) }
+  claim every other: Name {
+    other == helper or @pruners.has(other) == (old @pruners).has(other)
+  }
+
+  @check_owner(by)
+  if not @pruners.has(helper) { fail Refusal.not_a_pruner }
+  @pruners.swap_remove(helper)
+}
+
+pub fn Plant.check_owner(self, by: Name) {
+  if by != @owner { fail Refusal.not_yours }
 }

@@ -1,7 +1,7 @@
 // Reads a signed-in gardener's line.
 import unicode
 import ./names { Name }
-import ./plants { PlantId }
+import ./plants { PlantId, ShootId }
 import ./refusal { Refusal }
 import ./shaft { Level, Spot }
 import ./species { Species }
@@ -11,6 +11,9 @@ table Verb | form: Str                   | purpose: Str {
   plant    | "plant fern|vine|tree SPOT" | "sow a seed on a ledge or the floor"
   plants   | "plants [NAME]"             | "list your plants, or someone else's"
   show     | "show PLANT"                | "a plant's shoots, and how they branch"
+  prune    | "prune PLANT SHOOT"         | "cut off a shoot, and all that grows from it"
+  allow    | "allow NAME PLANT"          | "let another gardener prune a plant of yours"
+  revoke   | "revoke NAME PLANT"         | "take that back"
   uproot   | "uproot PLANT"              | "pull up a plant of yours"
   help     | "help"                      | "this list"
   quit     | "quit"                      | "leave"
@@ -20,7 +23,12 @@ table Verb | form: Str                   | purpose: Str {
 pub type Query = map(Level?) | plants(Name?) | show(PlantId) | help
 
 // A request that changes it.
-pub type Command = plant(Species, Spot) | uproot(PlantId)
+pub type Command =
+  | plant(Species, Spot)
+  | prune(PlantId, ShootId)
+  | allow(Name, PlantId)
+  | revoke(Name, PlantId)
+  | uproot(PlantId)
 
 pub type Request = query(Query) | command(Command) | quit | blank
 
@@ -41,6 +49,9 @@ fn parse_arguments(verb: Verb, arguments: [Str]) -> Request? {
     (:plants, []) => :query(:plants(none))
     (:plants, [name]) => :query(:plants(try names.parse(name)))
     (:show, [plant]) => :query(:show(try parse_plant(plant)))
+    (:prune, [plant, shoot]) => :command(:prune(try parse_plant(plant), try parse_number(shoot)))
+    (:allow, [name, plant]) => :command(:allow(try names.parse(name), try parse_plant(plant)))
+    (:revoke, [name, plant]) => :command(:revoke(try names.parse(name), try parse_plant(plant)))
     (:uproot, [plant]) => :command(:uproot(try parse_plant(plant)))
     (:help, _) => :query(:help)
     (:quit, []) => :quit

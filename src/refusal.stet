@@ -17,6 +17,12 @@ pub type Refusal =
   | spot_taken(Text)  // It holds this plant.
   | too_many_plants(Int)
   | not_yours
+  | no_permission(Text)  // This is the plant's owner.
+  | no_such_shoot
+  | cuts_base
+  | is_owner
+  | not_a_pruner
+  | too_many_pruners(Int)
   | down
   | unsure  // The disk failed at a bad moment.
 
@@ -36,6 +42,12 @@ pub fn Refusal.message(self) -> Text {
     :spot_taken(title) => "{title} is already growing there."
     :too_many_plants(most) => "you can tend only {most} plants. Uproot one first."
     :not_yours => "only that plant's owner can do that."
+    :no_permission(owner) => "you need {owner}'s permission to prune that plant."
+    :no_such_shoot => "that plant has no shoot with that number."
+    :cuts_base => "shoot 1 is the whole plant. Its owner can uproot it."
+    :is_owner => "you need no permission to prune your own plant."
+    :not_a_pruner => "that gardener isn't allowed to prune it anyway."
+    :too_many_pruners(most) => "only {most} gardeners can be allowed to prune one plant."
     :down => "the garden can't do that just now. Nothing has changed."
     :unsure => "the garden can't tell whether that was saved. Look before you try again."
   }

@@ -27,15 +27,17 @@ pub fn plant_in_full(id: PlantId, plant: Plant) -> Text {
   var rows: List<List<Text>> = [["shoot", "place", "recent light"]]
   add_branch(edit rows, plant, plants.base, "", "")
   kind = plant.species
-  """
-    {plant.title(id)} has {plant.shoots.size} of {kind.max_shoots} shoots, and {plant.energy} energy. A shoot costs {kind.cost}.
-    {unicode.format_table(rows, [])}
-    """
+  var text = "{plant.title(id)} has {plant.shoots.size} of {kind.max_shoots} shoots, "
+  text.add("and {plant.energy} energy. A shoot costs {kind.cost}.\n")
+  if not plant.pruners.is_empty() {
+    text.add("Allowed to prune it: {plant.pruners.keys().sorted().join(", ")}.\n")
+  }
+
+  text + unicode.format_table(rows, [])
 }
 
 // Adds a row for a shoot, beginning with `lead`, and then the rows for all that grows from it.
 fn add_branch(edit rows: List<List<Text>>, plant: Plant, id: ShootId, lead: Str, indent: Str) {
-  // allow(may-not-terminate): a shoot's children are newer than it, and a plant has few shoots.
   shoot = plant.shoots[id]
   light = if shoot.recent_light == 0 { "-" } else { "{shoot.recent_light}" }
   rows.push(["{lead}{id}", shoot.cell.label(), light])
@@ -43,6 +45,8 @@ fn add_branch(edit rows: List<List<Text>>, plant: Plant, id: ShootId, lead: Str,
   children = plant.shoots.keys().filter(other => plant.shoots[other].parent == id)
   for i, child in children {
     rail = if i == children.size - 1 { "  " } else { "| " }
+
+    // allow(may-not-terminate): a shoot's children are newer than it, and a plant has few shoots.
     add_branch(edit rows, plant, child, "{indent}+-", indent + rail)
   }
 }

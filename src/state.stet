@@ -112,9 +112,12 @@ pub fn State.uproot(edit self, by: Name, id: PlantId) {
   claim succeeds == ((old @plants).row(id) is some(plant) and plant.owner == by)
   claim @plants.differs_only_at(old @plants, id)
 
-  if @plant(id).owner != by { fail Refusal.not_yours }
+  @plant(id).check_owner(by)
   @plants.remove(id)
 }
+
+// Saves a plant that one of its own methods has changed.
+pub fn State.save_plant(edit self, id: PlantId, take plant: Plant) { @plants.put(id, plant) }
 
 // ## Time
 

@@ -35,6 +35,7 @@ const greeting = """
 pub fn handle_connection(edit connection: listener.Connection) {
   reply(edit connection, greeting)
   name = admit(edit connection) else return
+  connection.idle_timeout = 4h  // Gardeners spend most of their time waiting for things to grow.
   reply(edit connection, "Welcome, {name}. Type help to see what you can do.")
   loop {
     line = read_line(edit connection)
