@@ -3,7 +3,7 @@
 ## Open questions
 - The spec doesn't say whether plants die. If none did, gardeners who left would hold the lit ledges for ever. So a plant that has caught no light for a whole garden year withers. That is the one way to lose a plant without its owner's say.
 - "Requires the owner's permission" is read as: the owner may prune, and so may each gardener whom the owner has allowed to prune that plant, until the owner takes it back. Only the owner may uproot.
-- The spec doesn't say what a stake does. Here it leads a plant toward a place, ahead of the light, and gives a vine something to climb.
+- The spec doesn't say what a stake does. Here a staked plant grows toward and around the top of its stake, in place of its best light, until it's unstaked. A stake also gives a vine something to climb.
 
 ## Rules that always hold
 1. Each unit of sunlight is absorbed at most once, by the first leaf or rock it meets.

@@ -19,6 +19,15 @@ pub fn run(edit garden: State, gardener: Name, command: Command) -> Text {
       id = garden.sow(gardener, species, spot)
       "You plant {species.name} {Int(id)} at {garden.plant(id).root.label()}."
     }
+    :stake(id, top) => {
+      var plant = garden.plant(id)
+      plant.set_stake(gardener, top)
+      garden.save_plant(id, plant)
+      match top {
+        some(cell) => "Now {plant.title(id)} will grow toward its stake, at {cell.label()}."
+        none => "Now {plant.title(id)} will follow the light."
+      }
+    }
     :prune(id, branch) => {
       var plant = garden.plant(id)
       fallen = plant.prune(gardener, branch)

@@ -89,3 +89,16 @@ test "permission is for one gardener and one plant, covers only pruning, and can
   expect play(edit garden, "bo", "prune 1 5") fails :no_permission("ann")
   expect play(edit garden, "ann", "revoke bo 1") fails :not_a_pruner
 }
+
+test "only its owner stakes a plant, and only to a place that it could grow in" {
+  var garden = garden_with_fern()
+  _ = play(edit garden, "ann", "allow bo 1")
+  expect play(edit garden, "bo", each("stake 1 j8:1", "unstake 1")) fails :not_yours
+  expect play(edit garden, "ann", "stake 1 j5:1") fails :in_rock
+  expect play(edit garden, "ann", each("stake 1 j7:3", "stake 1 m7:0")) fails :out_of_reach
+  expect play(edit garden, "ann", "stake 1 j9:2")
+    == "Now ann's fern 1 will grow toward its stake, at j9:2."
+  expect play(edit garden, "bo", "show 1").lines()[1] == "It's staked to j9:2."
+  expect play(edit garden, "ann", "unstake 1") == "Now ann's fern 1 will follow the light."
+  expect play(edit garden, "ann", "help plants").contains("fern  3")
+}

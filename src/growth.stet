@@ -18,7 +18,7 @@ pub fn grow(edit garden: List<Plant>) {
   for position in 0..garden.size {
     plant = garden[position]
     if not plant.can_sprout() { continue }
-    aim = best_light(plant) else continue
+    aim = (stake_top(plant) else best_light(plant)) else continue
     bud = nearest_bud(plant, aim, garden, leaves) else continue
     shoot = garden[position].sprout(bud.parent, bud.cell)
     leaves[bud.cell] = Leaf { plant: position, shoot }
@@ -29,6 +29,11 @@ spec fn has_paid_for_growth(before: Plant, after: Plant) -> Bool {
   (after.shoots.size == before.shoots.size and after.energy == before.energy)
     or (after.shoots.size == before.shoots.size + 1
       and after.energy == before.energy - before.species.cost)
+}
+
+fn stake_top(plant: Plant) -> Aim? {
+  top = try plant.stake
+  Aim { x: 100 * top.x, y: 100 * top.y, level: 100 * top.level }
 }
 
 // Returns the point two levels up the beam from the leaf that has lately caught the most, or none
@@ -62,7 +67,7 @@ fn nearest_bud(plant: Plant, aim: Aim, garden: [Plant], leaves: Canopy) -> Bud? 
       }
 
       if cell.is_rock() or leaves.has(cell) or not plant.can_reach(cell) { continue }
-      if plant.species is :vine and not has_support(cell, garden, leaves) { continue }
+      if plant.species is :vine and not has_support(plant, cell, garden, leaves) { continue }
       best = Bud { parent, cell }
     }
   }
@@ -70,9 +75,11 @@ fn nearest_bud(plant: Plant, aim: Aim, garden: [Plant], leaves: Canopy) -> Bud? 
   best
 }
 
-// A vine has to touch rock or a tree.
-fn has_support(cell: Cell, garden: [Plant], leaves: Canopy) -> Bool {
+// A vine has to touch rock, a tree or its own stake.
+fn has_support(vine: Plant, cell: Cell, garden: [Plant], leaves: Canopy) -> Bool {
   cell.neighbors().any(near => {
-    near.is_rock() or (leaves.get(near) is some(leaf) and garden[leaf.plant].species is :tree)
+    near.is_rock()
+      or (leaves.get(near) is some(leaf) and garden[leaf.plant].species is :tree)
+      or (vine.stake is some(top) and near.spot() == top.spot() and near.level <= top.level)
   })
 }

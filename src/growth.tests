@@ -75,3 +75,18 @@ test "a vine hugs the rock, unless it has a tree to climb" {
   expect cells(pair[1]).any(cell => cell.level == 8)
   expect cells(pair[0]).all(cell => not cells(pair[1]).has(cell))
 }
+
+test "a stake leads a plant away from its light, and lets a vine leave the rock" {
+  var garden: List<Plant> = [seedling(each(Species.tree, :vine), 1)]
+  top = Cell { x: 12, y: 12, level: 7 }
+  garden[0].set_stake("ann", top)
+  flourish(edit garden, 10)
+  expect cells(garden[0]).has(top)
+}
+
+test "in the dark, a stake gets only the three shoots that the seed pays for" {
+  var garden: List<Plant> = [seedling(each(Species.all), 0)]
+  garden[0].set_stake("ann", Cell { x: 12, y: 11, level: 2 })
+  for _ in 0..9 { grow(edit garden) }
+  expect garden[0].shoots.size == 4 and garden[0].energy == 0
+}

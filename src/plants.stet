@@ -29,6 +29,7 @@ pub type Plant {
   pub readonly gathered: Size = 0,  // All the light that it has ever caught.
   pub readonly last_shoot: ShootId = base,
   pub readonly pruners: Set<Name> = Set(),  // Who the owner has allowed to prune it.
+  pub readonly stake: Cell? = none,         // The top of a pole that stands on the ledge below.
 }
   // Every shoot that it has ever grown was paid for, by its seed or by light that it caught.
   claim @energy + (@last_shoot - base) * @species.cost <= @species.seed_energy() + @gathered
@@ -107,6 +108,19 @@ pub fn Plant.sprout(edit self, parent: ShootId, cell: Cell) -> ShootId {
   @last_shoot += 1
   @shoots[@last_shoot] = Shoot { parent, cell }
   @last_shoot
+}
+
+// Moves its stake, or with none, takes it out.
+pub fn Plant.set_stake(edit self, by: Name, top: Cell?) {
+  claim identical(self, Plant { ..old self, stake: @stake })
+
+  @check_owner(by)
+  if top is some(cell) {
+    if cell.is_rock() { fail Refusal.in_rock }
+    if not @can_reach(cell) { fail Refusal.out_of_reach }
+  }
+
+  @stake = top
 }
 
 // ## Pruning

@@ -3,7 +3,7 @@ import unicode
 import ./names { Name }
 import ./plants { PlantId, ShootId }
 import ./refusal { Refusal }
-import ./shaft { Level, Spot }
+import ./shaft { Cell, Level, Spot }
 import ./species { Species }
 
 table Verb | form: Str                   | purpose: Str {
@@ -11,20 +11,23 @@ table Verb | form: Str                   | purpose: Str {
   plant    | "plant fern|vine|tree SPOT" | "sow a seed on a ledge or the floor"
   plants   | "plants [NAME]"             | "list your plants, or someone else's"
   show     | "show PLANT"                | "a plant's shoots, and how they branch"
+  stake    | "stake PLANT SPOT:LEVEL"    | "train a plant to that place, in place of its best light"
+  unstake  | "unstake PLANT"             | "let it follow the light again"
   prune    | "prune PLANT SHOOT"         | "cut off a shoot, and all that grows from it"
   allow    | "allow NAME PLANT"          | "let another gardener prune a plant of yours"
   revoke   | "revoke NAME PLANT"         | "take that back"
   uproot   | "uproot PLANT"              | "pull up a plant of yours"
-  help     | "help"                      | "this list"
+  help     | "help [plants]"             | "this list, or how plants grow"
   quit     | "quit"                      | "leave"
 }
 
 // A request that only looks at the garden.
-pub type Query = map(Level?) | plants(Name?) | show(PlantId) | help
+pub type Query = map(Level?) | plants(Name?) | show(PlantId) | help | help_with_plants
 
 // A request that changes it.
 pub type Command =
   | plant(Species, Spot)
+  | stake(PlantId, Cell?)
   | prune(PlantId, ShootId)
   | allow(Name, PlantId)
   | revoke(Name, PlantId)
@@ -49,10 +52,13 @@ fn parse_arguments(verb: Verb, arguments: [Str]) -> Request? {
     (:plants, []) => :query(:plants(none))
     (:plants, [name]) => :query(:plants(try names.parse(name)))
     (:show, [plant]) => :query(:show(try parse_plant(plant)))
+    (:stake, [plant, top]) => :command(:stake(try parse_plant(plant), try shaft.parse_cell(top)))
+    (:unstake, [plant]) => :command(:stake(try parse_plant(plant), none))
     (:prune, [plant, shoot]) => :command(:prune(try parse_plant(plant), try parse_number(shoot)))
     (:allow, [name, plant]) => :command(:allow(try names.parse(name), try parse_plant(plant)))
     (:revoke, [name, plant]) => :command(:revoke(try names.parse(name), try parse_plant(plant)))
     (:uproot, [plant]) => :command(:uproot(try parse_plant(plant)))
+    (:help, ["plants"]) => :query(:help_with_plants)
     (:help, _) => :query(:help)
     (:quit, []) => :quit
     else => none

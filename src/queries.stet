@@ -3,6 +3,7 @@ import ./names { Name }
 import ./pictures
 import ./protocol { Query }
 import ./reports
+import ./shaft
 import ./state { State }
 
 // Returns the reply.
@@ -17,13 +18,24 @@ pub fn answer(garden: State, gardener: Name, query: Query) -> Text {
     }
     :show(id) => reports.plant_in_full(id, garden.plant(id))
     :help => help()
+    :help_with_plants => help_with_plants()
   }
 }
 
 fn help() -> Text {
   """
-    A SPOT is a column and a row of the map, such as h8. A PLANT is its number.
-    {protocol.list_commands().trim_end()}
-    {reports.kinds_of_plant()}
+    A SPOT is a place on the map, such as h8, and h8:3 is level 3 there. A PLANT is its number.
+    {protocol.list_commands()}
+    """
+}
+
+fn help_with_plants() -> Text {
+  """
+    A plant is made of shoots, each with one leaf. A leaf in full sun earns about 4 energy an hour.
+    Each hour that it can afford to, it grows a shoot near the leaf with the most recent light,
+    or toward its stake if it has one. Once it's full size, prune dark shoots to make room.
+    A vine has to touch rock, a tree or its stake. Nothing grows above level {shaft.top_growing_level}.
+    {reports.kinds_of_plant().trim_end()}
+    Spread, rise and droop are how far it can get from its root: sideways, up and down.
     """
 }

@@ -17,6 +17,8 @@ pub type Refusal =
   | spot_taken(Text)  // It holds this plant.
   | too_many_plants(Int)
   | not_yours
+  | in_rock
+  | out_of_reach
   | no_permission(Text)  // This is the plant's owner.
   | no_such_shoot
   | cuts_base
@@ -42,6 +44,8 @@ pub fn Refusal.message(self) -> Text {
     :spot_taken(title) => "{title} is already growing there."
     :too_many_plants(most) => "you can tend only {most} plants. Uproot one first."
     :not_yours => "only that plant's owner can do that."
+    :in_rock => "that place is inside the rock."
+    :out_of_reach => "that plant can't reach so far. See: help plants"
     :no_permission(owner) => "you need {owner}'s permission to prune that plant."
     :no_such_shoot => "that plant has no shoot with that number."
     :cuts_base => "shoot 1 is the whole plant. Its owner can uproot it."

@@ -90,4 +90,9 @@ pub fn parse_spot(word: Str) -> Spot? {
   Spot { x, y: try Across.of(row - 1) }
 }
 
+pub fn parse_cell(word: Str) -> Cell? {
+  (spot, level) = word.cut(':')
+  (try parse_spot(spot)).at(try parse_level(try level))
+}
+
 pub fn parse_level(word: Str) -> Level? { Level.of(try word.parse_digits(10)) }

@@ -1,4 +1,7 @@
-test "a spot's label reads back" (spot: Spot) { expect parse_spot(spot.label()) == spot }
+test "a place's label reads back" (spot: Spot, level: Level) {
+  expect parse_spot(spot.label()) == spot
+  expect parse_cell(spot.at(level).label()) == spot.at(level)
+}
 
 expect parse_spot("h8") == Spot { x: 7, y: 7 }
 
