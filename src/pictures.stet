@@ -68,7 +68,7 @@ fn ledge_mark(ground: Cell) -> Text {
   if ground.level == 0 { "." } else { "{ground.level}" }
 }
 
-fn grid(draw: fn(Spot) -> Text) -> Text {
+pub fn grid(draw: fn(Spot) -> Text) -> Text {
   var picture = column_letters()
   for y in 0..width {
     picture.add(numbered_row(y + 1, List.filled_by(width, x => draw(Spot { x, y }))))

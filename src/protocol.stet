@@ -1,5 +1,6 @@
 // Reads a signed-in gardener's line.
 import unicode
+import ./calendar { Season }
 import ./names { Name }
 import ./plants { PlantId, ShootId }
 import ./refusal { Refusal }
@@ -8,6 +9,7 @@ import ./species { Species }
 
 table Verb | form: Str                   | purpose: Str {
   map      | "map [LEVEL]"               | "the garden from above, or one level of it"
+  almanac  | "almanac [SEASON|SPOT]"     | "where the beam goes this week, or a season's or a spot's light"
   plant    | "plant fern|vine|tree SPOT" | "sow a seed on a ledge or the floor"
   plants   | "plants [NAME]"             | "list your plants, or someone else's"
   show     | "show PLANT"                | "a plant's shoots, and how they branch"
@@ -22,7 +24,15 @@ table Verb | form: Str                   | purpose: Str {
 }
 
 // A request that only looks at the garden.
-pub type Query = map(Level?) | plants(Name?) | show(PlantId) | help | help_with_plants
+pub type Query =
+  | map(Level?)
+  | almanac(Forecast)
+  | plants(Name?)
+  | show(PlantId)
+  | help
+  | help_with_plants
+
+pub type Forecast = week | season(Season) | spot(Spot) | cell(Cell)
 
 // A request that changes it.
 pub type Command =
@@ -46,6 +56,8 @@ fn parse_arguments(verb: Verb, arguments: [Str]) -> Request? {
   match (verb, arguments) {
     (:map, []) => :query(:map(none))
     (:map, [level]) => :query(:map(try shaft.parse_level(level)))
+    (:almanac, []) => :query(:almanac(:week))
+    (:almanac, [subject]) => :query(:almanac(try parse_forecast(subject)))
     (:plant, [kind, spot]) => {
       :command(:plant(try Species.from_name(kind), try shaft.parse_spot(spot)))
     }
@@ -63,6 +75,12 @@ fn parse_arguments(verb: Verb, arguments: [Str]) -> Request? {
     (:quit, []) => :quit
     else => none
   }
+}
+
+fn parse_forecast(word: Str) -> Forecast? {
+  if Season.from_name(word) is some(season) { return :season(season) }
+  if shaft.parse_spot(word) is some(spot) { return :spot(spot) }
+  :cell(try shaft.parse_cell(word))
 }
 
 fn parse_number(word: Str) -> Size? { Size.of(try word.parse_digits(10)) }

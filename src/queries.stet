@@ -1,7 +1,9 @@
 // The requests that only look at the garden.
+import ./almanac
 import ./names { Name }
 import ./pictures
 import ./protocol { Query }
+import ./refusal { Refusal }
 import ./reports
 import ./shaft
 import ./state { State }
@@ -11,6 +13,10 @@ pub fn answer(garden: State, gardener: Name, query: Query) -> Text {
   match query {
     :map(none) => pictures.from_above(garden, gardener)
     :map(some(level)) => pictures.slice(garden, gardener, level)
+    :almanac(:week) => almanac.week(garden.hour)
+    :almanac(:season(season)) => almanac.season_map(garden, season)
+    :almanac(:spot(spot)) => almanac.year_in(garden, spot.ground() else fail Refusal.in_rock)
+    :almanac(:cell(cell)) => almanac.year_in(garden, cell)
     :plants(named) => {
       owner = named else gardener
       garden.check_gardener(owner)
