@@ -4,12 +4,14 @@ import ./calendar { Season }
 import ./names { Name }
 import ./plants { PlantId, ShootId }
 import ./refusal { Refusal }
+import ./shade { Days }
 import ./shaft { Cell, Level, Spot }
 import ./species { Species }
 
 table Verb | form: Str                   | purpose: Str {
   map      | "map [LEVEL]"               | "the garden from above, or one level of it"
   almanac  | "almanac [SEASON|SPOT]"     | "where the beam goes this week, or a season's or a spot's light"
+  shade    | "shade [DAYS]"              | "whose leaves will shade yours, for up to 28 days"
   plant    | "plant fern|vine|tree SPOT" | "sow a seed on a ledge or the floor"
   plants   | "plants [NAME]"             | "list your plants, or someone else's"
   show     | "show PLANT"                | "a plant's shoots, and how they branch"
@@ -27,6 +29,7 @@ table Verb | form: Str                   | purpose: Str {
 pub type Query =
   | map(Level?)
   | almanac(Forecast)
+  | shade(Days)
   | plants(Name?)
   | show(PlantId)
   | help
@@ -58,6 +61,8 @@ fn parse_arguments(verb: Verb, arguments: [Str]) -> Request? {
     (:map, [level]) => :query(:map(try shaft.parse_level(level)))
     (:almanac, []) => :query(:almanac(:week))
     (:almanac, [subject]) => :query(:almanac(try parse_forecast(subject)))
+    (:shade, []) => :query(:shade(calendar.days_per_season))
+    (:shade, [days]) => :query(:shade(try Days.of(try parse_number(days))))
     (:plant, [kind, spot]) => {
       :command(:plant(try Species.from_name(kind), try shaft.parse_spot(spot)))
     }

@@ -5,6 +5,7 @@ import ./pictures
 import ./protocol { Query }
 import ./refusal { Refusal }
 import ./reports
+import ./shade
 import ./shaft
 import ./state { State }
 
@@ -17,6 +18,7 @@ pub fn answer(garden: State, gardener: Name, query: Query) -> Text {
     :almanac(:season(season)) => almanac.season_map(garden, season)
     :almanac(:spot(spot)) => almanac.year_in(garden, spot.ground() else fail Refusal.in_rock)
     :almanac(:cell(cell)) => almanac.year_in(garden, cell)
+    :shade(days) => shade.report(garden, gardener, days)
     :plants(named) => {
       owner = named else gardener
       garden.check_gardener(owner)
