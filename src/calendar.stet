@@ -3,6 +3,7 @@
 pub const hours_per_day = 9
 pub const days_per_season = 7
 pub const days_per_year = 4 * days_per_season
+pub const hours_per_season = hours_per_day * days_per_season
 pub const hours_per_year = hours_per_day * days_per_year
 
 const first_clock_hour = 8

@@ -32,20 +32,28 @@ pub fn run(edit garden: State, gardener: Name, command: Command) -> Text {
       var plant = garden.plant(id)
       fallen = plant.prune(gardener, branch)
       garden.save_plant(id, plant)
-      "You cut {fallen.with_noun("shoot", "shoots")} from {plant.title(id)}."
+      cut = "cut {fallen.with_noun("shoot", "shoots")} from {plant.title(id)}."
+      if plant.owner != gardener { garden.tell(plant.owner, "{gardener} {cut}") }
+      "You {cut}"
     }
     :allow(helper, id) => {
       garden.check_gardener(helper)
       var plant = garden.plant(id)
       plant.allow(gardener, helper)
       garden.save_plant(id, plant)
+      garden.tell(helper, "Now you may prune {plant.title(id)}.")
       "Now {helper} may prune {plant.title(id)}."
     }
     :revoke(helper, id) => {
       var plant = garden.plant(id)
       plant.revoke(gardener, helper)
       garden.save_plant(id, plant)
+      garden.tell(helper, "Now you may not prune {plant.title(id)}.")
       "Now {helper} may not prune {plant.title(id)}."
+    }
+    :say(speech) => {
+      garden.announce(speech, gardener)
+      "You say: {speech}"
     }
     :uproot(id) => {
       species = garden.plant(id).species

@@ -2,6 +2,7 @@
 import tasks
 import server/scenarios {
   checkpoint, count_writes_containing, power_loss, send_sigterm, start, wait, write_bytes,
+  write_bytes_until,
 }
 
 with scenarios
@@ -10,10 +11,14 @@ fn with_server(scene: fn()) {
   scenarios.run(main, settings: ["--listen", "127.0.0.1:8090", "--hour", "1m"], scene)
 }
 
-// Sends a line on the named connection, which stays open, and returns what comes back.
+// Sends a line on the named connection, which stays open, and returns the reply without any news.
 fn send(connection: Str, line: Str) -> Text {
-  write_bytes(connection, "{line}\n", 2s).bytes().utf8_lossy().trim_end()
+  received = write_bytes_until(connection, "{line}\n", 2s, it => it.bytes().ends_with("\n\n"))
+  received.bytes().utf8_lossy().lines().filter(it => not it.starts_with("* ")).join("\n").trim_end()
 }
+
+// Returns the news that has come without being asked for.
+fn hear(connection: Str) -> Text { write_bytes(connection, "", 1s).bytes().utf8_lossy() }
 
 fn connect(connection: Str) {
   expect send(connection, "").starts_with("The Sinkhole Garden")
@@ -164,5 +169,36 @@ test "whatever fails, a pruning happens whole or not at all, and the reply is tr
     expect left == 0 or left == 5
     if reply.starts_with("You cut") { expect left == 0 }
     if reply.ends_with("Nothing has changed.") { expect left == 5 }
+  })
+}
+
+test "gardeners hear each other, and those concerned hear of a permission and a pruning" {
+  with_server(() => {
+    grow_fern()
+    for name in ["bo", "cy"] { join(name) }
+    expect send("bo", "say May I, Ann?") == "You say: May I, Ann?"
+    expect hear("ann") == "* bo says: May I, Ann?\n" and hear("bo") == ""
+
+    _ = send("ann", "allow bo 1")
+    expect hear("bo") == "* Now you may prune ann's fern 1.\n"
+    _ = send("ann", "quit")
+    _ = send("bo", "prune 1 4")
+    expect hear("cy") == "* bo says: May I, Ann?\n"
+
+    log_in("back", "ann")
+    expect send("back", "news") == """
+      8:00 on spring 2, year 1: bo says: May I, Ann?
+      8:00 on spring 2, year 1: bo cut 1 shoot from ann's fern 1.
+      """
+  })
+}
+
+test "news doesn't lose a line that's half typed" {
+  with_server(() => {
+    for name in ["ann", "bo"] { join(name) }
+    _ = write_bytes("ann", "plant fe", 1s)
+    _ = send("bo", "say hello")
+    expect hear("ann") == "* bo says: hello\n"
+    expect send("ann", "rn j7") == "You plant fern 1 at j7:0."
   })
 }

@@ -21,6 +21,8 @@ table Verb | form: Str                   | purpose: Str {
   allow    | "allow NAME PLANT"          | "let another gardener prune a plant of yours"
   revoke   | "revoke NAME PLANT"         | "take that back"
   uproot   | "uproot PLANT"              | "pull up a plant of yours"
+  say      | "say WORDS"                 | "talk to everyone"
+  news     | "news"                      | "what's been said, and what has happened to your plants"
   help     | "help [plants]"             | "this list, or how plants grow"
   quit     | "quit"                      | "leave"
 }
@@ -32,6 +34,7 @@ pub type Query =
   | shade(Days)
   | plants(Name?)
   | show(PlantId)
+  | news
   | help
   | help_with_plants
 
@@ -45,6 +48,7 @@ pub type Command =
   | allow(Name, PlantId)
   | revoke(Name, PlantId)
   | uproot(PlantId)
+  | say(Text)
 
 pub type Request = query(Query) | command(Command) | quit | blank
 
@@ -52,6 +56,7 @@ pub fn parse(line: Str) -> Request {
   lowered = line.lower_ascii()
   words = lowered.words().list()
   verb = Verb.from_name(words.first() else return :blank) else fail Refusal.unknown_command
+  if verb is :say and words.size > 1 { return :command(:say(parse_speech(line))) }
   parse_arguments(verb, words[1..]) else fail Refusal.usage(verb.form)
 }
 
@@ -75,11 +80,19 @@ fn parse_arguments(verb: Verb, arguments: [Str]) -> Request? {
     (:allow, [name, plant]) => :command(:allow(try names.parse(name), try parse_plant(plant)))
     (:revoke, [name, plant]) => :command(:revoke(try names.parse(name), try parse_plant(plant)))
     (:uproot, [plant]) => :command(:uproot(try parse_plant(plant)))
+    (:news, []) => :query(:news)
     (:help, ["plants"]) => :query(:help_with_plants)
     (:help, _) => :query(:help)
     (:quit, []) => :quit
     else => none
   }
+}
+
+// With a control character, speech could pass for the garden's own words, or work on a terminal.
+fn parse_speech(line: Str) -> Text {
+  speech = line.words().list()[1..].join(" ")
+  if speech.char_list().any(c => c.is_unsafe_to_print()) { fail Refusal.unprintable }
+  speech
 }
 
 fn parse_forecast(word: Str) -> Forecast? {

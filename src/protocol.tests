@@ -7,3 +7,9 @@ test "a command with the wrong words is answered with its form" {
   expect parse(each("map 24", "map -1", "map x", "map 1 2")) fails :usage("map [LEVEL]")
   expect parse("mop") fails :unknown_command
 }
+
+test "speech keeps its case, and can't hold a control character" {
+  expect parse("SAY Mind my\rfern,  Bo") == :command(:say("Mind my fern, Bo"))
+  expect parse(each("say \u{1b}[2J", "say a\u{8}b", "say \u{202e}ab")) fails :unprintable
+  expect parse("say ") fails :usage("say WORDS")
+}

@@ -11,6 +11,7 @@ pub type Refusal =
   | wrong_password
   | too_many_gardeners
   | too_fast
+  | unprintable
   | no_such_gardener
   | no_such_plant
   | no_ledge
@@ -38,6 +39,7 @@ pub fn Refusal.message(self) -> Text {
     :wrong_password => "that name and password don't match."
     :too_many_gardeners => "the garden has no room for another gardener."
     :too_fast => "that's too many too quickly. Try again in a while."
+    :unprintable => "that has a character which can't be shown to others."
     :no_such_gardener => "there's no gardener of that name."
     :no_such_plant => "there's no plant with that number."
     :no_ledge => "that spot is inside the wall."

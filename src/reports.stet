@@ -1,5 +1,6 @@
 // Describes plants in words and tables.
 import unicode
+import ./calendar
 import ./names { Name }
 import ./plants { Plant, PlantId, ShootId }
 import ./species { Species }
@@ -50,6 +51,12 @@ fn add_branch(edit rows: List<List<Text>>, plant: Plant, id: ShootId, lead: Str,
     // allow(may-not-terminate): a shoot's children are newer than it, and a plant has few shoots.
     add_branch(edit rows, plant, child, "{indent}+-", indent + rail)
   }
+}
+
+pub fn recent_news(garden: State, gardener: Name) -> Text {
+  notices = garden.news.since(0, gardener)
+  if notices.is_empty() { return "There's no news." }
+  notices.map(notice => "{calendar.describe(notice.hour)}: {notice.line()}").join("\n")
 }
 
 pub fn kinds_of_plant() -> Text {

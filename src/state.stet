@@ -7,6 +7,7 @@ import ./calendar { Hour }
 import ./daylight
 import ./growth
 import ./names { Name }
+import ./news { News, Notice }
 import ./plants { Plant, PlantId }
 import ./refusal { Refusal }
 import ./shaft { Cell, Spot }
@@ -34,6 +35,7 @@ pub type State {
   pub readonly gardeners: store.Table<Name, Gardener> = store.Table(),
   pub readonly plants: store.Table<PlantId, Plant, store.InMemory, PlantIndexes> = store.Table(),
   plants_sown: Size = 0,
+  pub readonly news: News = News(),
 }
 
 pub State is store.Tables
@@ -79,6 +81,16 @@ pub fn State.add_gardener(edit self, name: Name, password_hash: Str) {
 
 pub fn State.check_gardener(self, name: Name) {
   if not @gardeners.has(name) { fail Refusal.no_such_gardener }
+}
+
+// ## News
+
+pub fn State.tell(edit self, gardener: Name, text: Str) {
+  @news.tell(gardener, Notice { hour: @hour, text })
+}
+
+pub fn State.announce(edit self, text: Str, speaker: Name? = none) {
+  @news.announce(Notice { hour: @hour, speaker, text })
 }
 
 // ## Plants
@@ -129,6 +141,8 @@ pub fn State.pass_hour(edit self) {
   if calendar.hour_of_day(@hour) == 0 {
     for edit plant in living { plant.sleep() }
   }
+
+  if @hour % calendar.hours_per_season == 0 { @announce("It's {calendar.season(@hour).name} now.") }
 
   // In most hours most plants are in the dark, and needn't be written again.
   for position, id in @plants.all().keys() {

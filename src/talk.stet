@@ -1,5 +1,5 @@
 // Handles one connection. Each reply ends with an empty line, and is sent only once what it reports
-// is on disk.
+// is on disk. News may come between replies, in lines that begin with "* ".
 import net
 import tasks
 import server/account
@@ -7,6 +7,7 @@ import server/listener
 import ./commands
 import ./gate
 import ./names { Name }
+import ./news { Notice, NoticeNumber }
 import ./protocol
 import ./queries
 import ./refusal { Refusal }
@@ -36,13 +37,44 @@ pub fn handle_connection(edit connection: listener.Connection) {
   reply(edit connection, greeting)
   name = admit(edit connection) else return
   connection.idle_timeout = 4h  // Gardeners spend most of their time waiting for things to grow.
-  reply(edit connection, "Welcome, {name}. Type help to see what you can do.")
+  var seen = database.state().news.latest
+  reply(
+    edit connection,
+    "Welcome, {name}. Type help for the commands, or news for what you missed.",
+  )
   loop {
-    line = read_line(edit connection)
+    seen = send_news(edit connection, name, seen)
+    line = read_line_or_news(edit connection, seen) else continue
     response = respond(name, line) catch e { apology(e) }
     text = response else return reply(edit connection, "Goodbye.")
     if not text.is_empty() { reply(edit connection, text) }
   }
+}
+
+// Sends the news since `seen`, and returns how far it got. A client that falls behind skips ahead.
+fn send_news(edit connection: listener.Connection, name: Name, seen: NoticeNumber) -> NoticeNumber {
+  (notices, latest) = unseen_news(name, seen)
+  for notice in notices {
+    if notice.speaker != name { connection.send("* {notice.line()}\n") }
+  }
+
+  latest
+}
+
+fn unseen_news(name: Name, seen: NoticeNumber) -> (List<Notice>, NoticeNumber) {
+  garden = database.state()
+  (garden.news.since(seen, name), garden.news.latest)
+}
+
+// Returns none if there may be news before a line has arrived.
+fn read_line_or_news(edit connection: listener.Connection, seen: NoticeNumber) -> Text? {
+  watch = database.watch(garden => garden.news.latest != seen) catch trouble {
+    Log.line("can't watch for news: {trouble}")
+    fail listener.EndReason.aborted
+  }
+
+  connection.mark_idle()
+  connection.read_line_or(max_line_size, watch.key, () => watch.is_due())?.utf8_lossy()
 }
 
 // Returns none if the gardener is leaving.
