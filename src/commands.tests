@@ -102,3 +102,20 @@ test "only its owner stakes a plant, and only to a place that it could grow in" 
   expect play(edit garden, "ann", "unstake 1") == "Now ann's fern 1 will follow the light."
   expect play(edit garden, "ann", "help plants").contains("fern  3")
 }
+
+test "a plant withers after a whole year in the dark, but not if it's lit for part of each" {
+  var garden = new_garden()
+  for spot in ["g1", "j17"] { _ = play(edit garden, "ann", "plant fern {spot}") }
+  pass_hours(edit garden, 29 * 9 - 1)
+  expect play(edit garden, "ann", "show 1").contains("in the dark for 28 nights")
+
+  pass_hours(edit garden, 1)
+  expect play(edit garden, "ann", "show 1") fails :no_such_plant
+  expect play(edit garden, "ann", "news").lines().last_items(2) == [
+    "8:00 on spring 1, year 2: It's spring now.",
+    "8:00 on spring 2, year 2: Your fern 1 has withered, after a year in the dark.",
+  ]
+
+  pass_hours(edit garden, 30 * 9)
+  expect play(edit garden, "ann", "show 2") succeeds
+}

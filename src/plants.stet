@@ -1,5 +1,6 @@
 // One plant, and the rules for changing it. Other modules can't write its fields.
 import server/store
+import ./calendar
 import ./names { Name }
 import ./refusal { Refusal }
 import ./shaft { Cell }
@@ -26,7 +27,8 @@ pub type Plant {
   pub readonly root: Cell,
   pub readonly shoots: Map<ShootId, Shoot>,
   pub readonly energy: Size,
-  pub readonly gathered: Size = 0,  // All the light that it has ever caught.
+  pub readonly gathered: Size = 0,            // All the light that it has ever caught.
+  pub readonly nights_since_light: Size = 0,  // Or since it was sown, if it has caught none.
   pub readonly last_shoot: ShootId = base,
   pub readonly pruners: Set<Name> = Set(),  // Who the owner has allowed to prune it.
   pub readonly stake: Cell? = none,         // The top of a pole that stands on the ledge below.
@@ -72,17 +74,22 @@ pub fn Plant.title(self, id: PlantId) -> Text { "{@owner}'s {@species.name} {Int
 // Takes in one unit of light, which has landed on that shoot's leaf.
 pub fn Plant.catch_light(edit self, id: ShootId) {
   require @shoots.has(id)
-  claim @gathered == old @gathered + 1
+  claim @gathered == old @gathered + 1 and not @has_withered()
   claim @energy == old @energy + if old @energy < @species.max_energy() { 1 } else { 0 }
 
   @shoots[id].recent_light += 1
   @gathered += 1
+  @nights_since_light = 0
   if @energy < @species.max_energy() { @energy += 1 }
 }
 
 pub fn Plant.sleep(edit self) {
   for id in @shoots.keys() { @shoots[id].recent_light /= 2 }
+  @nights_since_light += 1
 }
+
+// A plant that's lit on just one day of each year survives.
+pub fn Plant.has_withered(self) -> Bool { @nights_since_light > calendar.days_per_year }
 
 pub fn Plant.recent_light(self) -> Int { @shoots.values().sum(shoot => shoot.recent_light) }
 

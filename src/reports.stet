@@ -30,6 +30,11 @@ pub fn plant_in_full(id: PlantId, plant: Plant) -> Text {
   kind = plant.species
   var text = "{plant.title(id)} has {plant.shoots.size} of {kind.max_shoots} shoots, "
   text.add("and {plant.energy} energy. A shoot costs {kind.cost}.\n")
+  if plant.nights_since_light > calendar.days_per_season {
+    text.add("It has been in the dark for {plant.nights_since_light} nights, ")
+    text.add("and withers after {calendar.days_per_year + 1}.\n")
+  }
+
   if plant.stake is some(top) { text.add("It's staked to {top.label()}.\n") }
   if not plant.pruners.is_empty() {
     text.add("Allowed to prune it: {plant.pruners.keys().sorted().join(", ")}.\n")

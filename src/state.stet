@@ -144,8 +144,16 @@ pub fn State.pass_hour(edit self) {
 
   if @hour % calendar.hours_per_season == 0 { @announce("It's {calendar.season(@hour).name} now.") }
 
-  // In most hours most plants are in the dark, and needn't be written again.
   for position, id in @plants.all().keys() {
-    if @plants.get(id) != living[position] { @plants.put(id, living[position]) }
+    plant = living[position]
+    if plant.has_withered() {
+      @plants.remove(id)
+      @tell(
+        plant.owner,
+        "Your {plant.species.name} {Int(id)} has withered, after a year in the dark.",
+      )
+    } else if @plants.get(id) != plant {
+      @plants.put(id, plant)  // In most hours most plants are in the dark, and needn't be written.
+    }
   }
 }
