@@ -5,11 +5,12 @@ import ./names { Name }
 import ./plants { PlantId, ShootId }
 import ./refusal { Refusal }
 import ./shade { Days }
-import ./shaft { Cell, Level, Spot }
+import ./shaft { Across, Cell, Level, Spot }
 import ./species { Species }
 
 table Verb | form: Str                   | purpose: Str {
   map      | "map [LEVEL]"               | "the garden from above, or one level of it"
+  side     | "side [ROW]"                | "the garden from the side, or one row of it"
   almanac  | "almanac [SEASON|SPOT]"     | "where the beam goes this week, or a season's or a spot's light"
   shade    | "shade [DAYS]"              | "whose leaves will shade yours, for up to 28 days"
   plant    | "plant fern|vine|tree SPOT" | "sow a seed on a ledge or the floor"
@@ -30,6 +31,7 @@ table Verb | form: Str                   | purpose: Str {
 // A request that only looks at the garden.
 pub type Query =
   | map(Level?)
+  | side(Across?)
   | almanac(Forecast)
   | shade(Days)
   | plants(Name?)
@@ -64,6 +66,8 @@ fn parse_arguments(verb: Verb, arguments: [Str]) -> Request? {
   match (verb, arguments) {
     (:map, []) => :query(:map(none))
     (:map, [level]) => :query(:map(try shaft.parse_level(level)))
+    (:side, []) => :query(:side(none))
+    (:side, [row]) => :query(:side(try shaft.parse_row(row)))
     (:almanac, []) => :query(:almanac(:week))
     (:almanac, [subject]) => :query(:almanac(try parse_forecast(subject)))
     (:shade, []) => :query(:shade(calendar.days_per_season))

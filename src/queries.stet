@@ -14,6 +14,7 @@ pub fn answer(garden: State, gardener: Name, query: Query) -> Text {
   match query {
     :map(none) => pictures.from_above(garden, gardener)
     :map(some(level)) => pictures.slice(garden, gardener, level)
+    :side(row) => pictures.from_the_side(garden, gardener, row)
     :almanac(:week) => almanac.week(garden.hour)
     :almanac(:season(season)) => almanac.season_map(garden, season)
     :almanac(:spot(spot)) => almanac.year_in(garden, spot.ground() else fail Refusal.in_rock)

@@ -86,9 +86,10 @@ pub fn Cell.label(self) -> Text { "{@spot()?.label() else "the wall"}:{@level}" 
 pub fn parse_spot(word: Str) -> Spot? {
   letter = try word.get(0)
   x = try Across.of(Int(letter) - 'a')
-  row = try word[1..].parse_digits(10)
-  Spot { x, y: try Across.of(row - 1) }
+  Spot { x, y: try parse_row(word[1..]) }
 }
+
+pub fn parse_row(word: Str) -> Across? { Across.of((try word.parse_digits(10)) - 1) }
 
 pub fn parse_cell(word: Str) -> Cell? {
   (spot, level) = word.cut(':')
