@@ -119,3 +119,16 @@ test "a plant withers after a whole year in the dark, but not if it's lit for pa
   pass_hours(edit garden, 30 * 9)
   expect play(edit garden, "ann", "show 2") succeeds
 }
+
+test "gardeners are ranked by their plants' recent light" {
+  var garden = new_garden()
+  expect play(edit garden, "cy", "gardeners") == "Nothing is growing here yet."
+  for spot in ["j17", "k17"] { _ = play(edit garden, "bo", "plant fern {spot}") }
+  _ = play(edit garden, "ann", "plant fern j7")
+  pass_hours(edit garden, 9)
+  expect play(edit garden, "cy", "gardeners").trim_end() == """
+    gardener  plants  shoots  recent light  all light
+    ann       1       7       7             15
+    bo        2       2       0             0
+    """
+}

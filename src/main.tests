@@ -202,3 +202,23 @@ test "news doesn't lose a line that's half typed" {
     expect send("ann", "rn j7") == "You plant fern 1 at j7:0."
   })
 }
+
+test "a gardener who floods the garden is refused for a while, and the others aren't" {
+  with_server(() => {
+    for name in ["ann", "bo"] { join(name) }
+    (line, allowed) = each(("say hi", 20), ("plants", 200))
+    replies = send("ann", "{line}\n".repeat(allowed + 5)).lines()
+    expect replies.count(it => it.starts_with("Sorry, that's too many too quickly.")) == 5
+    expect not send("bo", line).starts_with("Sorry")
+    wait(5s)
+    expect not send("ann", line).starts_with("Sorry")
+  })
+}
+
+test "a line that's too long closes the connection" {
+  with_server(() => {
+    join("ann")
+    refused = write_bytes("ann", "say {"a".repeat(400)}\n", 1s)
+    expect refused.bytes() == "Sorry, that line is too long. Goodbye.\n\n" and refused.is_closed()
+  })
+}

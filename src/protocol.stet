@@ -8,24 +8,25 @@ import ./shade { Days }
 import ./shaft { Across, Cell, Level, Spot }
 import ./species { Species }
 
-table Verb | form: Str                   | purpose: Str {
-  map      | "map [LEVEL]"               | "the garden from above, or one level of it"
-  side     | "side [ROW]"                | "the garden from the side, or one row of it"
-  almanac  | "almanac [SEASON|SPOT]"     | "where the beam goes this week, or a season's or a spot's light"
-  shade    | "shade [DAYS]"              | "whose leaves will shade yours, for up to 28 days"
-  plant    | "plant fern|vine|tree SPOT" | "sow a seed on a ledge or the floor"
-  plants   | "plants [NAME]"             | "list your plants, or someone else's"
-  show     | "show PLANT"                | "a plant's shoots, and how they branch"
-  stake    | "stake PLANT SPOT:LEVEL"    | "train a plant to that place, in place of its best light"
-  unstake  | "unstake PLANT"             | "let it follow the light again"
-  prune    | "prune PLANT SHOOT"         | "cut off a shoot, and all that grows from it"
-  allow    | "allow NAME PLANT"          | "let another gardener prune a plant of yours"
-  revoke   | "revoke NAME PLANT"         | "take that back"
-  uproot   | "uproot PLANT"              | "pull up a plant of yours"
-  say      | "say WORDS"                 | "talk to everyone"
-  news     | "news"                      | "what's been said, and what has happened to your plants"
-  help     | "help [plants]"             | "this list, or how plants grow"
-  quit     | "quit"                      | "leave"
+table Verb  | form: Str                   | purpose: Str {
+  map       | "map [LEVEL]"               | "the garden from above, or one level of it"
+  side      | "side [ROW]"                | "the garden from the side, or one row of it"
+  almanac   | "almanac [SEASON|SPOT]"     | "where the beam goes this week, or a season's or a spot's light"
+  shade     | "shade [DAYS]"              | "whose leaves will shade yours, for up to 28 days"
+  plant     | "plant fern|vine|tree SPOT" | "sow a seed on a ledge or the floor"
+  plants    | "plants [NAME]"             | "list your plants, or someone else's"
+  show      | "show PLANT"                | "a plant's shoots, and how they branch"
+  stake     | "stake PLANT SPOT:LEVEL"    | "train a plant to that place, in place of its best light"
+  unstake   | "unstake PLANT"             | "let it follow the light again"
+  prune     | "prune PLANT SHOOT"         | "cut off a shoot, and all that grows from it"
+  allow     | "allow NAME PLANT"          | "let another gardener prune a plant of yours"
+  revoke    | "revoke NAME PLANT"         | "take that back"
+  uproot    | "uproot PLANT"              | "pull up a plant of yours"
+  gardeners | "gardeners"                 | "whose plants are catching the most light"
+  say       | "say WORDS"                 | "talk to everyone"
+  news      | "news"                      | "what's been said, and what has happened to your plants"
+  help      | "help [plants]"             | "this list, or how plants grow"
+  quit      | "quit"                      | "leave"
 }
 
 // A request that only looks at the garden.
@@ -36,6 +37,7 @@ pub type Query =
   | shade(Days)
   | plants(Name?)
   | show(PlantId)
+  | gardeners
   | news
   | help
   | help_with_plants
@@ -84,6 +86,7 @@ fn parse_arguments(verb: Verb, arguments: [Str]) -> Request? {
     (:allow, [name, plant]) => :command(:allow(try names.parse(name), try parse_plant(plant)))
     (:revoke, [name, plant]) => :command(:revoke(try names.parse(name), try parse_plant(plant)))
     (:uproot, [plant]) => :command(:uproot(try parse_plant(plant)))
+    (:gardeners, []) => :query(:gardeners)
     (:news, []) => :query(:news)
     (:help, ["plants"]) => :query(:help_with_plants)
     (:help, _) => :query(:help)

@@ -26,6 +26,7 @@ pub fn answer(garden: State, gardener: Name, query: Query) -> Text {
       reports.plants_of(garden, owner)
     }
     :show(id) => reports.plant_in_full(id, garden.plant(id))
+    :gardeners => reports.standings(garden)
     :news => reports.recent_news(garden, gardener)
     :help => help()
     :help_with_plants => help_with_plants()

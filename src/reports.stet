@@ -58,6 +58,23 @@ fn add_branch(edit rows: List<List<Text>>, plant: Plant, id: ShootId, lead: Str,
   }
 }
 
+pub fn standings(garden: State) -> Text {
+  by_owner = garden.all_plants().group_by(plant => plant.owner).into_list()
+  if by_owner.is_empty() { return "Nothing is growing here yet." }
+  var rows: List<List<Text>> = [["gardener", "plants", "shoots", "recent light", "all light"]]
+  for (owner, owned) in by_owner.sorted_by(((_, own)) => -own.sum(plant => plant.recent_light())) {
+    rows.push([
+      owner,
+      "{owned.size}",
+      "{owned.sum(plant => plant.shoots.size)}",
+      "{owned.sum(plant => plant.recent_light())}",
+      "{owned.sum(plant => plant.gathered)}",
+    ])
+  }
+
+  unicode.format_table(rows, [])
+}
+
 pub fn recent_news(garden: State, gardener: Name) -> Text {
   notices = garden.news.since(0, gardener)
   if notices.is_empty() { return "There's no news." }

@@ -1,9 +1,11 @@
 // Handles one connection. Each reply ends with an empty line, and is sent only once what it reports
 // is on disk. News may come between replies, in lines that begin with "* ".
+import cores
 import net
 import tasks
 import server/account
 import server/listener
+import server/rate
 import ./commands
 import ./gate
 import ./names { Name }
@@ -14,6 +16,11 @@ import ./refusal { Refusal }
 import ./state { database }
 
 const max_line_size = 400
+
+// These are far above what anyone types, and keep one script from crowding out the other gardeners.
+const lines_per_gardener = rate.Rate { name: "lines", n: 10, burst: 200 }
+const lines_per_address = rate.Rate { name: "lines from one address", n: 100, burst: 2000 }
+const speeches = rate.Rate { name: "speeches", n: 20, per: 1m, burst: 20 }
 
 pub const options: listener.Options = listener.Options {
   idle_timeout: 5m,
@@ -45,7 +52,7 @@ pub fn handle_connection(edit connection: listener.Connection) {
   loop {
     seen = send_news(edit connection, name, seen)
     line = read_line_or_news(edit connection, seen) else continue
-    response = respond(name, line) catch e { apology(e) }
+    response = respond(name, connection.source(), line) catch e { apology(e) }
     text = response else return reply(edit connection, "Goodbye.")
     if not text.is_empty() { reply(edit connection, text) }
   }
@@ -78,13 +85,26 @@ fn read_line_or_news(edit connection: listener.Connection, seen: NoticeNumber) -
 }
 
 // Returns none if the gardener is leaving.
-fn respond(gardener: Name, line: Str) -> Text? {
-  match protocol.parse(line) {
-    :query(query) => queries.answer(database.state(), gardener, query)
+fn respond(gardener: Name, source: u64, line: Str) -> Text? {
+  request = protocol.parse(line)
+  if request is :query(_) | :command(_) { check_pace(gardener, source, request) }
+  match request {
+    // Other gardeners get their turns while a long forecast is worked out.
+    :query(query) => {
+      garden = database.state()
+      cores.compute(() => queries.answer(garden, gardener, query)) else fail Refusal.down
+    }
     :command(command) => state.change(garden => commands.run(edit garden, gardener, command))
     :blank => ""
     :quit => none
   }
+}
+
+fn check_pace(gardener: Name, source: u64, request: protocol.Request) {
+  is_allowed = rate.spend(lines_per_gardener, gardener, 1)
+    and rate.spend(lines_per_address, "{source}", 1)
+    and (request is not :command(:say(_)) or rate.spend(speeches, gardener, 1))
+  if not is_allowed { fail Refusal.too_fast }
 }
 
 // Returns the gardener who signed in, or none if the connection should close. It closes at any line
