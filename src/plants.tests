@@ -2,6 +2,8 @@ type Parents = List<u8> where it.size <= 30
 
 // A tree of any shape. Each number picks the shoot that the next one grows from.
 fn shaped(parents: [u8]) -> Plant {
+  require parents.size < Species.tree.max_shoots
+
   var plant = Plant("ann", :tree, Cell { x: 0, y: 0, level: 0 })
   for i, choice in parents {
     for _ in 0..plant.species.cost { plant.catch_light(base) }

@@ -13,3 +13,8 @@ test "speech keeps its case, and can't hold a control character" {
   expect parse(each("say \u{1b}[2J", "say a\u{8}b", "say \u{202e}ab")) fails :unprintable
   expect parse("say ") fails :usage("say WORDS")
 }
+
+test "any line is either understood or refused" (line: Text, verb: Verb) {
+  _ = parse(line) catch _ { :blank }
+  expect (parse("{verb.name} {line}") catch _ { :quit }) is not :blank
+}

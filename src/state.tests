@@ -1,0 +1,137 @@
+import ./helpers { new_garden, pass_hours, play }
+
+// ## The rules on every change, broken on purpose
+
+fn is_allowed(make_edit: fn(edit State) fails Refusal) -> Bool {
+  var before = new_garden()
+  _ = play(edit before, "ann", "plant fern j7")
+  var after = copy before, tx = saved_state.fake_tx("", Moment.epoch())
+  make_edit(edit after)
+  saved_state.run_rules(before, after, edit tx)
+  tx.broken_rule is none
+}
+
+fn feed(edit garden: State, hours: Size, units: Size) {
+  var plant = garden.plant(PlantId(1))
+  for _ in 0..units { plant.catch_light(plants.base) }
+  garden.save_plant(PlantId(1), plant)
+  garden.hour += hours
+}
+
+test "a change can't gather more light than has shone" {
+  expect is_allowed(garden => feed(edit garden, 1, 84))
+  expect not is_allowed(garden => feed(edit garden, 1, 85))
+  expect not is_allowed(garden => feed(edit garden, 0, 1))
+}
+
+test "a change can't put a shoot in rock, or replace a gardener" {
+  level = each(-1, 0)
+  seedling = Plant("bo", :fern, Cell { x: 9, y: 7, level })
+  expect is_allowed(garden => garden.save_plant(PlantId(2), seedling)) == (level == 0)
+  expect not is_allowed(garden => garden.gardeners.put("ann", Gardener { password_hash: "mine" }))
+}
+
+test "the store sees two plants in one cell as a conflict" {
+  var garden = new_garden()
+  _ = play(edit garden, "ann", "plant fern j7")
+  pass_hours(edit garden, 9)
+  taken = garden.plant(PlantId(1)).shoots[7].cell
+  expect garden.plants.has_conflict(PlantId(2), Plant("bo", :fern, taken))
+}
+
+// ## Whole games
+
+type Player = ann | bo | cy
+type Few = Int where 0 <= it <= 3
+
+type Move =
+  | sow(Player, Species, Few, Few)
+  | prune(Player, Few, Few)
+  | allow(Player, Player, Few)
+  | revoke(Player, Player, Few)
+  | stake(Player, Few, Few)
+  | uproot(Player, Few)
+  | wait_a_day
+
+type Moves = List<Move> where it.size <= 25
+
+// The plants are close together, so they fight over cells and light.
+fn line_for(move: Move) -> (Player, Text)? {
+  match move {
+    :sow(by, kind, x, y) => (by, "plant {kind.name} {shaft.column_letter(8 + x)}{7 + y}")
+    :prune(by, plant, shoot) => (by, "prune {plant + 1} {shoot + 1}")
+    :allow(by, helper, plant) => (by, "allow {helper.name} {plant + 1}")
+    :revoke(by, helper, plant) => (by, "revoke {helper.name} {plant + 1}")
+    :stake(by, plant, level) => (by, "stake {plant + 1} j8:{level}")
+    :uproot(by, plant) => (by, "uproot {plant + 1}")
+    :wait_a_day => none
+  }
+}
+
+fn cells_of(plant: Plant) -> List<Cell> { plant.shoots.values().map(shoot => shoot.cell) }
+
+// Follows each ray down, and asks every plant in turn.
+fn light_due(garden: [Plant], hour: Hour) -> List<Int> {
+  var due = List.filled(garden.size, 0)
+  cells = garden.map(plant => cells_of(plant))
+  for ray in sun.rays(hour) {
+    for level in reverse 0..shaft.height {
+      cell = ray.cell_at(level)
+      if cell.is_rock() { break }
+      catcher = cells.find_where(own => own.has(cell)) else continue
+      due[catcher] += 1
+      break
+    }
+  }
+
+  due
+}
+
+fn expect_fair_hour(edit garden: State) {
+  before = garden.all_plants()
+  due = light_due(before, garden.hour)
+  garden.pass_hour()
+  after = garden.all_plants()
+  expect after.size == before.size
+  for i, plant in after {
+    grown = plant.shoots.size - before[i].shoots.size
+    stored = min(before[i].energy + due[i], 12 * plant.species.cost)
+    expect plant.gathered == before[i].gathered + due[i]
+    expect 0 <= grown <= 1 and plant.energy == stored - grown * plant.species.cost
+    expect cells_of(plant).first_items(before[i].shoots.size) == cells_of(before[i])
+    for _, shoot in plant.shoots {
+      parent = plant.shoots[shoot.parent else continue].cell
+      gaps = [shoot.cell.x - parent.x, shoot.cell.y - parent.y, shoot.cell.level - parent.level]
+      expect gaps.map(gap => gap.abs()).max() == 1
+    }
+  }
+
+  cells = after.flat_map(plant => cells_of(plant))
+  expect Set.of(cells).size == cells.size and not cells.any(cell => cell.is_rock())
+}
+
+test "in any game, light, growth and pruning follow the rules" (moves: Moves) {
+  var garden = new_garden(), permits = Set<(Player, Int)>()
+  _ = play(edit garden, "ann", "plant tree j7")
+  _ = play(edit garden, "bo", "plant vine k7")
+  pass_hours(edit garden, 9)
+  for move in moves + [:wait_a_day] {
+    (player, line) = line_for(move) else {
+      for _ in 0..9 { expect_fair_hour(edit garden) }
+      continue
+    }
+
+    before = garden.plants.all().to_map()
+    reply = play(edit garden, player.name, line) catch _ { "" }
+    if reply == "" { expect garden.plants.all().to_map() == before }
+    match move {
+      :allow(_, helper, plant) if reply != "" => { permits.add((helper, plant)) }
+      :revoke(_, helper, plant) if reply != "" => { permits.swap_remove((helper, plant)) }
+      :prune(_, number, shoot) => if before.get(PlantId(number + 1)) is some(plant) {
+        may_prune = plant.owner == player.name or permits.has((player, number))
+        expect (reply != "") == (may_prune and shoot > 0 and plant.shoots.has(shoot + 1))
+      }
+      else => {}
+    }
+  }
+}
