@@ -14,14 +14,47 @@ pub fn grow(edit garden: List<Plant>) {
   claim garden.size == old garden.size
   claim every i in 0..garden.size { has_paid_for_growth((old garden)[i], garden[i]) }
 
+  // Nothing grows into rock, or into a cell that's taken, even by a shoot of this same hour.
+  claim if is_in_air(old garden) { is_in_air(garden) }
+  claim if is_apart(old garden) { is_apart(garden) }
+
   var leaves = canopy.of(garden)
   for position in 0..garden.size {
+    invariant if is_apart(old garden) { is_mapped(garden, leaves) }
+
     plant = garden[position]
     if not plant.can_sprout() { continue }
     aim = (stake_top(plant) else best_light(plant)) else continue
     bud = nearest_bud(plant, aim, garden, leaves) else continue
     shoot = garden[position].sprout(bud.parent, bud.cell)
     leaves[bud.cell] = Leaf { plant: position, shoot }
+  }
+}
+
+spec fn is_in_air(garden: [Plant]) -> Bool {
+  every plant in garden {
+    every _, shoot in plant.shoots { not shoot.cell.is_rock() }
+  }
+}
+
+spec fn is_apart(garden: [Plant]) -> Bool {
+  every i, plant in garden {
+    every j, other in garden {
+      every a, shoot in plant.shoots {
+        every b, rival in other.shoots {
+          if shoot.cell == rival.cell { i == j and a == b }
+        }
+      }
+    }
+  }
+}
+
+// The canopy has one leaf in each cell, so shoots that all have their own entries are apart.
+spec fn is_mapped(garden: [Plant], leaves: Canopy) -> Bool {
+  every i, plant in garden {
+    every id, shoot in plant.shoots {
+      leaves.get(shoot.cell) is some(leaf) and leaf.plant == i and leaf.shoot == id
+    }
   }
 }
 

@@ -36,6 +36,8 @@ pub type Plant {
   // Every shoot that it has ever grown was paid for, by its seed or by light that it caught.
   claim @energy + (@last_shoot - base) * @species.cost <= @species.seed_energy() + @gathered
 
+  claim @shoots.has(base)
+
   // Every shoot was counted in that, and grows from an older one that's still there.
   claim every id, shoot in @shoots {
     base <= id <= @last_shoot
