@@ -1,0 +1,91 @@
+#!/usr/bin/env python3
+# Runs the built server with a plant on every spot and a crowd connected, and then kills it.
+# The test runner sets PROGRAM and PORT.
+import os
+import socket
+import subprocess
+import time
+from concurrent.futures import ThreadPoolExecutor
+
+PORT = int(os.environ["PORT"])
+SPOTS = [f"{column}{row}" for column in "abcdefghijklmnopqrs" for row in range(1, 20)]
+
+
+def start(hour):
+    command = [os.environ["PROGRAM"], "--listen", f"127.0.0.1:{PORT}", "--hour", hour]
+    server = subprocess.Popen(command, stdout=subprocess.PIPE)
+    assert server.stdout.readline().startswith(b"listening"), "the server didn't start"
+    return server
+
+
+class Gardener:
+    def __init__(self, verb, name):
+        self.socket = socket.create_connection(("127.0.0.1", PORT), timeout=60)
+        self.lines = self.socket.makefile()
+        self.reply()
+        assert self.ask(f"{verb} {name} moss-and-stone").startswith("Welcome")
+
+    def reply(self):
+        text = ""
+        while (line := self.lines.readline()) != "\n":
+            assert line, "the connection closed"
+            if not line.startswith("* "):
+                text += line
+        return text
+
+    def ask(self, line):
+        self.socket.sendall(f"{line}\n".encode())
+        return self.reply()
+
+
+def fill_garden():
+    gardeners, planted = [], 0
+    for spot in SPOTS:
+        if planted == 6 * len(gardeners):
+            gardeners.append(Gardener("join", f"gardener-{len(gardeners)}"))
+        reply = gardeners[-1].ask(f"plant {['tree', 'vine', 'fern'][planted % 3]} {spot}")
+        if reply != "Sorry, that spot is inside the wall.\n":
+            planted += 1
+            assert reply.startswith("You plant") and f" {planted} at {spot}:" in reply, reply
+    assert planted == 293, planted
+    return len(gardeners)
+
+
+def look_around(gardener):
+    for line in ["shade 28", "almanac summer", "almanac j10:14", "side", "map", "gardeners", "news"]:
+        reply = gardener.ask(line)
+        assert reply and not reply.startswith("Sorry"), (line, reply)
+
+
+server = start("1h")
+try:
+    count = fill_garden()
+    server.terminate()
+    assert server.wait(20) == 0, "the server didn't stop cleanly"
+
+    server = start("10ms")
+    watcher = Gardener("login", "gardener-0")
+    deadline = time.monotonic() + 120
+    while ", year 1." in watcher.ask("almanac"):
+        assert time.monotonic() < deadline, "a year took too long"
+        time.sleep(0.2)
+
+    crowd = [Gardener("login", f"gardener-{i % count}") for i in range(4 * count)]
+    began = time.monotonic()
+    with ThreadPoolExecutor(len(crowd)) as pool:
+        list(pool.map(look_around, crowd))
+    print(f"{len(crowd)} gardeners looked around in {time.monotonic() - began:.1f} s")
+
+    # All the light that the plants have ever caught fits in the hours that have passed.
+    caught = sum(int(row.split()[-1]) for row in watcher.ask("gardeners").splitlines()[1:])
+    year = int(watcher.ask("almanac").split(", year ")[1].split(".")[0])
+    assert 84 * 252 // 2 < caught <= 84 * 252 * year, (caught, year)
+
+    assert watcher.ask("say remember me").startswith("You say")
+    server.kill()
+    server.wait()
+    server = start("1h")
+    assert "gardener-0 says: remember me" in Gardener("login", "gardener-1").ask("news")
+finally:
+    server.kill()
+    server.wait()
