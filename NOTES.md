@@ -13,3 +13,21 @@
 5. Nothing grows into rock, or into a place where something already grows.
 6. The almanac tells the truth, about where the beam will go and about whose leaves take my light.
 7. What the garden has told me is done stays done, even if the server crashes.
+
+## Other rules
+- A ray meets one cell on each level, and a leaf fills its cell. Stakes cast no shade and take no room.
+- Each hour the light is absorbed first, and then the plants grow. The older plant gets a cell that two want.
+- A seed holds the energy for 3 shoots, and a plant stores enough for 12. Light beyond that is wasted, but still counts as caught.
+- Each night halves a leaf's recent light, rounding down. Of equally lit leaves, the newest leads. With no recent light and no stake, a plant doesn't grow.
+- Nothing grows above level 14, so nobody can cap the opening.
+- A vine needs support only as it grows, and stays when its tree or stake goes.
+- Pruning gives no energy back, and the plant may grow into the same place again. Shoot 1 can't be pruned, since that would be uprooting.
+- A plant's or a shoot's number is never used again, so a late command can't hit a newer one.
+- A plant withers on its 29th night since it last caught light, or since it was sown.
+- Forecasts suppose that today's leaves stay as they are. `shade` leaves out the light that a gardener's own leaves take from each other.
+- Time stands still while the server is stopped, or can't save.
+- A gardener may have 6 plants, and allow 20 others to prune each. The garden takes 100,000 gardeners, and 100 sign-ups an hour from one address.
+- A name is 2 to 16 letters, digits or hyphens, starts with a letter and ignores case. A password is one word of 8 characters or more, and can't be changed or recovered.
+- The last 30 public lines are kept as news, and the last 30 notices for each gardener.
+- After a burst, a gardener may send 10 commands a second and say 20 things a minute, and an address may send 100 commands a second.
+- The connection closes after a wrong password, a line of over 400 bytes, or before sign-in any line that isn't `join`, `login`, `help` or blank. It also closes after 5 silent minutes before sign-in, or 4 silent hours after.
