@@ -206,10 +206,12 @@ test "news doesn't lose a line that's half typed" {
 test "a gardener who floods the garden is refused for a while, and the others aren't" {
   with_server(() => {
     for name in ["ann", "bo"] { join(name) }
-    (line, allowed) = each(("say hi", 20), ("plants", 200))
+    _ = send("ann", "plant fern j7")
+    wait(1s)
+    (line, allowed) = each(("say hi", 20), ("allow bo 1", 20), ("plants", 200))
     replies = send("ann", "{line}\n".repeat(allowed + 5)).lines()
     expect replies.count(it => it.starts_with("Sorry, that's too many too quickly.")) == 5
-    expect not send("bo", line).starts_with("Sorry")
+    expect send("bo", "say hi") == "You say: hi"
     wait(5s)
     expect not send("ann", line).starts_with("Sorry")
   })
@@ -220,5 +222,18 @@ test "a line that's too long closes the connection" {
     join("ann")
     refused = write_bytes("ann", "say {"a".repeat(400)}\n", 1s)
     expect refused.bytes() == "Sorry, that line is too long. Goodbye.\n\n" and refused.is_closed()
+  })
+}
+
+test "a gardener who only listens stays connected for four hours" {
+  with_server(() => {
+    join("ann")
+    for season in ["summer", "autumn", "winter"] {
+      wait(65m)
+      expect hear("ann") == "* It's {season} now.\n"
+    }
+
+    wait(46m)
+    expect hear("ann") == "You've been quiet for a long time. Goodbye.\n\n"
   })
 }

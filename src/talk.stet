@@ -101,9 +101,11 @@ fn respond(gardener: Name, source: u64, line: Str) -> Text? {
 }
 
 fn check_pace(gardener: Name, source: u64, request: protocol.Request) {
+  // A change of permission sends a notice, so it could be used to flood someone just as speech can.
+  is_speech = request is :command(:say(_) | :allow(_, _) | :revoke(_, _))
   is_allowed = rate.spend(lines_per_gardener, gardener, 1)
     and rate.spend(lines_per_address, "{source}", 1)
-    and (request is not :command(:say(_)) or rate.spend(speeches, gardener, 1))
+    and (not is_speech or rate.spend(speeches, gardener, 1))
   if not is_allowed { fail Refusal.too_fast }
 }
 
