@@ -83,12 +83,12 @@ pub fn season_map(garden: State, season: Season) -> Text {
   picture = pictures.grid(spot => {
     ground = spot.ground() else return "  "
     units = totals.get(ground) else return ". "
-    "{units.ceil_div(10)}".pad_end(2)
+    if units > 90 { "+ " } else { "{units.ceil_div(10)} " }  // Two digits would run into the next.
   })
 
   """
     Under today's leaves, the light that a seedling would catch in all of {season.name}:
-    {picture}1 is up to 10 units, 2 is up to 20, and so on. A . gets none.
+    {picture}1 is up to 10 units, 2 is up to 20, and so on. A + gets over 90, and a . gets none.
     """
 }
 

@@ -26,3 +26,25 @@ pub fn play(edit garden: State, gardener: Name, line: Str) -> Text {
 pub fn pass_hours(edit garden: State, hours: Size) {
   for _ in 0..hours { garden.pass_hour() }
 }
+
+// Five grown plants that shade each other, at noon on summer 2. Two older ones were uprooted, so no
+// plant's number is its place in the garden's list.
+pub fn crowded_garden() -> State {
+  var garden = new_garden()
+  for (gardener, line) in [
+    ("cy", "plant fern a10"),
+    ("bo", "plant tree j9"),
+    ("ann", "plant fern b10"),
+    ("cy", "plant tree g10"),
+    ("ann", "plant fern j12"),
+    ("ann", "plant vine h12"),
+    ("bo", "plant tree m11"),
+    ("cy", "uproot 1"),
+    ("ann", "uproot 3"),
+  ] {
+    _ = play(edit garden, gardener, line) catch _ { panic("each of these is allowed") }
+  }
+
+  pass_hours(edit garden, 8 * 9 + 4)
+  garden
+}

@@ -25,3 +25,21 @@ test "the higher of two leaves takes a ray, and a leaf under rock gets none" {
   expect ray.landing(Map.of_pairs([(low, ())])) == low
   expect ray.landing(Map.of_pairs([(buried, ())])) == ray.landing(no_leaves)
 }
+
+test "the beam is 84 unbroken rays, four from each cell of the opening, around its axis" {
+  hour = each(0..hours_per_year)
+  beam = rays(hour)
+  starts = beam.group_by(ray => (nearest_cell(ray.start.x), nearest_cell(ray.start.y))).into_list()
+  expect starts.size == 21 and starts.all(((_, group)) => group.size == 4)
+
+  for level in 0..height {
+    middle_cell = axis(hour).cell_at(level)
+    cells = beam.map(ray => ray.cell_at(level))
+    expect cells.sum(cell => cell.x - middle_cell.x).abs() <= 84 / 2
+    expect cells.sum(cell => cell.y - middle_cell.y).abs() <= 84 / 2
+    expect beam.all(ray => {
+      (upper, lower) = (ray.cell_at(level), ray.cell_at(level - 1))
+      (upper.x - lower.x).abs() <= 1 and (upper.y - lower.y).abs() <= 1
+    })
+  }
+}
