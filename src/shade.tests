@@ -1,6 +1,9 @@
 import ./daylight
-import ./helpers { new_garden, pass_hours, play }
+import ./helpers { crowded_garden, new_garden, pass_hours, play }
+import ./model
+import ./plants { PlantId }
 import ./shaft
+import ./species
 
 type Owner = ann | bo | cy
 
@@ -47,4 +50,98 @@ test "the report names the shoots to prune, and pruning them brings the light ba
   expect play(edit garden, "ann", "shade 2")
     == "If nothing grows, nobody's leaves will shade yours in the next 2 days."
   expect play(edit garden, "ann", each("shade 0", "shade 29")) fails :usage(_)
+}
+
+test "the report has plants' own numbers and the worst first, and counts from this hour" {
+  var garden = crowded_garden()
+  expect play(edit garden, "ann", "shade").trim_end() == """
+    If nothing grows, this is the light that you'll lose in the next 7 days:
+    whose        shades your  units  with these shoots (units)
+    bo's tree 2  fern 5       476    18(104) 22(71) 21(67) 26(67) 30(41) 34(41) 13(27) 17(22) and 5 more
+    bo's tree 2  vine 6       119    24(37) 16(33) 28(19) 21(11) 13(10) 27(7) 18(1) 19(1)
+    cy's tree 4  vine 6       4      20(3) 19(1)
+    cy's tree 4  fern 5       1      25(1)
+    """
+}
+
+// ## Every row of the reply, against the model
+
+// One unit that's lost. The plants are named as the reply names them.
+data Theft { thief: Text, victim: Text, shoot: ShootId }
+
+// Follows each ray twice: through the whole garden, and with the neighbors' plants gone.
+fn thefts(garden: State, gardener: Name, hours: Size) -> List<Theft> {
+  var holders = Map<shaft.Cell, (PlantId, Plant, ShootId)>()
+  for (id, plant) in garden.plants.all().to_list() {
+    for number, shoot in plant.shoots { holders[shoot.cell] = (id, plant, number) }
+  }
+
+  all_leaves = Set.of(holders.keys())
+  own_leaves = model.leaves_of(garden.all_plants().filter(plant => plant.owner == gardener))
+  var found = List<Theft>()
+  for hour in garden.hour..garden.hour + hours {
+    for ray in sun.rays(hour) {
+      due = model.lit_by(ray, own_leaves).last() else continue
+      if not own_leaves.has(due) { continue }
+      (victim_id, victim, _) = holders[due]
+      (thief_id, thief, shoot) = holders[model.lit_by(ray, all_leaves).last() else continue]
+      if thief.owner == gardener { continue }
+      found.push(Theft {
+        thief: "{thief.owner}'s {thief.species.name} {Int(thief_id)}",
+        victim: "{victim.species.name} {Int(victim_id)}",
+        shoot,
+      })
+    }
+  }
+
+  found
+}
+
+// The rows that the reply should have, in no particular order and with single spaces.
+fn rows_due(lost: [Theft]) -> List<Text> {
+  lost.group_by(it => (it.thief, it.victim)).into_list().map((((thief, victim), units)) => {
+    var blamed = List<Text>()
+    for count in reverse 1..=units.size {
+      for shoot in Set.of(units.map(it => it.shoot)).keys().sorted() {
+        if units.count(it => it.shoot == shoot) == count { blamed.push("{shoot}({count})") }
+      }
+    }
+
+    more = if blamed.size > 8 { " and {blamed.size - 8} more" } else { "" }
+    "{thief} {victim} {units.size} {blamed.first_items(8).join(" ")}{more}"
+  })
+}
+
+fn expect_true_report(edit garden: State, gardener: Name, days: Days) {
+  lines = play(edit garden, gardener, "shade {days}").trim_end().lines()
+  rows = lines[min(2, lines.size)..].map(line => line.words().list().join(" "))
+  expect rows.sorted() == rows_due(thefts(garden, gardener, 9 * days)).sorted()
+  expect rows.is_empty() == lines[0].contains("nobody's leaves")
+  expect rows.map(row => row.words().get(5)?.to_int() else 0).reversed().is_sorted()
+}
+
+test "at each hour of a day, each gardener's report is the model's" {
+  var garden = crowded_garden()
+  for _ in 0..hours_per_day {
+    for gardener in Owner.all { expect_true_report(edit garden, gardener.name, 1) }
+    pass_hours(edit garden, 1)
+  }
+
+  expect_true_report(edit garden, "ann", 28)
+}
+
+type Few = Int where 0 <= it <= 4
+data Seed { owner: Owner, species: species.Species, east: Few, south: Few, is_uprooted: Bool }
+type Seeds = List<Seed> where it.size <= 8
+
+test "in any garden, the report is the model's" (seeds: Seeds, hours: Few, gardener: Owner) {
+  var garden = new_garden()
+  for seed in seeds {
+    spot = shaft.Spot { x: 7 + seed.east, y: 6 + seed.south }
+    id = garden.sow(seed.owner.name, seed.species, spot) catch _ { continue }
+    if seed.is_uprooted { garden.uproot(seed.owner.name, id) }
+  }
+
+  pass_hours(edit garden, 2 * hours_per_day + 2 * hours)
+  expect_true_report(edit garden, gardener.name, 2)
 }
