@@ -1,3 +1,4 @@
+import ./model
 import ./species { Species }
 
 // A seedling at the edge of the open floor, whose leaf has caught this much.
@@ -89,4 +90,176 @@ test "in the dark, a stake gets only the three shoots that the seed pays for" {
   garden[0].set_stake("ann", Cell { x: 12, y: 11, level: 2 })
   for _ in 0..9 { grow(edit garden) }
   expect garden[0].shoots.size == 4 and garden[0].energy == 0
+}
+
+test "the older plant gets a cell that two want" {
+  (first, second) = each((8, 10), (10, 8))
+  wanted = Cell { x: 12, y: 9, level: 1 }
+  var garden = [first, second].map(y => seedling(:fern, 0, Cell { x: 12, y, level: 0 }))
+  for edit plant in garden { plant.set_stake("ann", wanted) }
+  grow(edit garden)
+  expect cells(garden[0]).last() == wanted
+  expect garden[1].shoots.size == 2 and not cells(garden[1]).has(wanted)
+}
+
+test "a vine can hang from a tree, but not from a fern, another vine or another plant's stake" {
+  species = each(Species.all)
+
+  // Both are in midair, so only the neighbor could hold up a new shoot.
+  var neighbor = seedling(species, 0, Cell { x: 10, y: 9, level: 6 })
+  neighbor.set_stake("ann", Cell { x: 10, y: 9, level: 8 })
+  var garden: List<Plant> = [seedling(:vine, 1, Cell { x: 9, y: 9, level: 6 }), neighbor]
+  grow(edit garden)
+  expect garden[0].shoots.size == if species is :tree { 2 } else { 1 }
+}
+
+test "a plant that's drawn down off its ledge stops where its droop ends" {
+  (species, lowest) = each((Species.tree, 8), (Species.fern, 7))
+  var garden: List<Plant> = [seedling(species, 0, Cell { x: 15, y: 4, level: 8 })]
+  garden[0].set_stake("ann", Cell { x: 14, y: 5, level: lowest })
+  flourish(edit garden, 40)
+  expect cells(garden[0]).map(cell => cell.level).min() == lowest
+}
+
+// ## Every shoot of every hour, against the rules as a gardener is told them
+
+data Habit { cost: Int, max_shoots: Int, spread: Int, rise: Int, droop: Int }
+
+fn habit(species: Species) -> Habit {
+  match species {
+    :fern => Habit { cost: 3, max_shoots: 12, spread: 2, rise: 2, droop: 1 }
+    :vine => Habit { cost: 5, max_shoots: 30, spread: 7, rise: 8, droop: 8 }
+    :tree => Habit { cost: 8, max_shoots: 36, spread: 4, rise: 10, droop: 0 }
+  }
+}
+
+fn block_around(cell: Cell) -> List<Cell> {
+  var block = List<Cell>()
+  for x in cell.x - 1..=cell.x + 1 {
+    for y in cell.y - 1..=cell.y + 1 {
+      for level in cell.level - 1..=cell.level + 1 { block.push(Cell { x, y, level }) }
+    }
+  }
+
+  block
+}
+
+// Every cell that a plant may grow into, with the oldest shoot that touches it.
+fn open_cells(plant: Plant, garden: [Plant]) -> Map<Cell, ShootId> {
+  Habit { spread, rise, droop, .. } = habit(plant.species)
+  taken = model.leaves_of(garden)
+  var holds = model.leaves_of(garden.filter(other => other.species is :tree))
+  if plant.stake is some(top) {
+    for level in 0..=top.level { holds.add(Cell { ..top, level }) }
+  }
+
+  var open = Map<Cell, ShootId>()
+  for id in plant.shoots.keys().sorted() {
+    for cell in block_around(plant.shoots[id].cell) {
+      if open.has(cell) or taken.has(cell) or cell.is_rock() or cell.level > 14 { continue }
+      if (cell.x - plant.root.x).pow(2) + (cell.y - plant.root.y).pow(2) > spread.pow(2) {
+        continue
+      }
+
+      if cell.level > plant.root.level + rise or cell.level < plant.root.level - droop { continue }
+      is_held = plant.species is not :vine
+        or block_around(cell).any(near => near != cell and (holds.has(near) or near.is_rock()))
+      if is_held { open[cell] = id }
+    }
+  }
+
+  open
+}
+
+// In hundredths of a cell. Without a stake, it's two levels from the best leaf toward the opening.
+fn goal(plant: Plant) -> Cell? {
+  if plant.stake is some(top) {
+    return Cell { x: 100 * top.x, y: 100 * top.y, level: 100 * top.level }
+  }
+
+  var best: Cell? = none, most = 1
+  for id in plant.shoots.keys().sorted() {
+    shoot = plant.shoots[id]
+    if shoot.recent_light >= most {
+      best = shoot.cell
+      most = shoot.recent_light
+    }
+  }
+
+  Cell { x, y, level } = try best
+  Cell {
+    x: 100 * x + 100 * (9 - x) * 2 / (24 - level),
+    y: 100 * y + 100 * (9 - y) * 2 / (24 - level),
+    level: 100 * (level + 2),
+  }
+}
+
+fn gap(cell: Cell, to: Cell) -> Int {
+  [100 * cell.x - to.x, 100 * cell.y - to.y, 100 * cell.level - to.level].sum(it => it * it)
+}
+
+fn expect_fair_growth(edit garden: List<Plant>) {
+  before = copy garden
+  grow(edit garden)
+  for i, plant in before {
+    Habit { cost, max_shoots, .. } = habit(plant.species)
+    open = open_cells(plant, garden[..i] + before[i..])  // The older plants have had their turns.
+    can_grow = plant.energy >= cost and plant.shoots.size < max_shoots and not open.is_empty()
+    if can_grow and goal(plant) is some(to) {
+      expect garden[i].last_shoot == plant.last_shoot + 1
+      shoot = garden[i].shoots[garden[i].last_shoot]
+      expect open.has(shoot.cell) and open.get(shoot.cell) == shoot.parent
+      expect open.keys().map(cell => gap(cell, to)).min() == gap(shoot.cell, to)
+    } else {
+      expect garden[i] == plant
+    }
+  }
+}
+
+// These spots take in the floor and the ledges of levels 2, 4 and 8, so there are drops to hang
+// over.
+type Near = Int where 0 <= it <= 4
+data Seed { species: Species, east: Near, south: Near, stake: (Near, Near, Near)?, bright: u8 }
+type Seeds = List<Seed> where it.size <= 6
+
+fn expect_fair_season(seeds: [Seed]) {
+  var garden = List<Plant>()
+  for seed in seeds {
+    root = shaft.Spot { x: 11 + seed.east, y: 4 + seed.south }.ground() else panic("it's a ledge")
+    if garden.any(plant => plant.root == root) { continue }
+    var plant = seedling(seed.species, 0, root)
+    if seed.stake is some((east, south, up)) {
+      top = Cell { x: root.x + east - 2, y: root.y + south - 2, level: root.level + 2 * up - 4 }
+      plant.set_stake("ann", top) catch _ {}
+    }
+
+    garden.push(plant)
+  }
+
+  for hour in 0..20 {
+    for i in 0..garden.size {
+      garden[i].sleep()
+      ids = garden[i].shoots.keys()
+      lit = ids[ids.size - 1 - (seeds[i].bright * hour) % ids.size]
+      for _ in 0..(hour + i) % 12 { garden[i].catch_light(lit) }
+    }
+
+    expect_fair_growth(edit garden)
+  }
+}
+
+test "in any crowd, each plant in turn takes the nearest cell that's open to it" (seeds: Seeds) {
+  expect_fair_season(seeds)
+}
+
+test "so it does when the kinds are packed together, on the floor or at the edge of a drop" {
+  (east, south) = each((0, 3), (3, 0))
+  (first, is_staked) = (each(0..3), each(false, true))
+  expect_fair_season(List.filled_by(4, i => Seed {
+    species: Species.all[(first + i) % 3],
+    east: east + i % 2,
+    south: south + i / 2,
+    stake: if is_staked { (1, 3, 2) } else { none },
+    bright: u8(i),
+  }))
 }
