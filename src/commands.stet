@@ -1,6 +1,6 @@
 // The requests that change the garden. Each edits a draft, which is discarded if it's refused.
 import ./names { Name }
-import ./plants { PlantId }
+import ./plants { Plant, PlantId }
 import ./protocol { Command }
 import ./state { State }
 
@@ -12,6 +12,26 @@ pub fn run(edit garden: State, gardener: Name, command: Command) -> Text {
       identical(garden.plants.row(id), some(plant))
         or (command is :prune(chosen, _) and chosen == id and plant.pruners.has(gardener))
     }
+  }
+
+  // A command does just what it says to one plant, even among the gardener's own.
+  claim if succeeds {
+    every id: PlantId {
+      is_carried_out(command, gardener, id, (old garden).plants.row(id), garden.plants.row(id))
+    }
+  }
+
+  claim if succeeds and command is :plant(_, _) {
+    garden.plants.size() == (old garden).plants.size() + 1
+  }
+
+  claim if fails { identical(garden.plants, (old garden).plants) }
+  claim garden.hour == (old garden).hour and identical(garden.gardeners, (old garden).gardeners)
+
+  // Whoever may prune a branch is never refused.
+  claim if command is :prune(id, branch) {
+    succeeds
+      == ((old garden).plants.row(id) is some(plant) and plants.may_prune(plant, gardener, branch))
   }
 
   match command {
@@ -60,5 +80,45 @@ pub fn run(edit garden: State, gardener: Name, command: Command) -> Text {
       garden.uproot(gardener, id)
       "You pull up {species.name} {Int(id)}."
     }
+  }
+}
+
+// What a command that succeeds has done to the plant with this number.
+spec fn is_carried_out(
+  command: Command,
+  by: Name,
+  id: PlantId,
+  before: Plant?,
+  after: Plant?,
+) -> Bool {
+  match (command, before, after) {
+    (:plant(species, spot), none, some(sown)) => {
+      spot.ground() is some(root) and plants.is_seedling(sown, by, species, root)
+    }
+    (:stake(chosen, top), some(was), some(now)) if chosen == id => {
+      was.owner == by and plants.is_staked(was, now, top)
+    }
+    (:prune(chosen, branch), some(was), some(now)) if chosen == id => {
+      plants.may_prune(was, by, branch) and plants.is_pruned(was, now, branch)
+    }
+    (:allow(helper, chosen), some(was), some(now)) if chosen == id => {
+      was.owner == by and plants.has_set_permission(was, now, helper, true)
+    }
+    (:revoke(helper, chosen), some(was), some(now)) if chosen == id => {
+      was.owner == by and plants.has_set_permission(was, now, helper, false)
+    }
+    (:uproot(chosen), some(was), none) if chosen == id => was.owner == by
+    (
+      :stake(chosen, _)
+        | :prune(chosen, _)
+        | :allow(_, chosen)
+        | :revoke(_, chosen)
+        | :uproot(chosen),
+      _,
+      _,
+    ) => {
+      chosen != id and identical(after, before)
+    }
+    else => identical(after, before)
   }
 }

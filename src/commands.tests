@@ -103,6 +103,42 @@ test "only its owner stakes a plant, and only to a place that it could grow in" 
   expect play(edit garden, "ann", "help plants").contains("fern  3")
 }
 
+test "a pruning leaves the stake, the helpers and the energy, whoever prunes" {
+  var garden = garden_with_fern()
+  for line in ["allow bo 1", "allow cy 1", "stake 1 j9:2"] { _ = play(edit garden, "ann", line) }
+  expect play(edit garden, each("ann", "bo"), "prune 1 2") == "You cut 5 shoots from ann's fern 1."
+  expect play(edit garden, "cy", "show 1").trim_end() == """
+    ann's fern 1 has 2 of 12 shoots, and 6 energy. A shoot costs 3.
+    It's staked to j9:2.
+    Allowed to prune it: bo, cy.
+    shoot  place  recent light
+    1      j7:0   3
+    +-7    j8:1   -
+    """
+}
+
+test "each line does its one thing to the plant that it names, and nothing to the owner's others" {
+  var garden = garden_with_fern()
+  for line in ["plant vine h7", "allow bo 1", "allow bo 2", "stake 1 j9:2", "stake 2 h7:4"] {
+    _ = play(edit garden, "ann", line)
+  }
+
+  (line, was, now) = each(
+    ("stake 1 i8:1", "staked to j9:2", "staked to i8:1"),
+    ("unstake 1", "It's staked to j9:2.\n", ""),
+    ("allow cy 1", "it: bo.", "it: bo, cy."),
+    ("revoke bo 1", "Allowed to prune it: bo.\n", ""),
+    ("plant tree l7", "", ""),
+    ("say hello", "", ""),
+  )
+  (shown, other) = (play(edit garden, "ann", "show 1"), garden.plant(PlantId(2)))
+  _ = play(edit garden, "ann", line)
+  expect shown.contains(was)
+  expect play(edit garden, "ann", "show 1")
+    == if was == "" { shown } else { shown.replace(was, now) }
+  expect garden.plant(PlantId(2)) == other
+}
+
 test "a plant withers after a whole year in the dark, but not if it's lit for part of each" {
   var garden = new_garden()
   for spot in ["g1", "j17"] { _ = play(edit garden, "ann", "plant fern {spot}") }

@@ -68,6 +68,19 @@ pub fn Plant.new(owner: Name, species: Species, root: Cell) -> Plant {
   Plant { owner, species, root, shoots, energy: species.seed_energy() }
 }
 
+// A seedling has one shoot and its seed's energy, and nobody else may prune it.
+pub spec fn is_seedling(plant: Plant, owner: Name, species: Species, root: Cell) -> Bool {
+  plant.owner == owner
+    and plant.species == species
+    and plant.root == root
+    and plant.last_shoot == base
+    and plant.shoots.get(base)?.cell == root
+    and plant.energy == 3 * species.cost
+    and plant.gathered == 0
+    and plant.pruners.is_empty()
+    and plant.stake is none
+}
+
 // Names it for other gardeners, as in "ann's fern 3".
 pub fn Plant.title(self, id: PlantId) -> Text { "{@owner}'s {@species.name} {Int(id)}" }
 
@@ -121,7 +134,8 @@ pub fn Plant.sprout(edit self, parent: ShootId, cell: Cell) -> ShootId {
 
 // Moves its stake, or with none, takes it out.
 pub fn Plant.set_stake(edit self, by: Name, top: Cell?) {
-  claim identical(self, Plant { ..old self, stake: @stake })
+  claim if succeeds { by == @owner and is_staked(old self, self, top) }
+  claim if fails { identical(self, old self) }
 
   @check_owner(by)
   if top is some(cell) {
@@ -132,23 +146,16 @@ pub fn Plant.set_stake(edit self, by: Name, top: Cell?) {
   @stake = top
 }
 
+pub spec fn is_staked(before: Plant, after: Plant, top: Cell?) -> Bool {
+  identical(after, Plant { ..before, stake: top })
+}
+
 // ## Pruning
 
 // Cuts off a shoot with all that grows from it, and returns how many shoots fell.
 pub fn Plant.prune(edit self, by: Name, branch: ShootId) -> Size {
-  spec is_permitted = by == old @owner or (old @pruners).has(by)
-  claim succeeds == (is_permitted and branch != base and (old @shoots).has(branch))
-  claim if fails { identical(self, old self) }
-
-  // Exactly the branch goes. The other shoots, the energy and all else are as they were.
-  claim if succeeds {
-    every id: ShootId {
-      @shoots.get(id)
-        == if grows_from(old @shoots, id, branch) { none } else { (old @shoots).get(id) }
-    }
-  }
-
-  claim identical(self, Plant { ..old self, shoots: @shoots })
+  claim succeeds == may_prune(old self, by, branch)
+  claim if succeeds { is_pruned(old self, self, branch) } else { identical(self, old self) }
 
   if by != @owner and not @pruners.has(by) { fail Refusal.no_permission(@owner) }
   if not @shoots.has(branch) { fail Refusal.no_such_shoot }
@@ -157,6 +164,18 @@ pub fn Plant.prune(edit self, by: Name, branch: ShootId) -> Size {
   fallen = @shoots.size - kept.size
   @shoots = kept
   fallen
+}
+
+pub spec fn may_prune(plant: Plant, by: Name, branch: ShootId) -> Bool {
+  (by == plant.owner or plant.pruners.has(by)) and branch != base and plant.shoots.has(branch)
+}
+
+// Exactly the branch goes. The other shoots, the energy, the stake and all else are as they were.
+pub spec fn is_pruned(before: Plant, after: Plant, branch: ShootId) -> Bool {
+  identical(after, Plant { ..before, shoots: after.shoots }) and every id: ShootId {
+    after.shoots.get(id)
+      == if grows_from(before.shoots, id, branch) { none } else { before.shoots.get(id) }
+  }
 }
 
 // A branch is one shoot, and each shoot whose parent is in the branch.
@@ -184,10 +203,11 @@ fn Plant.is_in_branch(self, id: ShootId, branch: ShootId) -> Bool {
 }
 
 pub fn Plant.allow(edit self, by: Name, helper: Name) {
-  claim if succeeds { by == @owner and @pruners.has(helper) } else { identical(self, old self) }
-  claim every other: Name {
-    other == helper or @pruners.has(other) == (old @pruners).has(other)
+  claim if succeeds {
+    by == @owner and has_set_permission(old self, self, helper, true)
   }
+
+  claim if fails { identical(self, old self) }
 
   @check_owner(by)
   if helper == @owner { fail Refusal.is_owner }
@@ -200,14 +220,21 @@ pub fn Plant.allow(edit self, by: Name, helper: Name) {
 
 pub fn Plant.revoke(edit self, by: Name, helper: Name) {
   claim succeeds == (by == @owner and (old @pruners).has(helper))
-  claim if succeeds { not @pruners.has(helper) } else { identical(self, old self) }
-  claim every other: Name {
-    other == helper or @pruners.has(other) == (old @pruners).has(other)
-  }
+  claim if succeeds { has_set_permission(old self, self, helper, false) }
+  claim if fails { identical(self, old self) }
 
   @check_owner(by)
   if not @pruners.has(helper) { fail Refusal.not_a_pruner }
   @pruners.swap_remove(helper)
+}
+
+// Nothing changes but whether that one gardener may prune.
+pub spec fn has_set_permission(before: Plant, after: Plant, helper: Name, is_given: Bool) -> Bool {
+  identical(after, Plant { ..before, pruners: after.pruners })
+    and after.pruners.has(helper) == is_given
+    and every other: Name {
+      other == helper or after.pruners.has(other) == before.pruners.has(other)
+    }
 }
 
 pub fn Plant.check_owner(self, by: Name) {
