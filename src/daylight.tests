@@ -1,4 +1,5 @@
 import ./calendar
+import ./model
 import ./shaft { Cell }
 
 const noon = 4
@@ -34,6 +35,17 @@ test "two whole layers of leaves gather each unit just once, all of it in the up
 
   gathered = gathered_by(cells, sun.rays(hour))
   expect gathered[..cells.size / 2].sum() == 84 and gathered[cells.size / 2..].sum() == 0
+}
+
+test "each unit is remembered by the leaf that caught it, and the plant keeps its shape" {
+  ray = sun.axis(noon)
+  var fern = leaf_at(ray.cell_at(4))
+  upper = fern.sprout(plants.base, ray.cell_at(5))
+  _ = fern.sprout(upper, Cell { ..ray.cell_at(6), x: 0 })
+  var garden: List<Plant> = [fern]
+  shine(edit garden, [ray, ray])
+  expect garden[0].shoots.values().map(shoot => shoot.recent_light) == [0, 2, 0]
+  expect model.cells_of(garden[0]) == model.cells_of(fern)
 }
 
 test "a full store wastes light, and each night halves the memory of it" {

@@ -53,10 +53,27 @@ pub type Plant {
   claim every method except [allow, revoke] { @pruners == old @pruners }
   claim every method { @owner == old @owner }
 
-spec fn keeps_shoots(before: Map<ShootId, Shoot>, after: Map<ShootId, Shoot>) -> Bool {
+pub spec fn keeps_shoots(before: Map<ShootId, Shoot>, after: Map<ShootId, Shoot>) -> Bool {
   every id, shoot in before {
     after.get(id) is some(kept) and kept.parent == shoot.parent and kept.cell == shoot.cell
   }
+}
+
+// No shoot has come, gone or moved.
+pub spec fn has_same_shoots(before: Plant, after: Plant) -> Bool {
+  after.last_shoot == before.last_shoot
+    and after.shoots.size == before.shoots.size
+    and keeps_shoots(before.shoots, after.shoots)
+    and keeps_shoots(after.shoots, before.shoots)
+}
+
+// All that a gardener chose for it is as it was.
+pub spec fn keeps_choices(before: Plant, after: Plant) -> Bool {
+  after.owner == before.owner
+    and after.species == before.species
+    and after.root == before.root
+    and after.stake == before.stake
+    and identical(after.pruners, before.pruners)
 }
 
 pub Plant is store.Row
@@ -89,13 +106,28 @@ pub fn Plant.title(self, id: PlantId) -> Text { "{@owner}'s {@species.name} {Int
 // Takes in one unit of light, which has landed on that shoot's leaf.
 pub fn Plant.catch_light(edit self, id: ShootId) {
   require @shoots.has(id)
-  claim @gathered == old @gathered + 1 and not @has_withered()
-  claim @energy == old @energy + if old @energy < @species.max_energy() { 1 } else { 0 }
+  claim has_caught(old self, self, 1) and not @has_withered()
+  claim every other, shoot in @shoots {
+    shoot.recent_light == (old @shoots)[other].recent_light + if other == id { 1 } else { 0 }
+  }
 
   @shoots[id].recent_light += 1
   @gathered += 1
   @nights_since_light = 0
   if @energy < @species.max_energy() { @energy += 1 }
+}
+
+// It has taken in that many units, and stored as many as it had room for.
+pub spec fn has_caught(before: Plant, after: Plant, units: Int) -> Bool {
+  keeps_choices(before, after)
+    and has_same_shoots(before, after)
+    and after.gathered == before.gathered + units
+    and after.energy == with_light(before, units)
+    and after.nights_since_light == if units > 0 { 0 } else { before.nights_since_light }
+}
+
+pub spec fn with_light(plant: Plant, units: Int) -> Int {
+  plant.energy + min(units, max(12 * plant.species.cost - plant.energy, 0))
 }
 
 pub fn Plant.sleep(edit self) {
