@@ -12,7 +12,17 @@ data Aim { x: Int, y: Int, level: Int }
 // Each plant that can afford it grows one shoot. The earlier plant gets a cell that two want.
 pub fn grow(edit garden: List<Plant>) {
   claim garden.size == old garden.size
-  claim every i in 0..garden.size { has_paid_for_growth((old garden)[i], garden[i]) }
+
+  // A plant stays as it was, or keeps its shoots and pays for one more, in a place that it can get
+  // to.
+  claim every i in 0..garden.size { is_fair_growth((old garden)[i], garden[i]) }
+
+  // A vine's new shoot touches rock, a tree or the vine's own stake.
+  claim every i in 0..garden.size {
+    if garden[i].species is :vine and new_cell((old garden)[i], garden[i]) is some(cell) {
+      is_held(garden[i].stake, cell, garden)
+    }
+  }
 
   // Nothing grows into rock, or into a cell that's taken, even by a shoot of this same hour.
   claim if is_in_air(old garden) { is_in_air(garden) }
@@ -21,6 +31,7 @@ pub fn grow(edit garden: List<Plant>) {
   var leaves = canopy.of(garden)
   for position in 0..garden.size {
     invariant if is_apart(old garden) { is_mapped(garden, leaves) }
+    invariant has_only_leaves(garden, leaves)
 
     plant = garden[position]
     if not plant.can_sprout() { continue }
@@ -58,10 +69,49 @@ spec fn is_mapped(garden: [Plant], leaves: Canopy) -> Bool {
   }
 }
 
-spec fn has_paid_for_growth(before: Plant, after: Plant) -> Bool {
-  (after.shoots.size == before.shoots.size and after.energy == before.energy)
-    or (after.shoots.size == before.shoots.size + 1
-      and after.energy == before.energy - before.species.cost)
+spec fn has_only_leaves(garden: [Plant], leaves: Canopy) -> Bool {
+  every cell, leaf in leaves {
+    leaf.plant < garden.size and garden[leaf.plant].shoots.get(leaf.shoot)?.cell == cell
+  }
+}
+
+spec fn new_cell(before: Plant, after: Plant) -> Cell? {
+  after.shoots.get(before.last_shoot + 1)?.cell
+}
+
+spec fn is_held(stake: Cell?, cell: Cell, garden: [Plant]) -> Bool {
+  any near: Cell {
+    cell.touches(near) and (near.is_rock() or is_on_pole(near, stake) or is_in_tree(near, garden))
+  }
+}
+
+spec fn is_on_pole(cell: Cell, stake: Cell?) -> Bool {
+  stake is some(top) and cell.x == top.x and cell.y == top.y and cell.level <= top.level
+}
+
+spec fn is_in_tree(cell: Cell, garden: [Plant]) -> Bool {
+  any plant in garden {
+    plant.species is :tree and any _, shoot in plant.shoots { shoot.cell == cell }
+  }
+}
+
+pub spec fn is_fair_growth(before: Plant, after: Plant) -> Bool {
+  identical(after, before)
+    or (plants.has_sprouted(before, after)
+      and after.shoots.get(after.last_shoot) is some(shoot)
+      and shoot.parent is some(parent)
+      and can_get_to(before, parent, shoot.cell))
+}
+
+// The cell is in the air beside that shoot, and within the plant's spread, rise and droop.
+pub spec fn can_get_to(plant: Plant, parent: ShootId, cell: Cell) -> Bool {
+  (east, south) = (cell.x - plant.root.x, cell.y - plant.root.y)
+  plant.shoots.get(parent) is some(shoot)
+    and shoot.cell.touches(cell)
+    and not cell.is_rock()
+    and east * east + south * south <= plant.species.spread * plant.species.spread
+    and plant.root.level - plant.species.droop <= cell.level
+    and cell.level <= min(plant.root.level + plant.species.rise, 14)
 }
 
 fn stake_top(plant: Plant) -> Aim? {
@@ -89,7 +139,11 @@ fn Aim.squared_distance(self, cell: Cell) -> Int {
 // Of equally near buds, this returns the one on the oldest shoot.
 fn nearest_bud(plant: Plant, aim: Aim, garden: [Plant], leaves: Canopy) -> Bud? {
   claim if result is some(bud) {
-    plant.shoots.has(bud.parent) and not leaves.has(bud.cell) and not bud.cell.is_rock()
+    can_get_to(plant, bud.parent, bud.cell) and not leaves.has(bud.cell)
+  }
+
+  claim if result is some(bud) and plant.species is :vine and has_only_leaves(garden, leaves) {
+    is_held(plant.stake, bud.cell, garden)
   }
 
   var best: Bud? = none
@@ -110,6 +164,8 @@ fn nearest_bud(plant: Plant, aim: Aim, garden: [Plant], leaves: Canopy) -> Bud? 
 
 // A vine has to touch rock, a tree or its own stake.
 fn has_support(vine: Plant, cell: Cell, garden: [Plant], leaves: Canopy) -> Bool {
+  claim if result and has_only_leaves(garden, leaves) { is_held(vine.stake, cell, garden) }
+
   cell.neighbors().any(near => {
     near.is_rock()
       or (leaves.get(near) is some(leaf) and garden[leaf.plant].species is :tree)

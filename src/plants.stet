@@ -156,12 +156,28 @@ pub fn Plant.can_reach(self, cell: Cell) -> Bool {
 
 pub fn Plant.sprout(edit self, parent: ShootId, cell: Cell) -> ShootId {
   proved require @can_sprout() and @shoots.has(parent)
-  claim @shoots.size == old @shoots.size + 1 and @energy == old @energy - @species.cost
+  claim has_sprouted(old self, self) and result == @last_shoot
+  claim @shoots.get(result) == Shoot { parent, cell }
 
   @energy -= @species.cost
   @last_shoot += 1
   @shoots[@last_shoot] = Shoot { parent, cell }
   @last_shoot
+}
+
+// It has paid in full for one new shoot, which has the next number, and it keeps all the others.
+pub spec fn has_sprouted(before: Plant, after: Plant) -> Bool {
+  keeps_choices(before, after)
+    and after.energy == before.energy - before.species.cost
+    and after.gathered == before.gathered
+    and after.nights_since_light == before.nights_since_light
+    and after.last_shoot == before.last_shoot + 1
+    and after.shoots.has(after.last_shoot)
+    and after.shoots.size == before.shoots.size + 1
+    and after.shoots.size <= before.species.max_shoots
+    and every id: ShootId {
+      id == after.last_shoot or after.shoots.get(id) == before.shoots.get(id)
+    }
 }
 
 // Moves its stake, or with none, takes it out.

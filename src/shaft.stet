@@ -53,11 +53,20 @@ pub fn Cell.spot(self) -> Spot? { Spot { x: try Across.of(@x), y: try Across.of(
 
 // The 26 cells that touch this one, even at a corner.
 pub fn Cell.neighbors(self) -> List<Cell> {
+  claim every near in result { @touches(near) }
+
   block = List.filled_by(27, i => {
     Cell { x: @x + i % 3 - 1, y: @y + i / 3 % 3 - 1, level: @level + i / 9 - 1 }
   })
 
   block.filter(cell => cell != self)
+}
+
+pub spec fn Cell.touches(self, other: Cell) -> Bool {
+  other != self
+    and -1 <= other.x - @x <= 1
+    and -1 <= other.y - @y <= 1
+    and -1 <= other.level - @level <= 1
 }
 
 pub fn Cell.is_rock(self) -> Bool {
