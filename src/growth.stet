@@ -12,15 +12,13 @@ data Aim { x: Int, y: Int, level: Int }
 // Each plant that can afford it grows one shoot. The earlier plant gets a cell that two want.
 pub fn grow(edit garden: List<Plant>) {
   claim garden.size == old garden.size
-
-  // A plant stays as it was, or keeps its shoots and pays for one more, in a place that it can get
-  // to.
   claim every i in 0..garden.size { is_fair_growth((old garden)[i], garden[i]) }
 
-  // A vine's new shoot touches rock, a tree or the vine's own stake.
-  claim every i in 0..garden.size {
-    if garden[i].species is :vine and new_cell((old garden)[i], garden[i]) is some(cell) {
-      is_held(garden[i].stake, cell, garden)
+  // Each plant chooses in the garden as the older ones have left it, before any younger one has
+  // grown.
+  claim if is_apart(old garden) {
+    every i in 0..garden.size {
+      takes_nearest((old garden)[i], garden[i], garden[..i] + (old garden)[i..])
     }
   }
 
@@ -30,15 +28,67 @@ pub fn grow(edit garden: List<Plant>) {
 
   var leaves = canopy.of(garden)
   for position in 0..garden.size {
-    invariant if is_apart(old garden) { is_mapped(garden, leaves) }
-    invariant has_only_leaves(garden, leaves)
+    invariant garden.size == old garden.size
+    invariant if is_apart(old garden) { is_canopy_of(garden, leaves) }
+    invariant if is_in_air(old garden) { is_in_air(garden) }
+    invariant every i in position..garden.size { identical(garden[i], (old garden)[i]) }
+    invariant every i in 0..position { is_fair_growth((old garden)[i], garden[i]) }
+    invariant if is_apart(old garden) {
+      every i in 0..position {
+        takes_nearest((old garden)[i], garden[i], garden[..i] + (old garden)[i..])
+      }
+    }
 
-    plant = garden[position]
-    if not plant.can_sprout() { continue }
-    aim = (stake_top(plant) else best_light(plant)) else continue
-    bud = nearest_bud(plant, aim, garden, leaves) else continue
-    shoot = garden[position].sprout(bud.parent, bud.cell)
-    leaves[bud.cell] = Leaf { plant: position, shoot }
+    spec found = garden
+    take_turn(edit garden, position, edit leaves)
+    prove identical(garden[..position] + (old garden)[position..], found)
+    prove every i in 0..position { identical(garden[..i], found[..i]) }
+  }
+}
+
+fn take_turn(edit garden: List<Plant>, position: Size, edit leaves: Canopy) {
+  require position < garden.size
+  claim garden.size == old garden.size
+  claim every i in 0..garden.size { i == position or identical(garden[i], (old garden)[i]) }
+  claim is_fair_growth((old garden)[position], garden[position])
+  claim if is_in_air(old garden) { is_in_air(garden) }
+  claim if is_canopy_of(old garden, old leaves) {
+    is_canopy_of(garden, leaves)
+      and takes_nearest((old garden)[position], garden[position], old garden)
+  }
+
+  plant = garden[position]
+  if not plant.can_sprout() { return }
+  aim = aim_of(plant) else return
+  bud = nearest_bud(plant, aim, garden, leaves) else return
+  shoot = garden[position].sprout(bud.parent, bud.cell)
+  leaves[bud.cell] = Leaf { plant: position, shoot }
+  prove if is_canopy_of(old garden, old leaves) { is_canopy_of(garden, leaves) } by {
+    new_leaf_keeps_canopy(old garden, garden, old leaves, leaves, position, bud.cell)
+  }
+}
+
+proof fn new_leaf_keeps_canopy(
+  before: [Plant],
+  after: [Plant],
+  were: Canopy,
+  leaves: Canopy,
+  position: Size,
+  cell: Cell,
+) {
+  require position < before.size == after.size and is_canopy_of(before, were) and not were.has(cell)
+  require every i in 0..after.size { i == position or identical(after[i], before[i]) }
+  require plants.has_sprouted(before[position], after[position])
+  require after[position].shoots[after[position].last_shoot].cell == cell
+  require leaves.get(cell) == Leaf { plant: position, shoot: after[position].last_shoot }
+  require every other: Cell { other == cell or leaves.get(other) == were.get(other) }
+  claim is_canopy_of(after, leaves)
+
+  prove every i, plant in after {
+    every id, shoot in plant.shoots {
+      (i == position and id == plant.last_shoot)
+        or (before[i].shoots.get(id) == shoot and were.has(shoot.cell))
+    }
   }
 }
 
@@ -61,22 +111,54 @@ spec fn is_apart(garden: [Plant]) -> Bool {
 }
 
 // The canopy has one leaf in each cell, so shoots that all have their own entries are apart.
-spec fn is_mapped(garden: [Plant], leaves: Canopy) -> Bool {
-  every i, plant in garden {
-    every id, shoot in plant.shoots {
-      leaves.get(shoot.cell) is some(leaf) and leaf.plant == i and leaf.shoot == id
-    }
-  }
-}
-
-spec fn has_only_leaves(garden: [Plant], leaves: Canopy) -> Bool {
-  every cell, leaf in leaves {
+spec fn is_canopy_of(garden: [Plant], leaves: Canopy) -> Bool {
+  (every cell, leaf in leaves {
     leaf.plant < garden.size and garden[leaf.plant].shoots.get(leaf.shoot)?.cell == cell
-  }
+  })
+    and every i, plant in garden {
+      every id, shoot in plant.shoots {
+        leaves.get(shoot.cell) is some(leaf) and leaf.plant == i and leaf.shoot == id
+      }
+    }
 }
 
-spec fn new_cell(before: Plant, after: Plant) -> Cell? {
-  after.shoots.get(before.last_shoot + 1)?.cell
+// A plant with the energy, the room and an aim takes the nearest open cell, if there's any. No
+// other plant grows.
+pub spec fn takes_nearest(plant: Plant, grown: Plant, garden: [Plant]) -> Bool {
+  opaque
+
+  new_shoot = grown.shoots.get(plant.last_shoot + 1)
+  can_grow = plant.energy >= plant.species.cost and plant.shoots.size < plant.species.max_shoots
+  if not can_grow { return new_shoot is none }
+  aim = aim_of(plant) else return new_shoot is none
+  (new_shoot is none
+      or (new_shoot is some(shoot)
+        and shoot.parent is some(parent)
+        and is_open(plant, parent, shoot.cell, garden)))
+    and every parent: ShootId, cell: Cell {
+      if is_open(plant, parent, cell, garden) {
+        new_shoot is some(shoot) and gap(aim, shoot.cell) <= gap(aim, cell)
+      }
+    }
+}
+
+spec fn is_open(plant: Plant, parent: ShootId, cell: Cell, garden: [Plant]) -> Bool {
+  can_get_to(plant, parent, cell)
+    and (plant.species is not :vine or is_held(plant.stake, cell, garden))
+    and every other in garden {
+      every _, shoot in other.shoots { shoot.cell != cell }
+    }
+}
+
+spec fn is_as_near(best: Bud?, cell: Cell, aim: Aim) -> Bool {
+  best is some(bud) and gap(aim, bud.cell) <= gap(aim, cell)
+}
+
+spec fn gap(aim: Aim, cell: Cell) -> Int {
+  opaque
+
+  (east, south, up) = (100 * cell.x - aim.x, 100 * cell.y - aim.y, 100 * cell.level - aim.level)
+  east * east + south * south + up * up
 }
 
 spec fn is_held(stake: Cell?, cell: Cell, garden: [Plant]) -> Bool {
@@ -114,6 +196,8 @@ pub spec fn can_get_to(plant: Plant, parent: ShootId, cell: Cell) -> Bool {
     and cell.level <= min(plant.root.level + plant.species.rise, 14)
 }
 
+fn aim_of(plant: Plant) -> Aim? { stake_top(plant) else best_light(plant) }
+
 fn stake_top(plant: Plant) -> Aim? {
   top = try plant.stake
   Aim { x: 100 * top.x, y: 100 * top.y, level: 100 * top.level }
@@ -133,6 +217,8 @@ fn best_light(plant: Plant) -> Aim? {
 }
 
 fn Aim.squared_distance(self, cell: Cell) -> Int {
+  claim result == gap(self, cell)
+
   (100 * cell.x - @x).pow(2) + (100 * cell.y - @y).pow(2) + (100 * cell.level - @level).pow(2)
 }
 
@@ -142,13 +228,44 @@ fn nearest_bud(plant: Plant, aim: Aim, garden: [Plant], leaves: Canopy) -> Bud? 
     can_get_to(plant, bud.parent, bud.cell) and not leaves.has(bud.cell)
   }
 
-  claim if result is some(bud) and plant.species is :vine and has_only_leaves(garden, leaves) {
-    is_held(plant.stake, bud.cell, garden)
+  claim if is_canopy_of(garden, leaves) {
+    (if result is some(bud) { is_open(plant, bud.parent, bud.cell, garden) })
+      and every parent: ShootId, cell: Cell {
+        if is_open(plant, parent, cell, garden) { is_as_near(result, cell, aim) }
+      }
   }
 
+  spec is_mapped = is_canopy_of(garden, leaves)
   var best: Bud? = none
   for parent, shoot in plant.shoots {
-    for cell in shoot.cell.neighbors() {
+    invariant if best is some(bud) {
+      can_get_to(plant, bud.parent, bud.cell)
+        and not leaves.has(bud.cell)
+        and (not is_mapped or is_open(plant, bud.parent, bud.cell, garden))
+    }
+
+    invariant every done: ShootId, cell: Cell {
+      if is_mapped and not _rest.has(done) and is_open(plant, done, cell, garden) {
+        is_as_near(best, cell, aim)
+      }
+    }
+
+    spec earlier = best
+    around = shoot.cell.neighbors()
+    for tried, cell in around {
+      invariant if best is some(bud) {
+        can_get_to(plant, bud.parent, bud.cell)
+          and not leaves.has(bud.cell)
+          and (not is_mapped or is_open(plant, bud.parent, bud.cell, garden))
+      }
+
+      invariant if earlier is some(bud) { is_as_near(best, bud.cell, aim) }
+      invariant every i in 0..tried {
+        if is_mapped and is_open(plant, parent, around[i], garden) {
+          is_as_near(best, around[i], aim)
+        }
+      }
+
       if best is some(bud) and aim.squared_distance(bud.cell) <= aim.squared_distance(cell) {
         continue
       }
@@ -164,7 +281,7 @@ fn nearest_bud(plant: Plant, aim: Aim, garden: [Plant], leaves: Canopy) -> Bud? 
 
 // A vine has to touch rock, a tree or its own stake.
 fn has_support(vine: Plant, cell: Cell, garden: [Plant], leaves: Canopy) -> Bool {
-  claim if result and has_only_leaves(garden, leaves) { is_held(vine.stake, cell, garden) }
+  claim if is_canopy_of(garden, leaves) { result == is_held(vine.stake, cell, garden) }
 
   cell.neighbors().any(near => {
     near.is_rock()

@@ -53,11 +53,17 @@ pub fn Cell.spot(self) -> Spot? { Spot { x: try Across.of(@x), y: try Across.of(
 
 // The 26 cells that touch this one, even at a corner.
 pub fn Cell.neighbors(self) -> List<Cell> {
-  claim every near in result { @touches(near) }
+  claim every near: Cell { result.has(near) == @touches(near) }
 
   block = List.filled_by(27, i => {
     Cell { x: @x + i % 3 - 1, y: @y + i / 3 % 3 - 1, level: @level + i / 9 - 1 }
   })
+
+  prove every near: Cell {
+    if @touches(near) {
+      block[near.x - @x + 1 + 3 * (near.y - @y + 1) + 9 * (near.level - @level + 1)] == near
+    }
+  }
 
   block.filter(cell => cell != self)
 }
