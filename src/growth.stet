@@ -92,13 +92,13 @@ proof fn new_leaf_keeps_canopy(
   }
 }
 
-spec fn is_in_air(garden: [Plant]) -> Bool {
+pub spec fn is_in_air(garden: [Plant]) -> Bool {
   every plant in garden {
     every _, shoot in plant.shoots { not shoot.cell.is_rock() }
   }
 }
 
-spec fn is_apart(garden: [Plant]) -> Bool {
+pub spec fn is_apart(garden: [Plant]) -> Bool {
   every i, plant in garden {
     every j, other in garden {
       every a, shoot in plant.shoots {

@@ -131,6 +131,10 @@ pub spec fn with_light(plant: Plant, units: Int) -> Int {
 }
 
 pub fn Plant.sleep(edit self) {
+  claim keeps_choices(old self, self) and has_same_shoots(old self, self)
+  claim @energy == old @energy and @gathered == old @gathered
+  claim @nights_since_light == old @nights_since_light + 1
+
   for id in @shoots.keys() { @shoots[id].recent_light /= 2 }
   @nights_since_light += 1
 }

@@ -4,8 +4,7 @@ import server/rules
 import server/saved_state
 import server/store
 import ./calendar { Hour }
-import ./daylight
-import ./growth
+import ./hours
 import ./names { Name }
 import ./news { News, Notice }
 import ./plants { Plant, PlantId }
@@ -135,13 +134,8 @@ pub fn State.save_plant(edit self, id: PlantId, take plant: Plant) { @plants.put
 
 pub fn State.pass_hour(edit self) {
   var living = @all_plants()
-  daylight.shine(edit living, sun.rays(@hour))
-  growth.grow(edit living)
+  hours.pass(edit living, @hour)
   @hour += 1
-  if calendar.hour_of_day(@hour) == 0 {
-    for edit plant in living { plant.sleep() }
-  }
-
   if @hour % calendar.hours_per_season == 0 { @announce("It's {calendar.season(@hour).name} now.") }
 
   for position, id in @plants.all().keys() {

@@ -1,0 +1,60 @@
+// What one hour does to the plants: they catch light, they grow, and after the day's last they
+// sleep.
+import ./calendar { Hour }
+import ./canopy
+import ./daylight
+import ./growth { is_apart, is_in_air }
+import ./plants { Plant }
+import ./sun
+
+pub fn pass(edit garden: List<Plant>, hour: Hour) {
+  claim garden.size == old garden.size
+  claim every i in 0..garden.size {
+    has_lived(
+      (old garden)[i],
+      garden[i],
+      daylight.landing_on(i, sun.rays(hour), canopy.of(old garden)),
+      hour,
+    )
+  }
+
+  claim garden.sum(plant => plant.gathered)
+    <= (old garden).sum(plant => plant.gathered) + sun.rays_per_hour
+  claim if is_in_air(old garden) { is_in_air(garden) }
+  claim if is_apart(old garden) { is_apart(garden) }
+
+  daylight.shine(edit garden, sun.rays(hour))
+  spec lit = garden
+  growth.grow(edit garden)
+  spec grown = garden
+  if calendar.hour_of_day(hour + 1) == 0 {
+    for edit plant in garden { plant.sleep() }
+  }
+
+  prove every i in 0..garden.size {
+    plants.has_same_shoots(grown[i], garden[i]) and garden[i].gathered == lit[i].gathered
+  }
+}
+
+// It has gathered those units and no others. It keeps every shoot, and if it has one more, it paid
+// for that from its store.
+pub spec fn has_lived(before: Plant, after: Plant, units: Int, hour: Hour) -> Bool {
+  new_shoots = after.shoots.size - before.shoots.size
+  plants.keeps_choices(before, after)
+    and after.gathered == before.gathered + units
+    and after.nights_since_light == nights_in_the_dark(before, units, hour)
+    and plants.keeps_shoots(before.shoots, after.shoots)
+    and (new_shoots == 0 or new_shoots == 1)
+    and after.energy
+      == plants.with_light(before, units) - if new_shoots == 1 { before.species.cost } else { 0 }
+    and every id, shoot in after.shoots {
+      before.shoots.has(id)
+        or (id > before.last_shoot
+          and shoot.parent is some(parent)
+          and growth.can_get_to(before, parent, shoot.cell))
+    }
+}
+
+pub spec fn nights_in_the_dark(before: Plant, units: Int, hour: Hour) -> Int {
+  (if units > 0 { 0 } else { before.nights_since_light }) + if hour % 9 == 8 { 1 } else { 0 }
+}
