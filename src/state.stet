@@ -4,6 +4,8 @@ import server/rules
 import server/saved_state
 import server/store
 import ./calendar { Hour }
+import ./canopy
+import ./daylight
 import ./hours
 import ./names { Name }
 import ./news { News, Notice }
@@ -133,12 +135,39 @@ pub fn State.save_plant(edit self, id: PlantId, take plant: Plant) { @plants.put
 // ## Time
 
 pub fn State.pass_hour(edit self) {
+  claim is_next_hour(old self, self)
+  claim identical(@gardeners, old @gardeners) and @plants_sown == old @plants_sown
+
   var living = @all_plants()
   hours.pass(edit living, @hour)
   @hour += 1
   if @hour % calendar.hours_per_season == 0 { @announce("It's {calendar.season(@hour).name} now.") }
+  @save_living(living)
+}
 
+// `living` has what each of the garden's plants has become, with the oldest first.
+fn State.save_living(edit self, living: [Plant]) {
+  proved require living.size == @plants.entries().size
+  claim every i, entry in (old @plants).entries() {
+    is_saved(living[i], entry.1, @plants.row(entry.0))
+  }
+
+  claim every id: PlantId {
+    if (old @plants).row(id) is none { @plants.row(id) is none }
+  }
+
+  claim @hour == old @hour
+    and identical(@gardeners, old @gardeners)
+    and @plants_sown == old @plants_sown
+
+  spec rows = @plants.entries()
   for position, id in @plants.all().keys() {
+    invariant every i in 0..position { is_saved(living[i], rows[i].1, @plants.row(rows[i].0)) }
+    invariant every i in position..rows.size { identical(@plants.row(rows[i].0), some(rows[i].1)) }
+    invariant every other: PlantId {
+      if (old @plants).row(other) is none { @plants.row(other) is none }
+    }
+
     plant = living[position]
     if plant.has_withered() {
       @plants.remove(id)
@@ -150,4 +179,29 @@ pub fn State.pass_hour(edit self) {
       @plants.put(id, plant)  // In most hours most plants are in the dark, and needn't be written.
     }
   }
+}
+
+spec fn is_saved(plant: Plant, was: Plant, row: Plant?) -> Bool {
+  if plant.nights_since_light > 28 {
+    row is none
+  } else {
+    identical(row, some(plant)) or (identical(row, some(was)) and was == plant)
+  }
+}
+
+// Each plant has lived through one hour of the sun, or has gone after its 29th night in the dark.
+spec fn is_next_hour(before: State, after: State) -> Bool {
+  after.hour == before.hour + 1
+    and (every id: PlantId {
+      if before.plants.row(id) is none { after.plants.row(id) is none }
+    })
+    and every i, entry in before.plants.entries() {
+      (id, plant) = entry
+      units = daylight.landing_on(i, sun.rays(before.hour), canopy.of(before.all_plants()))
+      if hours.nights_in_the_dark(plant, units, before.hour) > 28 {
+        after.plants.row(id) is none
+      } else {
+        after.plants.row(id) is some(lived) and hours.has_lived(plant, lived, units, before.hour)
+      }
+    }
 }
