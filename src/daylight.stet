@@ -1,6 +1,7 @@
 // Shares an hour's sunlight among the plants.
 import ./canopy { Canopy }
 import ./plants { Plant }
+import ./shaft { Cell, height }
 import ./sun { Ray }
 
 // Each ray gives its unit to the leaf that it lands on, if there is one.
@@ -13,10 +14,29 @@ pub fn shine(edit garden: List<Plant>, rays: [Ray]) {
     plants.has_caught((old garden)[i], garden[i], landing_on(i, rays, canopy.of(old garden)))
   }
 
+  // Those are just the rays that meet one of its leaves before any other leaf or rock.
+  claim if canopy.is_apart(old garden) {
+    every i in 0..garden.size {
+      landing_on(i, rays, canopy.of(old garden)) == light_for((old garden)[i], old garden, rays)
+    }
+  }
+
   // No unit is counted twice, however the plants overlap.
   claim garden.sum(plant => plant.gathered) <= (old garden).sum(plant => plant.gathered) + rays.size
 
   leaves = canopy.of(garden)
+  prove if canopy.is_apart(garden) {
+    every i in 0..garden.size {
+      landing_on(i, rays, leaves) == light_for(garden[i], garden, rays)
+    }
+  } by {
+    prove every i in 0..garden.size {
+      landing_on(i, rays, leaves) == light_for(garden[i], garden, rays)
+    } by {
+      lands_on_first_leaf(i, garden, rays, leaves)
+    }
+  }
+
   for done, ray in rays {
     invariant garden.size == old garden.size
     invariant every i in 0..garden.size {
@@ -30,4 +50,31 @@ pub fn shine(edit garden: List<Plant>, rays: [Ray]) {
 
 pub spec fn landing_on(plant: Int, rays: [Ray], leaves: Canopy) -> Int {
   rays.count(ray => leaves.get(ray.landing(leaves))?.plant == plant)
+}
+
+// The spec's rule for light, with no canopy.
+pub spec fn light_for(plant: Plant, garden: [Plant], rays: [Ray]) -> Int {
+  rays.count(ray => meets_first(ray, plant, garden))
+}
+
+spec fn meets_first(ray: Ray, plant: Plant, garden: [Plant]) -> Bool {
+  any level in -1..height {
+    has_leaf(plant, ray.cell_at(level)) and every above in level + 1..height {
+      not ray.cell_at(above).is_rock()
+        and every other in garden { not has_leaf(other, ray.cell_at(above)) }
+    }
+  }
+}
+
+spec fn has_leaf(plant: Plant, cell: Cell) -> Bool {
+  any _, shoot in plant.shoots { shoot.cell == cell }
+}
+
+proof fn lands_on_first_leaf(i: Size, garden: [Plant], rays: [Ray], leaves: Canopy) {
+  require i < garden.size and canopy.is_canopy_of(garden, leaves)
+  claim landing_on(i, rays, leaves) == light_for(garden[i], garden, rays)
+
+  prove every ray in rays {
+    (leaves.get(ray.landing(leaves))?.plant == i) == meets_first(ray, garden[i], garden)
+  }
 }

@@ -16,24 +16,24 @@ pub fn grow(edit garden: List<Plant>) {
 
   // Each plant chooses in the garden as the older ones have left it, before any younger one has
   // grown.
-  claim if is_apart(old garden) {
+  claim if canopy.is_apart(old garden) {
     every i in 0..garden.size {
       takes_nearest((old garden)[i], garden[i], garden[..i] + (old garden)[i..])
     }
   }
 
   // Nothing grows into rock, or into a cell that's taken, even by a shoot of this same hour.
-  claim if is_in_air(old garden) { is_in_air(garden) }
-  claim if is_apart(old garden) { is_apart(garden) }
+  claim if canopy.is_in_air(old garden) { canopy.is_in_air(garden) }
+  claim if canopy.is_apart(old garden) { canopy.is_apart(garden) }
 
   var leaves = canopy.of(garden)
   for position in 0..garden.size {
     invariant garden.size == old garden.size
-    invariant if is_apart(old garden) { is_canopy_of(garden, leaves) }
-    invariant if is_in_air(old garden) { is_in_air(garden) }
+    invariant if canopy.is_apart(old garden) { canopy.is_canopy_of(garden, leaves) }
+    invariant if canopy.is_in_air(old garden) { canopy.is_in_air(garden) }
     invariant every i in position..garden.size { identical(garden[i], (old garden)[i]) }
     invariant every i in 0..position { is_fair_growth((old garden)[i], garden[i]) }
-    invariant if is_apart(old garden) {
+    invariant if canopy.is_apart(old garden) {
       every i in 0..position {
         takes_nearest((old garden)[i], garden[i], garden[..i] + (old garden)[i..])
       }
@@ -51,9 +51,9 @@ fn take_turn(edit garden: List<Plant>, position: Size, edit leaves: Canopy) {
   claim garden.size == old garden.size
   claim every i in 0..garden.size { i == position or identical(garden[i], (old garden)[i]) }
   claim is_fair_growth((old garden)[position], garden[position])
-  claim if is_in_air(old garden) { is_in_air(garden) }
-  claim if is_canopy_of(old garden, old leaves) {
-    is_canopy_of(garden, leaves)
+  claim if canopy.is_in_air(old garden) { canopy.is_in_air(garden) }
+  claim if canopy.is_canopy_of(old garden, old leaves) {
+    canopy.is_canopy_of(garden, leaves)
       and takes_nearest((old garden)[position], garden[position], old garden)
   }
 
@@ -63,7 +63,7 @@ fn take_turn(edit garden: List<Plant>, position: Size, edit leaves: Canopy) {
   bud = nearest_bud(plant, aim, garden, leaves) else return
   shoot = garden[position].sprout(bud.parent, bud.cell)
   leaves[bud.cell] = Leaf { plant: position, shoot }
-  prove if is_canopy_of(old garden, old leaves) { is_canopy_of(garden, leaves) } by {
+  prove if canopy.is_canopy_of(old garden, old leaves) { canopy.is_canopy_of(garden, leaves) } by {
     new_leaf_keeps_canopy(old garden, garden, old leaves, leaves, position, bud.cell)
   }
 }
@@ -76,13 +76,15 @@ proof fn new_leaf_keeps_canopy(
   position: Size,
   cell: Cell,
 ) {
-  require position < before.size == after.size and is_canopy_of(before, were) and not were.has(cell)
+  require position < before.size == after.size
+    and canopy.is_canopy_of(before, were)
+    and not were.has(cell)
   require every i in 0..after.size { i == position or identical(after[i], before[i]) }
   require plants.has_sprouted(before[position], after[position])
   require after[position].shoots[after[position].last_shoot].cell == cell
   require leaves.get(cell) == Leaf { plant: position, shoot: after[position].last_shoot }
   require every other: Cell { other == cell or leaves.get(other) == were.get(other) }
-  claim is_canopy_of(after, leaves)
+  claim canopy.is_canopy_of(after, leaves)
 
   prove every i, plant in after {
     every id, shoot in plant.shoots {
@@ -90,36 +92,6 @@ proof fn new_leaf_keeps_canopy(
         or (before[i].shoots.get(id) == shoot and were.has(shoot.cell))
     }
   }
-}
-
-pub spec fn is_in_air(garden: [Plant]) -> Bool {
-  every plant in garden {
-    every _, shoot in plant.shoots { not shoot.cell.is_rock() }
-  }
-}
-
-pub spec fn is_apart(garden: [Plant]) -> Bool {
-  every i, plant in garden {
-    every j, other in garden {
-      every a, shoot in plant.shoots {
-        every b, rival in other.shoots {
-          if shoot.cell == rival.cell { i == j and a == b }
-        }
-      }
-    }
-  }
-}
-
-// The canopy has one leaf in each cell, so shoots that all have their own entries are apart.
-spec fn is_canopy_of(garden: [Plant], leaves: Canopy) -> Bool {
-  (every cell, leaf in leaves {
-    leaf.plant < garden.size and garden[leaf.plant].shoots.get(leaf.shoot)?.cell == cell
-  })
-    and every i, plant in garden {
-      every id, shoot in plant.shoots {
-        leaves.get(shoot.cell) is some(leaf) and leaf.plant == i and leaf.shoot == id
-      }
-    }
 }
 
 // A plant with the energy, the room and an aim takes the nearest open cell, if there's any. No
@@ -228,14 +200,14 @@ fn nearest_bud(plant: Plant, aim: Aim, garden: [Plant], leaves: Canopy) -> Bud? 
     can_get_to(plant, bud.parent, bud.cell) and not leaves.has(bud.cell)
   }
 
-  claim if is_canopy_of(garden, leaves) {
+  claim if canopy.is_canopy_of(garden, leaves) {
     (if result is some(bud) { is_open(plant, bud.parent, bud.cell, garden) })
       and every parent: ShootId, cell: Cell {
         if is_open(plant, parent, cell, garden) { is_as_near(result, cell, aim) }
       }
   }
 
-  spec is_mapped = is_canopy_of(garden, leaves)
+  spec is_mapped = canopy.is_canopy_of(garden, leaves)
   var best: Bud? = none
   for parent, shoot in plant.shoots {
     invariant if best is some(bud) {
@@ -281,7 +253,7 @@ fn nearest_bud(plant: Plant, aim: Aim, garden: [Plant], leaves: Canopy) -> Bud? 
 
 // A vine has to touch rock, a tree or its own stake.
 fn has_support(vine: Plant, cell: Cell, garden: [Plant], leaves: Canopy) -> Bool {
-  claim if is_canopy_of(garden, leaves) { result == is_held(vine.stake, cell, garden) }
+  claim if canopy.is_canopy_of(garden, leaves) { result == is_held(vine.stake, cell, garden) }
 
   cell.neighbors().any(near => {
     near.is_rock()

@@ -3,7 +3,7 @@
 import ./calendar { Hour }
 import ./canopy
 import ./daylight
-import ./growth { is_apart, is_in_air }
+import ./growth
 import ./plants { Plant }
 import ./sun
 
@@ -20,8 +20,8 @@ pub fn pass(edit garden: List<Plant>, hour: Hour) {
 
   claim garden.sum(plant => plant.gathered)
     <= (old garden).sum(plant => plant.gathered) + sun.rays_per_hour
-  claim if is_in_air(old garden) { is_in_air(garden) }
-  claim if is_apart(old garden) { is_apart(garden) }
+  claim if canopy.is_in_air(old garden) { canopy.is_in_air(garden) }
+  claim if canopy.is_apart(old garden) { canopy.is_apart(garden) }
 
   daylight.shine(edit garden, sun.rays(hour))
   spec lit = garden

@@ -46,6 +46,7 @@ fn drift(hour: Hour) -> Offset {
 
 pub fn rays(hour: Hour) -> List<Ray> {
   claim result.size == rays_per_hour
+  claim never panics
 
   ray_starts.map(start => Ray { start, drift: drift(hour) })
 }
