@@ -28,6 +28,8 @@ pub fn run(edit garden: State, gardener: Name, command: Command) -> Text {
   claim if fails { identical(garden.plants, (old garden).plants) }
   claim garden.hour == (old garden).hour and identical(garden.gardeners, (old garden).gardeners)
 
+  claim if (old garden).is_valid() { garden.is_valid() }
+
   // Whoever may prune a branch is never refused.
   claim if command is :prune(id, branch) {
     succeeds

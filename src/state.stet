@@ -24,10 +24,23 @@ data PlantIndexes { owner: store.Index<Name>, cell: store.Index<Cell> }
 
 PlantIndexes is store.Indexes<PlantId, Plant> {
   fn add_keys(edit self, _id: PlantId, plant: Plant) {
+    claim every cell: Cell {
+      @cell.has(cell)
+        == ((old @cell).has(cell) or any _, shoot in plant.shoots { shoot.cell == cell })
+    }
+
     @owner.add(plant.owner)
 
     // With this, the store refuses any change that puts two plants in one cell.
-    for _, shoot in plant.shoots { @cell.add_unique(shoot.cell) }
+    for _, shoot in plant.shoots {
+      invariant every cell: Cell {
+        @cell.has(cell)
+          == ((old @cell).has(cell)
+            or any id, done in plant.shoots { not _rest.has(id) and done.cell == cell })
+      }
+
+      @cell.add_unique(shoot.cell)
+    }
   }
 }
 
@@ -62,6 +75,26 @@ pub State is saved_state.Stored {
     tx.guard_rule("nothing grows into rock", is_in_air)
   }
 }
+
+// No shoot is in rock, and no two are in one cell.
+pub spec fn State.is_valid(self) -> Bool {
+  (every id: PlantId {
+    if @plants.row(id) is some(plant) {
+      every _, shoot in plant.shoots { not shoot.cell.is_rock() }
+    }
+  })
+    and every i: PlantId, j: PlantId {
+      if @plants.row(i) is some(plant) and @plants.row(j) is some(other) {
+        every a, shoot in plant.shoots {
+          every b, rival in other.shoots {
+            if shoot.cell == rival.cell { i == j and a == b }
+          }
+        }
+      }
+    }
+}
+
+pub proof fn new_garden_is_valid() { claim empty().is_valid() }
 
 // Runs `apply` on a draft of the State, and waits until its edits are on disk. If it fails, they're
 // discarded.
@@ -106,6 +139,8 @@ pub fn State.plants_of(self, owner: Name) -> List<(PlantId, Plant)> {
 }
 
 pub fn State.sow(edit self, owner: Name, species: Species, spot: Spot) -> PlantId {
+  claim if (old self).is_valid() { @is_valid() }
+
   root = spot.ground() else fail Refusal.no_ledge
   if @plants.find(it => it.cell, root) is some((id, plant)) {
     fail Refusal.spot_taken(plant.title(id))
@@ -135,10 +170,12 @@ pub fn State.save_plant(edit self, id: PlantId, take plant: Plant) { @plants.put
 // ## Time
 
 pub fn State.pass_hour(edit self) {
-  claim is_next_hour(old self, self)
+  claim if (old self).is_valid() { @is_valid() and is_next_hour(old self, self) }
   claim identical(@gardeners, old @gardeners) and @plants_sown == old @plants_sown
 
   var living = @all_plants()
+  prove identical(living, @rows())
+  prove if @is_valid() { canopy.is_in_air(living) and canopy.is_apart(living) }
   hours.pass(edit living, @hour)
   @hour += 1
   if @hour % calendar.hours_per_season == 0 { @announce("It's {calendar.season(@hour).name} now.") }
@@ -156,6 +193,7 @@ fn State.save_living(edit self, living: [Plant]) {
     if (old @plants).row(id) is none { @plants.row(id) is none }
   }
 
+  claim if canopy.is_in_air(living) and canopy.is_apart(living) { @is_valid() }
   claim @hour == old @hour
     and identical(@gardeners, old @gardeners)
     and @plants_sown == old @plants_sown
@@ -195,9 +233,8 @@ spec fn is_next_hour(before: State, after: State) -> Bool {
     and (every id: PlantId {
       if before.plants.row(id) is none { after.plants.row(id) is none }
     })
-    and every i, entry in before.plants.entries() {
-      (id, plant) = entry
-      units = daylight.landing_on(i, sun.rays(before.hour), canopy.of(before.all_plants()))
+    and every (id, plant) in before.plants.entries() {
+      units = daylight.light_for(plant, before.rows(), sun.rays(before.hour))
       if hours.nights_in_the_dark(plant, units, before.hour) > 28 {
         after.plants.row(id) is none
       } else {
@@ -205,3 +242,5 @@ spec fn is_next_hour(before: State, after: State) -> Bool {
       }
     }
 }
+
+spec fn State.rows(self) -> [Plant] { @plants.entries().map(entry => entry.1) }
