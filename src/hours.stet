@@ -1,5 +1,7 @@
 // What one hour does to the plants: they catch light, they grow, and after the day's last they
 // sleep.
+part proofs/hours
+
 import ./calendar { Hour }
 import ./canopy
 import ./daylight
@@ -9,13 +11,10 @@ import ./sun
 
 pub fn pass(edit garden: List<Plant>, hour: Hour) {
   claim garden.size == old garden.size
-  claim every i in 0..garden.size {
-    has_lived(
-      (old garden)[i],
-      garden[i],
-      daylight.landing_on(i, sun.rays(hour), canopy.of(old garden)),
-      hour,
-    )
+  claim if canopy.is_apart(old garden) {
+    every i, plant in old garden {
+      has_lived(plant, garden[i], daylight.light_for(plant, old garden, sun.rays(hour)), hour)
+    }
   }
 
   claim garden.sum(plant => plant.gathered)
@@ -24,6 +23,7 @@ pub fn pass(edit garden: List<Plant>, hour: Hour) {
   claim if canopy.is_apart(old garden) { canopy.is_apart(garden) }
 
   daylight.shine(edit garden, sun.rays(hour))
+  proof same_shoots_stay_in_place(old garden, garden)
   spec lit = garden
   growth.grow(edit garden)
   spec grown = garden
@@ -32,13 +32,36 @@ pub fn pass(edit garden: List<Plant>, hour: Hour) {
   }
 
   prove every i in 0..garden.size {
-    plants.has_same_shoots(grown[i], garden[i]) and garden[i].gathered == lit[i].gathered
+    plants.has_slept(grown[i], garden[i], if hour % 9 == 8 { 1 } else { 0 })
+      and garden[i].gathered == lit[i].gathered
+  }
+
+  proof same_shoots_stay_in_place(grown, garden)
+  prove if canopy.is_apart(old garden) {
+    every i, plant in old garden {
+      has_lived(plant, garden[i], daylight.light_for(plant, old garden, sun.rays(hour)), hour)
+    }
+  } by {
+    prove every i, plant in old garden {
+      has_lived(plant, garden[i], daylight.light_for(plant, old garden, sun.rays(hour)), hour)
+    } by {
+      steps_make_an_hour(
+        plant,
+        lit[i],
+        grown[i],
+        garden[i],
+        daylight.light_for(plant, old garden, sun.rays(hour)),
+        hour,
+      )
+    }
   }
 }
 
 // It has gathered those units and no others. It keeps every shoot, and if it has one more, it paid
 // for that from its store.
 pub spec fn has_lived(before: Plant, after: Plant, units: Int, hour: Hour) -> Bool {
+  opaque
+
   new_shoots = after.shoots.size - before.shoots.size
   plants.keeps_choices(before, after)
     and after.gathered == before.gathered + units

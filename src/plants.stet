@@ -131,12 +131,19 @@ pub spec fn with_light(plant: Plant, units: Int) -> Int {
 }
 
 pub fn Plant.sleep(edit self) {
-  claim keeps_choices(old self, self) and has_same_shoots(old self, self)
-  claim @energy == old @energy and @gathered == old @gathered
-  claim @nights_since_light == old @nights_since_light + 1
+  claim has_slept(old self, self, 1)
 
   for id in @shoots.keys() { @shoots[id].recent_light /= 2 }
   @nights_since_light += 1
+}
+
+// Sleep costs it nothing.
+pub spec fn has_slept(before: Plant, after: Plant, nights: Int) -> Bool {
+  keeps_choices(before, after)
+    and has_same_shoots(before, after)
+    and after.energy == before.energy
+    and after.gathered == before.gathered
+    and after.nights_since_light == before.nights_since_light + nights
 }
 
 // A plant that's lit on just one day of each year survives.

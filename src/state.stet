@@ -61,11 +61,13 @@ pub fn empty() -> State { State {} }
 pub State is saved_state.Stored {
   fn rules(before: State, after: State, edit tx: saved_state.Tx) {
     gardeners_stay = after.gardeners.all_old_rows(before.gardeners, _ => false)
-    tx.guard_rule("nobody takes over a gardener's name", gardeners_stay)
+    kept_gardeners = tx.keeps_rule("nobody takes over a gardener's name", gardeners_stay)
+    proved require kept_gardeners
 
-    gathered = after.plants.total_change(before.plants, plant => plant.gathered)
+    gathered = after.plants.total_change(before.plants, all_light)
     shone = (after.hour - before.hour) * sun.rays_per_hour
-    tx.guard_rule("the plants gather no more light than has shone", gathered <= shone)
+    kept_light = tx.keeps_rule("the plants gather no more light than has shone", gathered <= shone)
+    proved require kept_light
 
     is_in_air = after.plants.all_new_values(
       before.plants,
@@ -73,6 +75,34 @@ pub State is saved_state.Stored {
       cells => not cells.any(cell => cell.is_rock()),
     )
     tx.guard_rule("nothing grows into rock", is_in_air)
+
+    // These are proved of every change that the server can save, including any that's added later.
+    if not tx.skips_proof {
+      proved require if before.is_valid() { after.is_valid() and is_in_air }
+      proved require if before.is_valid() {
+        is_next_hour(before, after) or is_same_hour(before, after)
+      }
+    }
+  }
+}
+
+fn all_light(plant: Plant) -> Int { plant.gathered }
+
+// Between hours no plant gains light, energy or a shoot. A new one is a seedling, with a number
+// that hasn't been used.
+spec fn is_same_hour(before: State, after: State) -> Bool {
+  after.hour == before.hour and after.plants_sown >= before.plants_sown and every id: PlantId {
+    if after.plants.row(id) is some(plant) {
+      if before.plants.row(id) is some(was) {
+        plant.owner == was.owner
+          and plant.gathered == was.gathered
+          and plant.energy == was.energy
+          and plants.keeps_shoots(plant.shoots, was.shoots)
+      } else {
+        plants.is_seedling(plant, plant.owner, plant.species, plant.root)
+          and before.plants_sown < Int(id) <= after.plants_sown
+      }
+    }
   }
 }
 
@@ -171,12 +201,20 @@ pub fn State.save_plant(edit self, id: PlantId, take plant: Plant) { @plants.put
 
 pub fn State.pass_hour(edit self) {
   claim if (old self).is_valid() { @is_valid() and is_next_hour(old self, self) }
+  claim @hour == old @hour + 1
+  claim @light_gained(old self) is some(units) and units <= sun.rays_per_hour
   claim identical(@gardeners, old @gardeners) and @plants_sown == old @plants_sown
 
   var living = @all_plants()
   prove identical(living, @rows())
   prove if @is_valid() { canopy.is_in_air(living) and canopy.is_apart(living) }
   hours.pass(edit living, @hour)
+  prove if @is_valid() {
+    every i, plant in @rows() {
+      hours.has_lived(plant, living[i], daylight.light_for(plant, @rows(), sun.rays(@hour)), @hour)
+    }
+  }
+
   @hour += 1
   if @hour % calendar.hours_per_season == 0 { @announce("It's {calendar.season(@hour).name} now.") }
   @save_living(living)
@@ -193,6 +231,10 @@ fn State.save_living(edit self, living: [Plant]) {
     if (old @plants).row(id) is none { @plants.row(id) is none }
   }
 
+  claim @light_gained(old self) is some(units)
+    and units
+      <= living.sum(plant => plant.gathered) - (old self).rows().sum(plant => plant.gathered)
+
   claim if canopy.is_in_air(living) and canopy.is_apart(living) { @is_valid() }
   claim @hour == old @hour
     and identical(@gardeners, old @gardeners)
@@ -201,6 +243,10 @@ fn State.save_living(edit self, living: [Plant]) {
   spec rows = @plants.entries()
   for position, id in @plants.all().keys() {
     invariant every i in 0..position { is_saved(living[i], rows[i].1, @plants.row(rows[i].0)) }
+    invariant @light_gained(old self) is some(units)
+      and units
+        <= living[..position].sum(plant => plant.gathered)
+          - (old self).rows()[..position].sum(plant => plant.gathered)
     invariant every i in position..rows.size { identical(@plants.row(rows[i].0), some(rows[i].1)) }
     invariant every other: PlantId {
       if (old @plants).row(other) is none { @plants.row(other) is none }
@@ -230,6 +276,7 @@ spec fn is_saved(plant: Plant, was: Plant, row: Plant?) -> Bool {
 // Each plant has lived through one hour of the sun, or has gone after its 29th night in the dark.
 spec fn is_next_hour(before: State, after: State) -> Bool {
   after.hour == before.hour + 1
+    and after.plants_sown == before.plants_sown
     and (every id: PlantId {
       if before.plants.row(id) is none { after.plants.row(id) is none }
     })
@@ -244,3 +291,7 @@ spec fn is_next_hour(before: State, after: State) -> Bool {
 }
 
 spec fn State.rows(self) -> [Plant] { @plants.entries().map(entry => entry.1) }
+
+spec fn State.light_gained(self, before: State) -> Int? {
+  @plants.sum_change(before.plants, all_light)
+}
