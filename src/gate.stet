@@ -10,6 +10,10 @@ import ./state { database }
 const sign_ups = rate.Rate { name: "sign-ups", n: 100, per: 1h }
 
 pub fn join(connection: listener.Connection, typed_name: Str, password: Str) -> Name {
+  claim if succeeds {
+    any state.State.add_gardener(_, added, _) returned _ { added == result }
+  }
+
   name = names.parse(typed_name) else fail Refusal.bad_name
 
   // This only saves the work of a hash. The change below decides who gets the name.
@@ -24,6 +28,8 @@ pub fn join(connection: listener.Connection, typed_name: Str, password: Str) -> 
 }
 
 pub fn log_in(connection: listener.Connection, typed_name: Str, password: Str) -> Name {
+  claim if succeeds { account.authenticate_conn returned :known(_) }
+
   name = names.parse(typed_name) else fail Refusal.bad_name
   attempt = credentials.wrap_password(name, password)
   match account.authenticate_conn(connection.socket, attempt, _ => find_credentials(name)) {

@@ -9,8 +9,12 @@ import server/account
 import server/listener
 import server/saved_state
 import ./clock
+import ./gate
 import ./state { database }
 import ./talk
+
+// The garden changes only by the clock, a sign-up or a signed-in gardener's command.
+claim never uses saved_state.Database.change except [clock.keep_time, gate.join, talk.respond]
 
 data Options is cli.Cli {
   listen: net.Address,           // where gardeners connect

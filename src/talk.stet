@@ -41,6 +41,12 @@ const greeting = """
   """
 
 pub fn handle_connection(edit connection: listener.Connection) {
+  // A line is carried out for the gardener who signed in on this connection, and for nobody else.
+  claim before commands.run(_, gardener, _) {
+    (any gate.join returned joined { joined == gardener })
+      or (any gate.log_in returned known { known == gardener })
+  }
+
   reply(edit connection, greeting)
   name = admit(edit connection) else return
   connection.idle_timeout = 4h  // Gardeners spend most of their time waiting for things to grow.
