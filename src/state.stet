@@ -1,4 +1,6 @@
 // The saved garden, and the rules that every change to it has to follow.
+part proofs/secrets
+
 import error
 import server/rules
 import server/saved_state
