@@ -6,7 +6,7 @@ import ./pictures
 import ./refusal { Refusal }
 import ./shaft { Cell }
 import ./state { State }
-import ./sun
+import ./sun { Ray }
 
 // The first hour of a day of the year. Every year's sun is the same.
 fn dawn(season: Season, day: Size) -> Hour { (Int(season) * days_per_season + day) * hours_per_day }
@@ -17,15 +17,30 @@ fn beam_place(hour: Hour) -> Text {
 }
 
 // The units that a leaf in this cell would catch.
-fn light_in(cell: Cell, from: Hour, hours: Size, leaves: Canopy) -> Int {
+fn light_in(cell: Cell, from: Hour, until: Hour, leaves: Canopy) -> Int {
+  claim if not cell.is_rock() { result == light_due(cell, from, until, leaves) }
+
   var units = 0
-  for hour in from..from + hours {
+  for hour in from..until {
     units += sun.rays(hour).count(ray => {
       ray.cell_at(cell.level) == cell and ray.landing(leaves).level <= cell.level
     })
   }
 
   units
+}
+
+spec fn light_due(cell: Cell, from: Hour, until: Hour, leaves: Canopy) -> Int {
+  range_list(from, until).sum(hour => sun.rays(hour).count(ray => gets_to(ray, cell, leaves)))
+}
+
+// The cell is on the ray's path, with no leaf or rock before it.
+spec fn gets_to(ray: Ray, cell: Cell, leaves: Canopy) -> Bool {
+  0 <= cell.level < shaft.height
+    and ray.cell_at(cell.level) == cell
+    and every above in cell.level + 1..shaft.height {
+      not leaves.has(ray.cell_at(above)) and not ray.cell_at(above).is_rock()
+    }
 }
 
 // The beam's path through each hour of the coming week.
@@ -54,7 +69,7 @@ pub fn year_in(garden: State, cell: Cell) -> Text {
   var rows: List<List<Text>> = [row("day", List.filled_by(days_per_season, day => "{day + 1}"))]
   for season in Season.all {
     days = List.filled_by(days_per_season, day => {
-      units = light_in(cell, dawn(season, day), hours_per_day, leaves)
+      units = light_in(cell, dawn(season, day), dawn(season, day + 1), leaves)
       if units == 0 { "-" } else { "{units}" }
     })
 
@@ -70,16 +85,7 @@ pub fn year_in(garden: State, cell: Cell) -> Text {
 // A map of the light that a seedling would get at each spot.
 pub fn season_map(garden: State, season: Season) -> Text {
   leaves = canopy.of(garden.all_plants())
-  var totals = Map<Cell, Int>()
-  for hour in dawn(season, 0)..dawn(season, days_per_season) {
-    for ray in sun.rays(hour) {
-      for level in ray.landing(leaves).level..=shaft.top_growing_level {
-        cell = ray.cell_at(level)
-        if cell.spot()?.ground() == cell { totals.increment(cell) }
-      }
-    }
-  }
-
+  totals = light_on_ledges(dawn(season, 0), dawn(season, days_per_season), leaves)
   picture = pictures.grid(spot => {
     ground = spot.ground() else return "  "
     units = totals.get(ground) else return ". "
@@ -91,6 +97,64 @@ pub fn season_map(garden: State, season: Season) -> Text {
     {picture}1 is up to 10 units, 2 is up to 20, and so on. A + gets over 90, and a . gets none.
     """
 }
+
+// The units that get to the cell on each ledge. It leaves out those that get none.
+fn light_on_ledges(from: Hour, until: Hour, leaves: Canopy) -> Map<Cell, Int> {
+  claim every cell: Cell {
+    if is_on_ledge(cell) {
+      (result.get(cell) else 0) == light_due(cell, from, until, leaves)
+    }
+  }
+
+  var totals = Map<Cell, Int>()
+  for hour in from..until {
+    invariant every cell: Cell {
+      if is_on_ledge(cell) {
+        (totals.get(cell) else 0) == light_due(cell, from, hour, leaves)
+      }
+    }
+
+    rays = sun.rays(hour)
+    for done, ray in rays {
+      invariant every cell: Cell {
+        if is_on_ledge(cell) {
+          (totals.get(cell) else 0)
+            == light_due(cell, from, hour, leaves)
+              + rays[..done].count(it => gets_to(it, cell, leaves))
+        }
+      }
+
+      add_ray(edit totals, ray, leaves)
+    }
+  }
+
+  totals
+}
+
+fn add_ray(edit totals: Map<Cell, Int>, ray: Ray, leaves: Canopy) {
+  claim every cell: Cell {
+    if is_on_ledge(cell) {
+      (totals.get(cell) else 0)
+        == ((old totals).get(cell) else 0) + if gets_to(ray, cell, leaves) { 1 } else { 0 }
+    }
+  }
+
+  lowest = ray.landing(leaves).level
+  for level in lowest..=shaft.top_growing_level {
+    invariant every cell: Cell {
+      if is_on_ledge(cell) {
+        (totals.get(cell) else 0)
+          == ((old totals).get(cell) else 0)
+            + if lowest <= cell.level < level and ray.cell_at(cell.level) == cell { 1 } else { 0 }
+      }
+    }
+
+    cell = ray.cell_at(level)
+    if cell.spot()?.ground() == cell { totals.get_or_insert(cell, 0) += 1 }
+  }
+}
+
+spec fn is_on_ledge(cell: Cell) -> Bool { cell.spot()?.ground() == cell }
 
 fn row(heading: Str, cells: List<Text>) -> List<Text> {
   first: List<Text> = [heading]

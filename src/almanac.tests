@@ -8,7 +8,7 @@ test "the forecast for a cell is what a leaf there goes on to catch" (spot: Spot
   root = spot.ground() else return
   var garden: List<Plant> = [Plant("bo", :tree, spot.at(10)), Plant("bo", :tree, spot.at(11))]
   first = Int(day) * hours_per_day
-  forecast = light_in(root, first, hours_per_day, canopy.of(garden))
+  forecast = light_in(root, first, first + hours_per_day, canopy.of(garden))
 
   garden.push(Plant("ann", :fern, root))
   for hour in first..first + hours_per_day { daylight.shine(edit garden, sun.rays(hour)) }
