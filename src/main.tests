@@ -1,9 +1,10 @@
 // These tests run the real main on a simulated network, disk and clock.
 import tasks
 import server/scenarios {
-  checkpoint, count_writes_containing, power_loss, send_sigterm, start, wait, write_bytes,
-  write_bytes_until,
+  checkpoint, count_writes_containing, power_loss, send_sigterm, set_disk_fault, start, wait,
+  write_bytes, write_bytes_until,
 }
+import ./helpers
 
 with scenarios
 
@@ -172,6 +173,104 @@ test "whatever fails, a pruning happens whole or not at all, and the reply is tr
   })
 }
 
+test "whatever fails, each other command's reply is still true after a power failure" {
+  set_time_limit(120s)
+
+  // Once the command is done, the question's answer has those words.
+  (command, question, words) = each(
+    ("plant vine k7", "plants", "vine 2"),
+    ("stake 1 j9:2", "show 1", "staked to j9:2"),
+    ("allow cy 1", "show 1", "bo, cy"),
+    ("revoke bo 1", "show 1", "costs 3.\nshoot"),
+    ("uproot 1", "plants", "Nothing of ann's"),
+    ("say hello", "news", "ann says: hello"),
+  )
+  with_server(() => {
+    for name in ["ann", "bo", "cy"] { join(name) }
+    for line in ["plant fern j7", "allow bo 1"] { _ = send("ann", line) }
+    expect not send("ann", question).contains(words)
+    reply = simulate(() => send("ann", command))
+
+    power_loss()
+    start([])
+    log_in("back", "ann")
+    is_done = send("back", question).contains(words)
+    if reply.starts_with("You ") or reply.starts_with("Now ") { expect is_done }
+    if reply.ends_with("Nothing has changed.") { expect not is_done }
+  })
+}
+
+test "whatever fails, a gardener who was welcomed can come back" {
+  with_server(() => {
+    connect("ann")
+    reply = simulate(() => send("ann", "join ann moss-and-stone"))
+
+    power_loss()
+    start([])
+    if reply.starts_with("Welcome") { log_in("back", "ann") }
+    if reply.ends_with("Nothing has changed.") {
+      connect("again")
+      expect send("again", "join ann moss-and-stone").starts_with("Welcome, ann.")
+    }
+  })
+}
+
+// The hours of the first day that have passed, by the map's clock.
+fn hours_passed(connection: Str) -> Int? {
+  (try (try send(connection, "map").words().get(1)).cut(':').0.to_int()) - 8
+}
+
+test "whatever fails, an hour passes whole or not at all" {
+  with_server(() => {
+    join("ann")
+    _ = send("ann", "plant fern j7")
+    wait(4m + 55s)
+    expect hours_passed("ann") == 4
+    simulate(() => wait(10s))
+
+    // The fern is as it would be at this hour in a garden where nothing had failed.
+    power_loss()
+    start([])
+    log_in("back", "ann")
+    hours = hours_passed("back") else panic("the map has a clock")
+    var plain = helpers.new_garden()
+    _ = helpers.play(edit plain, "ann", "plant fern j7")
+    helpers.pass_hours(edit plain, hours)
+    expect hours >= 4
+    expect send("back", "show 1") == helpers.play(edit plain, "ann", "show 1").trim_end()
+  })
+}
+
+test "while the disk is full, time stands still and a command is refused" {
+  with_server(() => {
+    join("ann")
+    set_disk_fault(:full)
+    wait(3m)
+    expect hours_passed("ann") == 0
+    expect send("ann", "plant fern j7")
+      == "Sorry, the garden can't do that just now. Nothing has changed."
+
+    set_disk_fault(:ok)
+    wait(1m)
+    expect hours_passed("ann") == 1
+    expect send("ann", "plant fern j7") == "You plant fern 1 at j7:0."
+  })
+}
+
+test "a gardener on several connections at once can't get past six plants" {
+  with_server(() => {
+    join("ann")
+    for row in 1..=5 { _ = send("ann", "plant fern j{row}") }
+    for i in 0..3 { log_in("client-{i}", "ann") }
+    replies = simulate(only: [], () => {
+      tasks.map_index(3, i => send("client-{i}", "plant fern k{7 + i}"))
+    })
+
+    expect replies.count(reply => reply.starts_with("You plant fern 6")) == 1
+    expect replies.count(reply => reply.starts_with("Sorry, you can tend only 6")) == 2
+  })
+}
+
 test "gardeners hear each other, and those concerned hear of a permission and a pruning" {
   with_server(() => {
     grow_fern()
@@ -217,6 +316,27 @@ test "a gardener who floods the garden is refused for a while, and the others ar
   })
 }
 
+test "one address can sign up 100 gardeners in an hour, and no more" {
+  with_server(() => {
+    for i in 0..100 { join("gardener-{i}") }
+    wait(55m)
+    connect("early")
+    expect send("early", "join late moss-and-stone").starts_with("Sorry, that's too many")
+    wait(5m)
+    join("late")
+  })
+}
+
+test "one address can't get past its limit by sending as several gardeners" {
+  with_server(() => {
+    gardeners = List.filled_by(12, i => "gardener-{i}")
+    for name in gardeners { join(name) }
+    replies = tasks.map(gardeners, name => send(name, "plants\n".repeat(200)))
+    expect replies.sum(reply => reply.count("Nothing of")) == 2000
+    expect replies.sum(reply => reply.count("Sorry, that's too many")) == 400
+  })
+}
+
 test "a line that's too long closes the connection" {
   with_server(() => {
     join("ann")
@@ -235,5 +355,28 @@ test "a gardener who only listens stays connected for four hours" {
 
     wait(46m)
     expect hear("ann") == "You've been quiet for a long time. Goodbye.\n\n"
+  })
+}
+
+test "a stranger who says nothing is let go after five minutes" {
+  with_server(() => {
+    connect("stranger")
+    wait(4m + 50s)
+    expect hear("stranger") == ""
+    wait(20s)
+    expect hear("stranger") == "You've been quiet for a long time. Goodbye.\n\n"
+  })
+}
+
+test "a name can't be entered without its own password, or with no gardener behind it" {
+  with_server(() => {
+    join("ann")
+    connect("bo")
+    expect send("bo", "join bo fern-and-flint").starts_with("Welcome, bo.")
+    connect("thief")
+    line = each("login ann fern-and-flint", "login ann MOSS-AND-STONE", "login cy moss-and-stone")
+    refused = write_bytes("thief", "{line}\nplant fern j7\n", 2s)
+    expect refused.bytes() == "Sorry, that name and password don't match.\n\n"
+    expect refused.is_closed() and send("ann", "gardeners") == "Nothing is growing here yet."
   })
 }
