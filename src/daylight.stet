@@ -1,4 +1,6 @@
 // Shares an hour's sunlight among the plants.
+part proofs/daylight
+
 import ./canopy { Canopy }
 import ./plants { Plant }
 import ./shaft { Cell, height }
@@ -25,16 +27,12 @@ pub fn shine(edit garden: List<Plant>, rays: [Ray]) {
   claim garden.sum(plant => plant.gathered) <= (old garden).sum(plant => plant.gathered) + rays.size
 
   leaves = canopy.of(garden)
-  prove if canopy.is_apart(garden) {
-    every i in 0..garden.size {
+  prove every i in 0..garden.size {
+    if canopy.is_apart(garden) {
       landing_on(i, rays, leaves) == light_for(garden[i], garden, rays)
     }
   } by {
-    prove every i in 0..garden.size {
-      landing_on(i, rays, leaves) == light_for(garden[i], garden, rays)
-    } by {
-      lands_on_first_leaf(i, garden, rays, leaves)
-    }
+    lands_on_first_leaf(i, garden, rays, leaves)
   }
 
   for done, ray in rays {
@@ -68,13 +66,4 @@ spec fn meets_first(ray: Ray, plant: Plant, garden: [Plant]) -> Bool {
 
 spec fn has_leaf(plant: Plant, cell: Cell) -> Bool {
   any _, shoot in plant.shoots { shoot.cell == cell }
-}
-
-proof fn lands_on_first_leaf(i: Size, garden: [Plant], rays: [Ray], leaves: Canopy) {
-  require i < garden.size and canopy.is_canopy_of(garden, leaves)
-  claim landing_on(i, rays, leaves) == light_for(garden[i], garden, rays)
-
-  prove every ray in rays {
-    (leaves.get(ray.landing(leaves))?.plant == i) == meets_first(ray, garden[i], garden)
-  }
 }

@@ -1,4 +1,6 @@
 // Decides where each plant grows next.
+part proofs/growth
+
 import ./canopy { Canopy, Leaf }
 import ./plants { Plant, ShootId }
 import ./shaft { Cell, height, middle }
@@ -28,21 +30,15 @@ pub fn grow(edit garden: List<Plant>) {
 
   var leaves = canopy.of(garden)
   for position in 0..garden.size {
-    invariant garden.size == old garden.size
     invariant if canopy.is_apart(old garden) { canopy.is_canopy_of(garden, leaves) }
-    invariant if canopy.is_in_air(old garden) { canopy.is_in_air(garden) }
     invariant every i in position..garden.size { identical(garden[i], (old garden)[i]) }
-    invariant every i in 0..position { is_fair_growth((old garden)[i], garden[i]) }
     invariant if canopy.is_apart(old garden) {
       every i in 0..position {
         takes_nearest((old garden)[i], garden[i], garden[..i] + (old garden)[i..])
       }
     }
 
-    spec found = garden
     take_turn(edit garden, position, edit leaves)
-    prove identical(garden[..position] + (old garden)[position..], found)
-    prove every i in 0..position { identical(garden[..i], found[..i]) }
   }
 }
 
@@ -65,32 +61,6 @@ fn take_turn(edit garden: List<Plant>, position: Size, edit leaves: Canopy) {
   leaves[bud.cell] = Leaf { plant: position, shoot }
   prove if canopy.is_canopy_of(old garden, old leaves) { canopy.is_canopy_of(garden, leaves) } by {
     new_leaf_keeps_canopy(old garden, garden, old leaves, leaves, position, bud.cell)
-  }
-}
-
-proof fn new_leaf_keeps_canopy(
-  before: [Plant],
-  after: [Plant],
-  were: Canopy,
-  leaves: Canopy,
-  position: Size,
-  cell: Cell,
-) {
-  require position < before.size == after.size
-    and canopy.is_canopy_of(before, were)
-    and not were.has(cell)
-  require every i in 0..after.size { i == position or identical(after[i], before[i]) }
-  require plants.has_sprouted(before[position], after[position])
-  require after[position].shoots[after[position].last_shoot].cell == cell
-  require leaves.get(cell) == Leaf { plant: position, shoot: after[position].last_shoot }
-  require every other: Cell { other == cell or leaves.get(other) == were.get(other) }
-  claim canopy.is_canopy_of(after, leaves)
-
-  prove every i, plant in after {
-    every id, shoot in plant.shoots {
-      (i == position and id == plant.last_shoot)
-        or (before[i].shoots.get(id) == shoot and were.has(shoot.cell))
-    }
   }
 }
 

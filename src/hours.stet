@@ -31,29 +31,20 @@ pub fn pass(edit garden: List<Plant>, hour: Hour) {
     for edit plant in garden { plant.sleep() }
   }
 
-  prove every i in 0..garden.size {
-    plants.has_slept(grown[i], garden[i], if hour % 9 == 8 { 1 } else { 0 })
-      and garden[i].gathered == lit[i].gathered
-  }
-
   proof same_shoots_stay_in_place(grown, garden)
-  prove if canopy.is_apart(old garden) {
-    every i, plant in old garden {
+  prove every i, plant in old garden {
+    if canopy.is_apart(old garden) {
       has_lived(plant, garden[i], daylight.light_for(plant, old garden, sun.rays(hour)), hour)
     }
   } by {
-    prove every i, plant in old garden {
-      has_lived(plant, garden[i], daylight.light_for(plant, old garden, sun.rays(hour)), hour)
-    } by {
-      steps_make_an_hour(
-        plant,
-        lit[i],
-        grown[i],
-        garden[i],
-        daylight.light_for(plant, old garden, sun.rays(hour)),
-        hour,
-      )
-    }
+    steps_make_an_hour(
+      plant,
+      lit[i],
+      grown[i],
+      garden[i],
+      daylight.light_for(plant, old garden, sun.rays(hour)),
+      hour,
+    )
   }
 }
 

@@ -250,9 +250,6 @@ fn State.save_living(edit self, living: [Plant]) {
         <= living[..position].sum(plant => plant.gathered)
           - (old self).rows()[..position].sum(plant => plant.gathered)
     invariant every i in position..rows.size { identical(@plants.row(rows[i].0), some(rows[i].1)) }
-    invariant every other: PlantId {
-      if (old @plants).row(other) is none { @plants.row(other) is none }
-    }
 
     plant = living[position]
     if plant.has_withered() {
