@@ -133,6 +133,13 @@ fn habit(species: Species) -> Habit {
   }
 }
 
+test "the kinds of plant have those habits" {
+  species = each(Species.all)
+  Habit { cost, max_shoots, spread, rise, droop } = habit(species)
+  expect [species.cost, species.max_shoots, species.spread, species.rise, species.droop]
+    == [cost, max_shoots, spread, rise, droop]
+}
+
 fn block_around(cell: Cell) -> List<Cell> {
   var block = List<Cell>()
   for x in cell.x - 1..=cell.x + 1 {
