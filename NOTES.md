@@ -25,6 +25,7 @@
 - A plant's or a shoot's number is never used again, so a late command can't hit a newer one.
 - A plant withers on its 29th night since it last caught light, or since it was sown.
 - Forecasts suppose that today's leaves stay as they are. `shade` leaves out the light that a gardener's own leaves take from each other.
+- A season's map has one mark for each spot: its light in tens, rounded up, or + for over 90 units.
 - Time stands still while the server is stopped, or can't save.
 - A gardener may have 6 plants, and allow 20 others to prune each. The garden takes 100,000 gardeners, and 100 sign-ups an hour from one address.
 - A name is 2 to 16 letters, digits or hyphens, starts with a letter and ignores case. A password is one word of 8 characters or more, and can't be changed or recovered.

@@ -36,12 +36,30 @@ A plant is made of shoots, each with one leaf. Each hour 84 rays come through th
 A reply ends with an empty line, and a refusal begins with `Sorry, `. News can arrive between replies, in lines that begin with `* `.
 
 ## What's proved
-- **Light.** A ray ends at the first leaf or rock on its path. In an hour's shining, each plant gathers one unit for each ray that ends on it, and stores no more than that, and no unit is counted twice.
-- **Growth.** Each new shoot takes its full cost from the plant's store, which is never negative. Over its life, no plant spends more than its seed and the light that it has caught. Growing never puts a shoot in rock, or in a cell that's taken.
-- **Pruning.** It removes exactly the chosen shoot and what grows from it, and changes nothing else in the plant. It succeeds just when the shoot exists and isn't the base, and the gardener is the owner or on the plant's list of pruners. Only the owner changes that list.
-- **Other people's plants.** No command changes or removes a plant that isn't the gardener's, except `prune` on one that they're allowed to prune.
-- **Shade.** A ray counts as lost just when another's leaf absorbs it and it would otherwise have reached yours, and it's blamed on that leaf. Picking out your leaves and adding up the report are only tested.
+These hold of every change that the server can save, in a garden that began empty:
+- **Light.** In an hour, each plant gathers one unit for each ray that meets one of its leaves before any other leaf or rock, and stores as much of that as it has room for. Together the plants gather no more than has shone. Between hours they gather none.
+- **Growth.** In an hour a plant keeps all its shoots, and adds at most one, whose full cost comes out of its store. That shoot touches its parent, and is within the plant's spread, rise and droop. Between hours no plant gains a shoot or any energy, and a new one is only a seedling. Over its life, no plant spends more than its seed and the light that it has caught.
+- **Withering.** An hour removes a plant just when it has had 29 nights without light. It changes no plant's owner, stake or pruners.
+- **Room.** No shoot is ever in rock, or in the same cell as another.
+- **Names and numbers.** A gardener's name is never taken over, and a plant's number is never used again.
 
-The store also checks every change, and saves nothing that leaves a shoot in rock or two plants in one cell.
+These hold of every command, from when it's been read and has passed the limits on pace until its reply has been worded. A disk that fails can still refuse it.
+- **Pruning.** It removes exactly the chosen shoot and what grows from it, and changes nothing else in the plant. It's accepted just when the shoot exists and isn't the base, and the gardener is the owner or on the plant's list of pruners.
+- **The other commands.** `stake`, `unstake`, `allow`, `revoke` and `uproot` work only for the plant's owner, and do only what they say. `plant` adds one seedling. No command touches any other plant, even the gardener's own, and one that's refused touches none.
+- **Who's asking.** A command runs under the name that `join` or `login` accepted on that connection. That `login` checks the right gardener's password is only tested.
+- **Passwords.** No reply or refusal, to a command or to a question such as `show`, depends on anyone's password hash.
 
-The rest is only tested. That includes the shape of the rock and of a ray's path, which the proofs take as given, and that each command and each hour calls the right functions and saves their results. It also includes which way a plant grows, the forecasts, the pictures, signing in, and that confirmed changes survive a crash.
+These hold of one function each. That the hour or the reply uses it correctly is only tested:
+- **Where a plant grows.** The plants take turns, oldest first. Each that has the energy, the room and an aim takes the open cell nearest to that aim. For a vine, an open cell has to touch rock, a tree or its own stake. Choosing the aim is only tested.
+- **The almanac's figures.** A place's light is the number of rays that get to it with no leaf or rock in the way. Picking the leaves and the hours, and printing the figures, are only tested.
+- **Shade.** A ray counts as lost just when another's leaf absorbs it and it would otherwise have reached yours, and it's blamed on that leaf. Picking out your leaves, and adding up and ordering the report, are only tested.
+
+The proofs take as given the shape of the rock, the rays and their paths, the table of species, and that the store and the password check work as their authors say. They're about calls that return, so they don't rule out a panic.
+
+## What's checked as it runs
+The store also checks every change, and saves nothing that replaces a gardener, gathers more light than has shone, or leaves a shoot in rock or two plants in one cell.
+
+## What's only tested
+- In sample gardens, every figure in an `almanac` or `shade` reply is compared with a slow, plain model of the light, and each new shoot with a plain list of the cells that were open to it.
+- Each kind of command, a sign-up and an hour are run through simulated crashes, power failures and disk faults. What was confirmed has to stay done.
+- The rest has example tests: reading a line, that a fair command other than `prune` is accepted, a leaf's recent light, the pictures, the news, signing in and the limits on pace. The limit of 100,000 gardeners has no test.
