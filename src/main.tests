@@ -380,3 +380,19 @@ test "a name can't be entered without its own password, or with no gardener behi
     expect refused.is_closed() and send("ann", "gardeners") == "Nothing is growing here yet."
   })
 }
+
+// ## Passwords
+
+// Says whether a line signs its sender in, on a new connection.
+fn is_welcomed(connection: Str, line: [u8]) -> Bool {
+  connect(connection)
+  write_bytes(connection, concat([line, "\n"]), 2s).bytes().starts_with("Welcome")
+}
+
+test "a password from a terminal that doesn't send UTF-8 isn't matched by another of its length" {
+  with_server(() => {
+    fern_in_windows_1251: List<u8> = [0xef, 0xe0, 0xef, 0xee, 0xf0, 0xee, 0xf2, 0xed, 0xe8, 0xea]
+    _ = is_welcomed("ann", concat(["join ann ", fern_in_windows_1251]))
+    expect not is_welcomed("thief", concat(["login ann ", List.filled(10, u8(0xff))]))
+  })
+}
