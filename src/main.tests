@@ -1,5 +1,6 @@
 // These tests run the real main on a simulated network, disk and clock.
 import tasks
+import unicode
 import server/scenarios {
   checkpoint, count_writes_containing, power_loss, send_sigterm, set_disk_fault, start, wait,
   write_bytes, write_bytes_until,
@@ -395,4 +396,25 @@ test "a password from a terminal that doesn't send UTF-8 isn't matched by anothe
     _ = is_welcomed("ann", concat(["join ann ", fern_in_windows_1251]))
     expect not is_welcomed("thief", concat(["login ann ", List.filled(10, u8(0xff))]))
   })
+}
+
+type FewBytes = List<u8> where it.size <= 2
+
+test "whatever bytes a password has, no other password lets anyone in" (
+  middle: FewBytes,
+  byte: u8,
+  other_byte: u8,
+) {
+  chosen = concat(["moss", [byte], middle, "stone"])
+  guess = concat(["moss", [other_byte], middle, "stone"])
+  with_server(() => {
+    has_joined = is_welcomed("ann", concat(["join ann ", chosen]))
+    expect is_welcomed("guesser", concat(["login ann ", guess]))
+      == (has_joined and is_same_text(chosen, guess))
+  })
+}
+
+// Unicode has several spellings of some letters.
+fn is_same_text(a: [u8], b: [u8]) -> Bool {
+  a == b or (a.utf8() is some(x) and b.utf8() is some(y) and unicode.nfc(x) == unicode.nfc(y))
 }
