@@ -16,6 +16,9 @@ pub fn join(connection: listener.Connection, typed_name: Str, password: Str) -> 
 
   name = names.parse(typed_name) else fail Refusal.bad_name
 
+  // All bytes that aren't UTF-8 are read as this one character, so any others would match them.
+  if password.contains("\u{fffd}") { fail Refusal.garbled_password }
+
   // This only saves the work of a hash. The change below decides who gets the name.
   if database.state().gardeners.has(name) { fail Refusal.name_taken }
   if not rate.spend(sign_ups, "{connection.source()}", 1) { fail Refusal.too_fast }

@@ -398,6 +398,16 @@ test "a password from a terminal that doesn't send UTF-8 isn't matched by anothe
   })
 }
 
+test "a password can be in any alphabet, and one that arrives garbled can be put right" {
+  with_server(() => {
+    connect("ann")
+    refused = write_bytes("ann", concat(["join ann foug", [0xe8], "re-verte\n"]), 2s)
+    expect refused.bytes().starts_with("Sorry, that password didn't arrive as UTF-8.")
+    expect send("ann", "join ann папоротник").starts_with("Welcome, ann.")
+    expect is_welcomed("back", "login ann папоротник")
+  })
+}
+
 type FewBytes = List<u8> where it.size <= 2
 
 test "whatever bytes a password has, no other password lets anyone in" (

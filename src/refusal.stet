@@ -8,6 +8,7 @@ pub type Refusal =
   | bad_name
   | name_taken
   | bad_password
+  | garbled_password
   | wrong_password
   | too_many_gardeners
   | too_fast
@@ -36,6 +37,7 @@ pub fn Refusal.message(self) -> Text {
     :bad_name => "a name is 2 to 16 letters, digits or hyphens, and starts with a letter."
     :name_taken => "that name is taken."
     :bad_password => "choose a password of 8 characters or more that isn't a common one."
+    :garbled_password => "that password didn't arrive as UTF-8. Try plain letters and digits."
     :wrong_password => "that name and password don't match."
     :too_many_gardeners => "the garden has no room for another gardener."
     :too_fast => "that's too many too quickly. Try again in a while."
