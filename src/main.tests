@@ -428,3 +428,11 @@ test "whatever bytes a password has, no other password lets anyone in" (
 fn is_same_text(a: [u8], b: [u8]) -> Bool {
   a == b or (a.utf8() is some(x) and b.utf8() is some(y) and unicode.nfc(x) == unicode.nfc(y))
 }
+
+test "a gardener who joins with the longest line isn't locked out" {
+  password = "moss-and-stone".pad_end(391, 'x')
+  with_server(() => {
+    has_joined = is_welcomed("ann", "join ann {password}")
+    expect is_welcomed("back", "login ann {password}") == has_joined
+  })
+}
