@@ -436,3 +436,19 @@ test "a gardener who joins with the longest line isn't locked out" {
     expect is_welcomed("back", "login ann {password}") == has_joined
   })
 }
+
+type NameSize = Int where 2 <= it <= 16
+type LineSize = Int where 30 <= it <= 400
+
+test "whoever is welcomed can log in with the same name and password" (
+  name_size: NameSize,
+  middle: FewBytes,
+  line_size: LineSize,
+) {
+  var typed = concat([" ", "a".repeat(name_size), " moss", middle])
+  typed.grow_to(line_size - "join".size, 'x')
+  with_server(() => {
+    has_joined = is_welcomed("new", concat(["join", typed]))
+    expect is_welcomed("back", concat(["login", typed])) == has_joined
+  })
+}
