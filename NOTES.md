@@ -28,7 +28,7 @@
 - A season's map has one mark for each spot: its light in tens, rounded up, or + for over 90 units.
 - Time stands still while the server is stopped, or can't save.
 - A gardener may have 6 plants, and allow 20 others to prune each. The garden takes 100,000 gardeners, and 100 sign-ups an hour from one address.
-- A name is 2 to 16 letters, digits or hyphens, starts with a letter and ignores case. A password is one word of 8 characters or more, in UTF-8, and can't be changed or recovered.
+- A name is 2 to 16 letters, digits or hyphens, starts with a letter and ignores case. A password is one word of 8 characters or more, in UTF-8, that fits on a `login` line. It can't be changed or recovered.
 - The last 30 public lines are kept as news, and the last 30 notices for each gardener.
 - After a burst, a gardener may send 10 commands a second and 20 of `say`, `allow` and `revoke` a minute, and an address may send 100 commands a second.
 - The connection closes after a wrong password, a line of over 400 bytes, or before sign-in any line that isn't `join`, `login`, `help` or blank. It also closes after 5 silent minutes before sign-in, or 4 silent hours after.

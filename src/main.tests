@@ -430,9 +430,10 @@ fn is_same_text(a: [u8], b: [u8]) -> Bool {
 }
 
 test "a gardener who joins with the longest line isn't locked out" {
-  password = "moss-and-stone".pad_end(391, 'x')
+  password = "moss-and-stone".pad_end(each(390, 391), 'x')
   with_server(() => {
     has_joined = is_welcomed("ann", "join ann {password}")
+    expect has_joined == (password.size == 390)
     expect is_welcomed("back", "login ann {password}") == has_joined
   })
 }

@@ -9,6 +9,7 @@ pub type Refusal =
   | name_taken
   | bad_password
   | garbled_password
+  | long_password
   | wrong_password
   | too_many_gardeners
   | too_fast
@@ -38,6 +39,7 @@ pub fn Refusal.message(self) -> Text {
     :name_taken => "that name is taken."
     :bad_password => "choose a password of 8 characters or more that isn't a common one."
     :garbled_password => "that password didn't arrive as UTF-8. Try plain letters and digits."
+    :long_password => "that password is too long to log in with."
     :wrong_password => "that name and password don't match."
     :too_many_gardeners => "the garden has no room for another gardener."
     :too_fast => "that's too many too quickly. Try again in a while."

@@ -146,6 +146,7 @@ fn admit(edit connection: listener.Connection) -> Name? {
 fn sign_in(connection: listener.Connection, verb: Str, arguments: [Str]) -> Name {
   [name, password] = arguments else fail Refusal.usage("{verb} NAME PASSWORD")
   if verb == "join" {
+    if "login {name} {password}".size > max_line_size { fail Refusal.long_password }
     gate.join(connection, name, password)
   } else {
     gate.log_in(connection, name, password)
