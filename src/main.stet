@@ -9,12 +9,27 @@ import server/account
 import server/listener
 import server/saved_state
 import ./clock
+import ./commands
 import ./gate
+import ./plants
 import ./state { database }
 import ./talk
 
 // The garden changes only by the clock, a sign-up or a signed-in gardener's command.
 claim never uses saved_state.Database.change except [clock.keep_time, gate.join, talk.respond]
+
+// Only the clock passes an hour, and only a gardener's own connection runs a command.
+claim never uses state.State.pass_hour except [clock.keep_time]
+claim never uses commands.run except [talk.handle_connection]
+
+// These trust the name that they're given, so nothing may call them but a command.
+claim never uses state.State.sow except [commands.run]
+claim never uses state.State.uproot except [commands.run]
+claim never uses state.State.save_plant except [commands.run]
+claim never uses plants.Plant.prune except [commands.run]
+claim never uses plants.Plant.set_stake except [commands.run]
+claim never uses plants.Plant.allow except [commands.run]
+claim never uses plants.Plant.revoke except [commands.run]
 
 data Options is cli.Cli {
   listen: net.Address,           // where gardeners connect

@@ -92,6 +92,12 @@ fn read_line_or_news(edit connection: listener.Connection, seen: NoticeNumber) -
 
 // Returns none if the gardener is leaving.
 fn respond(gardener: Name, source: u64, line: Str) -> Text? {
+  // It runs no command but the one on this line.
+  claim before commands.run(_, by, command) {
+    by == gardener
+      and any protocol.parse(typed) returned :command(asked) { typed == line and asked == command }
+  }
+
   request = protocol.parse(line)
   if request is :query(_) | :command(_) { check_pace(gardener, source, request) }
   match request {
