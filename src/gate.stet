@@ -5,13 +5,18 @@ import server/listener
 import server/rate
 import ./names { Name }
 import ./refusal { Refusal }
-import ./state { database }
+import ./state { State, database }
 
 const sign_ups = rate.Rate { name: "sign-ups", n: 100, per: 1h }
 
 pub fn join(connection: listener.Connection, typed_name: Str, password: Str) -> Name {
   claim if succeeds {
-    any state.State.add_gardener(_, added, _) returned _ { added == result }
+    any State.add_gardener(_, added, _) returned _ { added == result }
+  }
+
+  // What's saved is the hash of the whole password.
+  claim before State.add_gardener(_, _, saved) {
+    any account.check_and_hash(hashed, _) returned hash { hashed == password and hash == saved }
   }
 
   name = names.parse(typed_name) else fail Refusal.bad_name
@@ -33,9 +38,18 @@ pub fn join(connection: listener.Connection, typed_name: Str, password: Str) -> 
 pub fn log_in(connection: listener.Connection, typed_name: Str, password: Str) -> Name {
   claim if succeeds { account.authenticate_conn returned :known(_) }
 
+  // What's checked is the password that was typed, against the hash of the gardener who's let in.
+  claim if succeeds { names.parse(typed_name) == result }
+  claim before find_credentials(_, name) { names.parse(typed_name) == name }
+  claim before credentials.wrap_password(_, tried) { tried == password.bytes }
+
   name = names.parse(typed_name) else fail Refusal.bad_name
   attempt = credentials.wrap_password(name, password)
-  match account.authenticate_conn(connection.socket, attempt, _ => find_credentials(name)) {
+  match account.authenticate_conn(
+    connection.socket,
+    attempt,
+    _ => find_credentials(database.state(), name),
+  ) {
     :known(_) => name
     :bad | :bad_with_reason(_) | :unknown | :expired => fail Refusal.wrong_password
     :down => fail Refusal.too_fast
@@ -44,7 +58,10 @@ pub fn log_in(connection: listener.Connection, typed_name: Str, password: Str) -
 }
 
 // Returns the name, the password's hash and the role, which is the same for everyone.
-fn find_credentials(name: Name) -> (Text, Text, Int)? {
-  gardener = try database.state().gardeners.get(name)
+fn find_credentials(garden: State, name: Name) -> (Text, Text, Int)? {
+  claim (result is none) == (garden.gardeners.row(name) is none)
+  claim if result is some((_, hash, _)) { garden.gardeners.row(name)?.password_hash == hash }
+
+  gardener = try garden.gardeners.get(name)
   (name, gardener.password_hash, 0)
 }
