@@ -1,7 +1,7 @@
 // Shares an hour's sunlight among the plants.
 part proofs/daylight
 
-import ./canopy { Canopy }
+import ./canopy { Canopy, Leaf }
 import ./plants { Plant }
 import ./shaft { Cell, height }
 import ./sun { Ray }
@@ -23,6 +23,11 @@ pub fn shine(edit garden: List<Plant>, rays: [Ray]) {
     }
   }
 
+  // Each unit adds to the recent light of the leaf that it landed on.
+  claim every i in 0..garden.size {
+    remembers_light(i, (old garden)[i], garden[i], rays, canopy.of(old garden))
+  }
+
   // No unit is counted twice, however the plants overlap.
   claim garden.sum(plant => plant.gathered) <= (old garden).sum(plant => plant.gathered) + rays.size
 
@@ -41,6 +46,10 @@ pub fn shine(edit garden: List<Plant>, rays: [Ray]) {
       plants.has_caught((old garden)[i], garden[i], landing_on(i, rays[..done], leaves))
     }
 
+    invariant every i in 0..garden.size {
+      remembers_light(i, (old garden)[i], garden[i], rays[..done], leaves)
+    }
+
     leaf = leaves.get(ray.landing(leaves)) else continue
     garden[leaf.plant].catch_light(leaf.shoot)
   }
@@ -48,6 +57,19 @@ pub fn shine(edit garden: List<Plant>, rays: [Ray]) {
 
 pub spec fn landing_on(plant: Int, rays: [Ray], leaves: Canopy) -> Int {
   rays.count(ray => leaves.get(ray.landing(leaves))?.plant == plant)
+}
+
+spec fn remembers_light(
+  plant: Size,
+  before: Plant,
+  after: Plant,
+  rays: [Ray],
+  leaves: Canopy,
+) -> Bool {
+  every id, shoot in before.shoots {
+    units = rays.count(ray => leaves.get(ray.landing(leaves)) == Leaf { plant, shoot: id })
+    after.shoots.get(id) is some(lit) and lit.recent_light == shoot.recent_light + units
+  }
 }
 
 // The spec's rule for light, with no canopy.

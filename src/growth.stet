@@ -2,7 +2,7 @@
 part proofs/growth
 
 import ./canopy { Canopy, Leaf }
-import ./plants { Plant, ShootId }
+import ./plants { Plant, Shoot, ShootId }
 import ./shaft { Cell, height, middle }
 
 // A place for a new shoot.
@@ -138,23 +138,49 @@ pub spec fn can_get_to(plant: Plant, parent: ShootId, cell: Cell) -> Bool {
     and cell.level <= min(plant.root.level + plant.species.rise, 14)
 }
 
-fn aim_of(plant: Plant) -> Aim? { stake_top(plant) else best_light(plant) }
+fn aim_of(plant: Plant) -> Aim? {
+  claim (result is none)
+    == (plant.stake is none and every _, shoot in plant.shoots { shoot.recent_light == 0 })
+  claim if result is some(aim) {
+    if plant.stake is some(top) {
+      aim.x == 100 * top.x and aim.y == 100 * top.y and aim.level == 100 * top.level
+    } else {
+      any id, shoot in plant.shoots {
+        is_best_lit(plant, id, shoot) and aim == up_the_beam(shoot.cell)
+      }
+    }
+  }
+
+  stake_top(plant) else best_light(plant)
+}
+
+// No leaf has more recent light, and no newer one has as much.
+spec fn is_best_lit(plant: Plant, id: ShootId, best: Shoot) -> Bool {
+  every other, shoot in plant.shoots {
+    shoot.recent_light < best.recent_light
+      or (shoot.recent_light == best.recent_light and other <= id)
+  }
+}
 
 fn stake_top(plant: Plant) -> Aim? {
   top = try plant.stake
   Aim { x: 100 * top.x, y: 100 * top.y, level: 100 * top.level }
 }
 
-// Returns the point two levels up the beam from the leaf that has lately caught the most, or none
-// if the plant has been in the dark.
+// Aims from the leaf that has lately caught the most. Returns none if all have been in the dark.
 fn best_light(plant: Plant) -> Aim? {
   best = (try plant.shoots.entry_list().max_by(it => (it.value.recent_light, it.key))).value
   if best.recent_light == 0 { return none }
-  depth = height - best.cell.level
+  up_the_beam(best.cell)
+}
+
+// The point two levels above a cell, on the line to the middle of the opening.
+fn up_the_beam(cell: Cell) -> Aim {
+  depth = height - cell.level
   Aim {
-    x: 100 * best.cell.x + 200 * (middle - best.cell.x) / depth,
-    y: 100 * best.cell.y + 200 * (middle - best.cell.y) / depth,
-    level: 100 * best.cell.level + 200,
+    x: 100 * cell.x + 200 * (middle - cell.x) / depth,
+    y: 100 * cell.y + 200 * (middle - cell.y) / depth,
+    level: 100 * cell.level + 200,
   }
 }
 

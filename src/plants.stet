@@ -132,8 +132,18 @@ pub spec fn with_light(plant: Plant, units: Int) -> Int {
 
 pub fn Plant.sleep(edit self) {
   claim has_slept(old self, self, 1)
+  claim every id, shoot in @shoots { shoot.recent_light == (old @shoots)[id].recent_light / 2 }
 
-  for id in @shoots.keys() { @shoots[id].recent_light /= 2 }
+  ids = @shoots.keys()
+  for done, id in ids {
+    invariant every i, each_id in ids {
+      was = (old @shoots)[each_id].recent_light
+      @shoots.get(each_id)?.recent_light == if i < done { was / 2 } else { was }
+    }
+
+    @shoots[id].recent_light /= 2
+  }
+
   @nights_since_light += 1
 }
 
