@@ -30,11 +30,8 @@ pub fn run(edit garden: State, gardener: Name, command: Command) -> Text {
 
   claim if (old garden).is_valid() { garden.is_valid() }
 
-  // Whoever may prune a branch is never refused.
-  claim if command is :prune(id, branch) {
-    succeeds
-      == ((old garden).plants.row(id) is some(plant) and plants.may_prune(plant, gardener, branch))
-  }
+  // A fair command is never refused.
+  claim succeeds == is_fair(command, gardener, old garden)
 
   match command {
     :plant(species, spot) => {
@@ -82,6 +79,26 @@ pub fn run(edit garden: State, gardener: Name, command: Command) -> Text {
       garden.uproot(gardener, id)
       "You pull up {species.name} {Int(id)}."
     }
+  }
+}
+
+spec fn is_fair(command: Command, by: Name, garden: State) -> Bool {
+  match command {
+    :plant(_, spot) => garden.may_sow(by, spot)
+    :stake(id, top) => garden.plants.row(id) is some(plant) and plants.may_stake(plant, by, top)
+    :prune(id, branch) => {
+      garden.plants.row(id) is some(plant) and plants.may_prune(plant, by, branch)
+    }
+    :allow(helper, id) => {
+      garden.gardeners.has(helper)
+        and garden.plants.row(id) is some(plant)
+        and plants.may_allow(plant, by, helper)
+    }
+    :revoke(helper, id) => {
+      garden.plants.row(id) is some(plant) and plant.owner == by and plant.pruners.has(helper)
+    }
+    :uproot(id) => garden.plants.row(id) is some(plant) and plant.owner == by
+    :say(_) => true
   }
 }
 

@@ -129,13 +129,9 @@ pub spec fn is_fair_growth(before: Plant, after: Plant) -> Bool {
 
 // The cell is in the air beside that shoot, and within the plant's spread, rise and droop.
 pub spec fn can_get_to(plant: Plant, parent: ShootId, cell: Cell) -> Bool {
-  (east, south) = (cell.x - plant.root.x, cell.y - plant.root.y)
   plant.shoots.get(parent) is some(shoot)
     and shoot.cell.touches(cell)
-    and not cell.is_rock()
-    and east * east + south * south <= plant.species.spread * plant.species.spread
-    and plant.root.level - plant.species.droop <= cell.level
-    and cell.level <= min(plant.root.level + plant.species.rise, 14)
+    and plants.is_in_reach(plant, cell)
 }
 
 fn aim_of(plant: Plant) -> Aim? {

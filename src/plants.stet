@@ -175,6 +175,15 @@ pub fn Plant.can_reach(self, cell: Cell) -> Bool {
     and cell.level <= shaft.top_growing_level
 }
 
+// The cell is in the air, and within the plant's spread, rise and droop.
+pub spec fn is_in_reach(plant: Plant, cell: Cell) -> Bool {
+  (east, south) = (cell.x - plant.root.x, cell.y - plant.root.y)
+  not cell.is_rock()
+    and east * east + south * south <= plant.species.spread * plant.species.spread
+    and plant.root.level - plant.species.droop <= cell.level
+    and cell.level <= min(plant.root.level + plant.species.rise, 14)
+}
+
 pub fn Plant.sprout(edit self, parent: ShootId, cell: Cell) -> ShootId {
   proved require @can_sprout() and @shoots.has(parent)
   claim has_sprouted(old self, self) and result == @last_shoot
@@ -203,6 +212,7 @@ pub spec fn has_sprouted(before: Plant, after: Plant) -> Bool {
 
 // Moves its stake, or with none, takes it out.
 pub fn Plant.set_stake(edit self, by: Name, top: Cell?) {
+  claim succeeds == may_stake(old self, by, top)
   claim if succeeds { by == @owner and is_staked(old self, self, top) }
   claim if fails { identical(self, old self) }
 
@@ -213,6 +223,10 @@ pub fn Plant.set_stake(edit self, by: Name, top: Cell?) {
   }
 
   @stake = top
+}
+
+pub spec fn may_stake(plant: Plant, by: Name, top: Cell?) -> Bool {
+  by == plant.owner and if top is some(cell) { is_in_reach(plant, cell) }
 }
 
 pub spec fn is_staked(before: Plant, after: Plant, top: Cell?) -> Bool {
@@ -272,6 +286,7 @@ fn Plant.is_in_branch(self, id: ShootId, branch: ShootId) -> Bool {
 }
 
 pub fn Plant.allow(edit self, by: Name, helper: Name) {
+  claim succeeds == may_allow(old self, by, helper)
   claim if succeeds {
     by == @owner and has_set_permission(old self, self, helper, true)
   }
@@ -285,6 +300,10 @@ pub fn Plant.allow(edit self, by: Name, helper: Name) {
   }
 
   @pruners.add(helper)
+}
+
+pub spec fn may_allow(plant: Plant, by: Name, helper: Name) -> Bool {
+  by == plant.owner and helper != by and (plant.pruners.size < 20 or plant.pruners.has(helper))
 }
 
 pub fn Plant.revoke(edit self, by: Name, helper: Name) {

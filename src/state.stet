@@ -140,6 +140,10 @@ pub fn change<T: Copy + Owned>(apply: pure fn(edit State) -> T fails Refusal use
 // ## Gardeners
 
 pub fn State.add_gardener(edit self, name: Name, password_hash: Str) {
+  claim succeeds == (not (old @gardeners).has(name) and (old @gardeners).size() < 100_000)
+  claim if succeeds { @gardeners.row(name)?.password_hash == password_hash }
+  claim identical(@plants, old @plants)
+
   if @gardeners.has(name) { fail Refusal.name_taken }
   if @gardeners.size() >= max_gardeners { fail Refusal.too_many_gardeners }
   @gardeners.insert(name, Gardener { password_hash })
@@ -171,6 +175,7 @@ pub fn State.plants_of(self, owner: Name) -> List<(PlantId, Plant)> {
 }
 
 pub fn State.sow(edit self, owner: Name, species: Species, spot: Spot) -> PlantId {
+  claim succeeds == (old self).may_sow(owner, spot)
   claim if (old self).is_valid() { @is_valid() }
 
   root = spot.ground() else fail Refusal.no_ledge
@@ -186,6 +191,17 @@ pub fn State.sow(edit self, owner: Name, species: Species, spot: Spot) -> PlantI
   id = PlantId(@plants_sown)
   @plants.insert(id, Plant(owner, species, root))
   id
+}
+
+// The spot has a ledge with no shoot on it, and the gardener has fewer than six plants.
+pub spec fn State.may_sow(self, owner: Name, spot: Spot) -> Bool {
+  @plants.count_by(it => it.owner, owner) < 6
+    and spot.ground() is some(root)
+    and every id: PlantId {
+      if @plants.row(id) is some(plant) {
+        every _, shoot in plant.shoots { shoot.cell != root }
+      }
+    }
 }
 
 pub fn State.uproot(edit self, by: Name, id: PlantId) {
