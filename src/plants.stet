@@ -85,15 +85,17 @@ pub fn Plant.new(owner: Name, species: Species, root: Cell) -> Plant {
   Plant { owner, species, root, shoots, energy: species.seed_energy() }
 }
 
-// A seedling has one shoot and its seed's energy, and nobody else may prune it.
+// A seedling has one shoot, its seed's energy and a whole year to find light. Nobody else may prune
+// it.
 pub spec fn is_seedling(plant: Plant, owner: Name, species: Species, root: Cell) -> Bool {
   plant.owner == owner
     and plant.species == species
     and plant.root == root
     and plant.last_shoot == base
-    and plant.shoots.get(base)?.cell == root
+    and plant.shoots.get(base) == Shoot { parent: none, cell: root, recent_light: 0 }
     and plant.energy == 3 * species.cost
     and plant.gathered == 0
+    and plant.nights_since_light == 0
     and plant.pruners.is_empty()
     and plant.stake is none
 }

@@ -90,13 +90,17 @@ pub State is saved_state.Stored {
 
 fn all_light(plant: Plant) -> Int { plant.gathered }
 
-// Between hours no plant gains light, energy or a shoot. A new one is a seedling, with a number
-// that hasn't been used.
+// Between hours no plant gains light, energy or a shoot, or gets nearer to withering. A new one is
+// a seedling, with a number that hasn't been used.
 spec fn is_same_hour(before: State, after: State) -> Bool {
   after.hour == before.hour and after.plants_sown >= before.plants_sown and every id: PlantId {
     if after.plants.row(id) is some(plant) {
       if before.plants.row(id) is some(was) {
         plant.owner == was.owner
+          and plant.species == was.species
+          and plant.root == was.root
+          and plant.last_shoot == was.last_shoot
+          and plant.nights_since_light == was.nights_since_light
           and plant.gathered == was.gathered
           and plant.energy == was.energy
           and plants.keeps_shoots(plant.shoots, was.shoots)
