@@ -42,6 +42,9 @@ fn Loss.units(self) -> Int { @units_by_shoot.values().sum() }
 
 // Returns the largest first.
 fn losses(garden: [Plant], gardener: Name, from: Hour, hours: Size) -> List<Loss> {
+  // It blames only the neighbors, and only for the gardener's own plants.
+  claim every loss in result { is_to_neighbor(loss, garden, gardener) }
+
   leaves = canopy.of(garden)
   own = leaves.filter((_, leaf) => garden[leaf.plant].owner == gardener)
   var found = Map<(Size, Size), Loss>()
@@ -55,6 +58,12 @@ fn losses(garden: [Plant], gardener: Name, from: Hour, hours: Size) -> List<Loss
   }
 
   found.values().sorted_by(loss => -loss.units())
+}
+
+spec fn is_to_neighbor(loss: Loss, garden: [Plant], gardener: Name) -> Bool {
+  garden.get(loss.shaded)?.owner == gardener
+    and garden.get(loss.caster) is some(caster)
+    and caster.owner != gardener
 }
 
 pub fn report(garden: State, gardener: Name, days: Days) -> Text {
