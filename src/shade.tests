@@ -52,6 +52,19 @@ test "the report names the shoots to prune, and pruning them brings the light ba
   expect play(edit garden, "ann", each("shade 0", "shade 29")) fails :usage(_)
 }
 
+test "of two neighbors in the way of a ray, only the higher is blamed" {
+  noon = 3 * hours_per_day + 4  // On spring 4, the beam falls straight down.
+  ray = sun.axis(noon)
+  garden: List<Plant> = [
+    Plant("ann", :fern, ray.cell_at(1)),
+    Plant("bo", :tree, ray.cell_at(5)),
+    Plant("cy", :tree, ray.cell_at(9)),
+  ]
+  size = each(2, 3)
+  found = losses(garden[..size], "ann", noon, 1)
+  expect found.map(loss => (loss.caster, loss.units())) == [(size - 1, 4)]
+}
+
 test "the report has plants' own numbers and the worst first, and counts from this hour" {
   var garden = crowded_garden()
   expect play(edit garden, "ann", "shade").trim_end() == """
