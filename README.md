@@ -5,7 +5,7 @@ A shared garden at the bottom of a deep shaft, played a line at a time over TCP.
     tmp/main --listen 127.0.0.1:7000
     nc 127.0.0.1 7000
 
-The garden is saved in `data`, or the folder that `--data` names. Its hour lasts 10 seconds, or what `--hour` says. A day has 9 hours and a season 7 days, so a year takes 42 minutes. Passwords cross the network unencrypted, so put a tunnel in front of a public server.
+The garden is saved in `data`, or the folder that `--data` names. Its hour lasts 10 seconds, or what `--hour` says. A day has 9 hours and a season 7 days, so a year takes 42 minutes. Passwords cross the network unencrypted, so put a tunnel in front of a public server. Have the tunnel limit each client, since the server then sees them all as one address.
 
 ## Playing
 In a new garden, try these, and then look again in a few minutes:
@@ -45,14 +45,19 @@ These hold of every change that the server can save, in a garden that began empt
 
 These hold of every command, from when it's been read and has passed the limits on pace until its reply has been worded. A disk that fails can still refuse it.
 - **Pruning.** It removes exactly the chosen shoot and what grows from it, and changes nothing else in the plant. It's accepted just when the shoot exists and isn't the base, and the gardener is the owner or on the plant's list of pruners.
-- **The other commands.** `stake`, `unstake`, `allow`, `revoke` and `uproot` work only for the plant's owner, and do only what they say. `plant` adds one seedling. No command touches any other plant, even the gardener's own, and one that's refused touches none.
-- **Who's asking.** A command runs under the name that `join` or `login` accepted on that connection. That `login` checks the right gardener's password is only tested.
+- **The other commands.** `stake`, `unstake`, `allow`, `revoke` and `uproot` work only for the plant's owner, and do only what they say. `plant` adds one seedling. Each is accepted just when its rules allow it, as `plant` is on a free ledge for a gardener with fewer than six plants. No command touches any other plant, even the gardener's own, and one that's refused touches none.
+- **Who's asking.** A command is the one that was read from the line, and runs under the name that `join` or `login` accepted on that connection. `join` saves the hash of the password that it was given, and `login` checks its password against that same gardener's hash. Getting the password from the bytes that were sent is only tested.
 - **Passwords.** No reply or refusal, to a command or to a question such as `show`, depends on anyone's password hash.
 
+Nothing but a command calls the code that sows, prunes, stakes, uproots or changes a permission. The store doesn't know who made a change, though, so no proof would stop new code in state.stet from removing a plant by itself.
+
 These hold of one function each. That the hour or the reply uses it correctly is only tested:
-- **Where a plant grows.** The plants take turns, oldest first. Each that has the energy, the room and an aim takes the open cell nearest to that aim. For a vine, an open cell has to touch rock, a tree or its own stake. Choosing the aim is only tested.
+- **Where a plant grows.** The plants take turns, oldest first. Each that has the energy, the room and an aim takes the open cell nearest to that aim. For a vine, an open cell has to touch rock, a tree or its own stake.
+- **What it aims for.** Its aim is its stake, or else is worked out from the leaf with the most recent light. With neither, it has none. That this point is up the beam from that leaf is only tested.
+- **Recent light.** A leaf's goes up by one for each ray that lands on it, and a night halves it.
+- **Signing up.** A gardener is added just when the name is free and there are fewer than 100,000.
 - **The almanac's figures.** A place's light is the number of rays that get to it with no leaf or rock in the way. Picking the leaves and the hours, and printing the figures, are only tested.
-- **Shade.** A ray counts as lost just when another's leaf absorbs it and it would otherwise have reached yours, and it's blamed on that leaf. Picking out your leaves, and adding up and ordering the report, are only tested.
+- **Shade.** A ray counts as lost just when another's leaf absorbs it and it would otherwise have reached yours, and it's blamed on that leaf. The report blames only others' plants, and only for shading yours. That it leaves out none of your leaves, and its sums and order, are only tested.
 
 The proofs take as given the shape of the rock, the rays and their paths, the table of species, and that the store and the password check work as their authors say. They're about calls that return, so they don't rule out a panic.
 
@@ -62,4 +67,5 @@ The store also checks every change, and saves nothing that replaces a gardener, 
 ## What's only tested
 - In sample gardens, every figure in an `almanac` or `shade` reply is compared with a slow, plain model of the light, and each new shoot with a plain list of the cells that were open to it.
 - Each kind of command, a sign-up and an hour are run through simulated crashes, power failures and disk faults. What was confirmed has to stay done.
-- The rest has example tests: reading a line, that a fair command other than `prune` is accepted, a leaf's recent light, the pictures, the news, signing in and the limits on pace. The limit of 100,000 gardeners has no test.
+- With generated passwords, whoever is welcomed can log in again, and a password that differs by a byte lets nobody in.
+- The rest has example tests: reading a line, the wording of replies, the pictures, the news and the limits on pace.
