@@ -33,6 +33,8 @@ In a new garden, try these, and then look again in a few minutes:
 
 A plant is made of shoots, each with one leaf. Each hour 84 rays come through the opening, and a leaf earns one energy for each that lands on it. A plant that can afford to then grows one shoot, just up the beam from the leaf that has lately caught the most. Ferns are cheap and low, vines creep along rock and up trees and stakes, and trees are dear but spread a crown over everything. A full-grown plant stops, so prune its dark shoots to let it follow the season.
 
+`shade` names only the leaf that absorbs a ray. Another may lie beneath it, so pruning all that it names may just uncover a second neighbor.
+
 A reply ends with an empty line, and a refusal begins with `Sorry, `. News can arrive between replies, in lines that begin with `* `.
 
 ## What's proved
