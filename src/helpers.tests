@@ -23,6 +23,11 @@ pub fn play(edit garden: State, gardener: Name, line: Str) -> Text {
   }
 }
 
+// The lines of a reply to `news`.
+pub fn without_dates(news: Str) -> List<Text> {
+  news.lines().filter_map(line => "{try line.cut_text(": ").1}")
+}
+
 pub fn pass_hours(edit garden: State, hours: Size) {
   for _ in 0..hours { garden.pass_hour() }
 }

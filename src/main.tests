@@ -293,6 +293,54 @@ test "gardeners hear each other, and those concerned hear of a permission and a 
   })
 }
 
+// The news without its dates, or the changes of season.
+fn notices(connection: Str) -> List<Text> {
+  helpers.without_dates(send(connection, "news")).filter(line => not line.starts_with("It's "))
+}
+
+test "a neighbor can't bury the news of his pruning under notices of permission" {
+  with_server(() => {
+    grow_fern()
+    join("bo")
+    _ = send("bo", "plant tree h9")
+    _ = send("ann", "allow bo 1")
+    _ = send("bo", "prune 1 2")
+    for _ in 0..20 {
+      expect send("bo", "allow ann 2") == "Now ann may prune bo's tree 2."
+      expect send("bo", "revoke ann 2") == "Now ann may not prune bo's tree 2."
+      wait(6s)
+    }
+
+    var due: List<Text> = ["bo cut 5 shoots from ann's fern 1."]
+    for _ in 0..15 {
+      due.append(["Now you may prune bo's tree 2.", "Now you may not prune bo's tree 2."])
+    }
+
+    expect notices("ann") == due
+    power_loss()
+    start([])
+    log_in("back", "ann")
+    expect notices("back") == due
+  })
+}
+
+test "a gardener isn't told of a permission that they already have" {
+  with_server(() => {
+    for name in ["ann", "bo"] { join(name) }
+    for line in ["plant fern j7", "allow bo 1"] { _ = send("ann", line) }
+    _ = send("bo", "plant tree h9")
+    for _ in 0..3 {
+      expect send("bo", "allow ann 2") == "Now ann may prune bo's tree 2."
+    }
+
+    given = "Now you may prune bo's tree 2."
+    expect hear("ann") == "* {given}\n" and notices("ann") == [given]
+
+    for line in ["revoke ann 2", "allow ann 2"] { _ = send("bo", line) }
+    expect notices("ann") == [given, "Now you may not prune bo's tree 2.", given]
+  })
+}
+
 test "news doesn't lose a line that's half typed" {
   with_server(() => {
     for name in ["ann", "bo"] { join(name) }
