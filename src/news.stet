@@ -41,6 +41,13 @@ pub fn News.since(self, seen: NoticeNumber, gardener: Name) -> List<Notice> {
   (own + public).sorted_by((((_, number), _)) => number).map(((_, notice)) => notice)
 }
 
+// No notice about this gardener's plants has been added, changed or dropped.
+pub spec fn News.has_same_plant_notices(self, before: News, gardener: Name) -> Bool {
+  every number: NoticeNumber {
+    identical(@notices.row((gardener, number)), before.notices.row((gardener, number)))
+  }
+}
+
 pub fn Notice.line(self) -> Text {
   if @speaker is some(name) { "{name} says: {@text}" } else { @text }
 }

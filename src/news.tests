@@ -1,3 +1,7 @@
+import ./helpers { new_garden, play }
+import ./plants { PlantId }
+import ./state { State }
+
 test "a gardener gets their own notices and everyone's, in order, and chat doesn't push theirs out" {
   var news = News()
   news.tell("ann", Notice { hour: 0, text: "for ann" })
@@ -12,4 +16,136 @@ test "a gardener gets their own notices and everyone's, in order, and chat doesn
   expect lines.size == 32 and lines[..2] == ["for ann", "bo says: 70"] and lines[31] == "again"
   expect news.since(news.latest - 2, "anna").map(notice => notice.text) == ["99"]
   expect news.since(news.latest, "ann").is_empty()
+}
+
+// ## Whole games, against a diary that forgets nothing
+
+type Topic = public | plants_of(Name) | permission_for(Name)
+
+// Ann has fern 1 and bo has tree 2.
+data Game { garden: State, diary: List<(Topic, Text)> = [] }
+
+fn new_game() -> Game {
+  var game = Game { garden: new_garden() }
+  game.send("ann", "plant fern j7")
+  game.send("bo", "plant tree h9")
+  game.allow("ann", "bo", 1)
+  game
+}
+
+fn Game.send(edit self, gardener: Name, line: Str) { _ = play(edit @garden, gardener, line) }
+
+fn Game.note(edit self, take topic: Topic, text: Str) {
+  @diary.push((topic, "{calendar.describe(@garden.hour)}: {text}"))
+}
+
+fn Game.pass_hour(edit self) {
+  @garden.pass_hour()
+  if @garden.hour % 63 == 0 {
+    @note(:public, "It's {calendar.season(@garden.hour).name} now.")
+  }
+}
+
+fn Game.say(edit self, speaker: Name) {
+  @send(speaker, "say {@diary.size}")
+  @note(:public, "{speaker} says: {@diary.size}")
+}
+
+fn Game.allow(edit self, owner: Name, helper: Name, id: Int) {
+  plant = @garden.plant(PlantId(id))
+  @send(owner, "allow {helper} {id}")
+  if not plant.pruners.has(helper) {
+    @note(:permission_for(helper), "Now you may prune {plant.title(PlantId(id))}.")
+  }
+}
+
+fn Game.revoke(edit self, owner: Name, helper: Name, id: Int) {
+  @send(owner, "revoke {helper} {id}")
+  title = @garden.plant(PlantId(id)).title(PlantId(id))
+  @note(:permission_for(helper), "Now you may not prune {title}.")
+}
+
+// Waits until the plant has a shoot to spare, and cuts the newest.
+fn Game.cut(edit self, by: Name, id: Int) {
+  while @garden.plant(PlantId(id)).shoots.size < 3 { @pass_hour() }
+  plant = @garden.plant(PlantId(id))
+  @send(by, "prune {id} {plant.shoots.keys().max() else panic("it has shoots")}")
+  if by != plant.owner {
+    @note(:plants_of(plant.owner), "{by} cut 1 shoot from {plant.title(PlantId(id))}.")
+  }
+}
+
+fn Game.sow_in_the_dark(edit self, owner: Name) -> PlantId {
+  @send(owner, "plant fern g1")
+  @garden.plants.all().keys().last() else panic("it was just sown")
+}
+
+fn Game.wither(edit self, owner: Name) {
+  id = @sow_in_the_dark(owner)
+  while @garden.plants.has(id) { @pass_hour() }
+  @note(:plants_of(owner), "Your fern {Int(id)} has withered, after a year in the dark.")
+}
+
+fn Game.news_of(edit self, reader: Name) -> List<Text> {
+  play(edit @garden, reader, "news").trim_prefix("There's no news.").lines().map(line => "{line}")
+}
+
+// The last 30 lines on each of the reader's three topics, oldest first.
+fn Game.news_due(self, reader: Name) -> List<Text> {
+  topics: List<Topic> = [:public, :plants_of(reader), :permission_for(reader)]
+  var due = List<Text>()
+  for i, (topic, line) in @diary {
+    if topics.has(topic) and @diary[i..].count(entry => entry.0 == topic) <= 30 { due.push(line) }
+  }
+
+  due
+}
+
+type Deed = say | allow | allow_and_revoke | cut_own | have_cut | uproot | wither
+type Times = Int where 1 <= it <= 35
+data Spree { is_by_ann: Bool, deed: Deed, times: Times }
+type Sprees = List<Spree> where it.size <= 8
+
+test "in any game, a line leaves the news only for 30 later ones on its own topic" (
+  sprees: Sprees,
+) {
+  var game = new_game()
+  for Spree { is_by_ann, deed, times } in sprees {
+    owner: Name = if is_by_ann { "ann" } else { "bo" }
+    neighbor: Name = if is_by_ann { "bo" } else { "ann" }
+    id = if is_by_ann { 1 } else { 2 }
+    for _ in 0..times {
+      match deed {
+        :say => game.say(owner)
+        :allow => game.allow(owner, neighbor, id)
+        :allow_and_revoke => {
+          game.allow(owner, neighbor, id)
+          game.revoke(owner, neighbor, id)
+        }
+        :cut_own => game.cut(owner, id)
+        :have_cut => {
+          game.allow(owner, neighbor, id)
+          game.cut(neighbor, id)
+        }
+        :uproot => game.send(owner, "uproot {Int(game.sow_in_the_dark(owner))}")
+        :wither => {
+          game.wither(owner)
+          break  // Each takes a year.
+        }
+      }
+    }
+
+    for reader in ["ann", "bo", "cy"] { expect game.news_of(reader) == game.news_due(reader) }
+  }
+}
+
+test "prunings push out only older prunings, and not a notice of permission" {
+  var game = new_game()
+  game.allow("bo", "ann", 2)
+  for _ in 0..31 { game.cut("bo", 1) }
+  expect game.news_of("ann") == game.news_due("ann")
+
+  lines = game.news_of("ann").filter(line => not line.contains(": It's "))
+  expect lines.size == 31 and lines[0].ends_with("Now you may prune bo's tree 2.")
+  expect lines[1..].all(line => line.ends_with("bo cut 1 shoot from ann's fern 1."))
 }

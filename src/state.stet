@@ -84,6 +84,8 @@ pub State is saved_state.Stored {
       proved require if before.is_valid() {
         is_next_hour(before, after) or is_same_hour(before, after)
       }
+
+      proved require keeps_plant_notices(before, after)
     }
   }
 }
@@ -110,6 +112,22 @@ spec fn is_same_hour(before: State, after: State) -> Bool {
       }
     }
   }
+}
+
+// The notices about a gardener's plants stay as they are, unless one of those plants loses a shoot.
+pub spec fn keeps_plant_notices(before: State, after: State) -> Bool {
+  every owner: Name {
+    after.news.has_same_plant_notices(before.news, owner) or any id: PlantId {
+      before.plants.row(id) is some(was)
+        and was.owner == owner
+        and has_lost_a_shoot(was, after.plants.row(id))
+    }
+  }
+}
+
+spec fn has_lost_a_shoot(was: Plant, row: Plant?) -> Bool {
+  plant = row else return true
+  any number, _ in was.shoots { not plant.shoots.has(number) }
 }
 
 // No shoot is in rock, and no two are in one cell.
