@@ -2,7 +2,6 @@
 
 ## Open questions
 - Should connections, and lines that do nothing, be limited? One gardener or stranger may hold any number of connections. Blank lines, mistyped or refused ones and a stranger's `help` are read as fast as they come, and can keep a core busy, though the others still get their turns. The alternative is to close such connections.
-- Should the notice of a pruning be safe from other notices? Anyone can push it out of a gardener's news by sending `allow` for them 30 times. The alternative is to keep notices of permission apart.
 
 ## Rules that always hold
 1. Each unit of sunlight is absorbed at most once, by the first leaf or rock it meets.
@@ -12,6 +11,7 @@
 5. Nothing grows into rock, or into a place where something already grows.
 6. The almanac tells the truth, about where the beam will go and about whose leaves take my light.
 7. What the garden has told me is done stays done, even if the server crashes.
+8. Only a later notice about my own plants can push such a notice out of my news.
 
 ## Other rules
 - A ray meets one cell on each level, and a leaf fills its cell. Stakes cast no shade and take no room.
@@ -30,7 +30,8 @@
 - Time stands still while the server is stopped, or can't save.
 - A gardener may have 6 plants, and allow 20 others to prune each. The garden takes 100,000 gardeners, and 100 tries at signing up an hour from one address. A weak password uses up a try.
 - A name is 2 to 16 letters, digits or hyphens, starts with a letter and ignores case. A password is one word of 8 characters or more, in UTF-8, that fits on a `login` line. It can't be changed or recovered.
-- The last 30 public lines are kept as news, and the last 30 notices for each gardener.
+- `news` is one list, oldest first, of the last 30 public lines, the gardener's last 30 notices about their own plants (prunings by others, and witherings) and their last 30 notices of permission. Notices that were saved before those were kept apart all count as being about plants.
+- An `allow` for someone who's already allowed gets the usual reply, and sends no notice.
 - After a burst, a gardener may send 10 commands a second and 20 of `say`, `allow` and `revoke` a minute, and an address may send 100 commands a second.
 - The connection closes after a wrong password, a line of over 400 bytes, or before sign-in any line that isn't `join`, `login`, `help` or blank. It also closes after 5 silent minutes before sign-in, or 4 silent hours after.
 - Passwords that weren't UTF-8, and were saved before `join` refused them, still log in. Any other bytes that aren't UTF-8 match in their places.

@@ -43,6 +43,7 @@ These hold of every change that the server can save, in a garden that began empt
 - **Growth.** In an hour a plant keeps all its shoots, and adds at most one, whose full cost comes out of its store. That shoot touches its parent, and is within the plant's spread, rise and droop. Between hours no plant gains a shoot or any energy, and a new one is only a seedling. Over its life, no plant spends more than its seed and the light that it has caught.
 - **Withering.** An hour removes a plant just when it has had 29 nights without light. It changes no plant's owner, stake or pruners.
 - **Room.** No shoot is ever in rock, or in the same cell as another.
+- **Notices.** The saved notices about a gardener's plants stay just as they are, unless one of those plants loses a shoot or goes. So no permission, speech or pruning of someone else's plant can push one out. That a notice is sent, which one it pushes out and what `news` shows are only tested.
 - **Names and numbers.** A gardener's name is never taken over, and a plant's number is never used again.
 
 These hold of every command, from when it's been read and has passed the limits on pace until its reply has been worded. A disk that fails can still refuse it.
@@ -70,4 +71,5 @@ The store also checks every change, and saves nothing that replaces a gardener, 
 - In sample gardens, every figure in an `almanac` or `shade` reply is compared with a slow, plain model of the light, and each new shoot with a plain list of the cells that were open to it.
 - Each kind of command, a sign-up and an hour are run through simulated crashes, power failures and disk faults. What was confirmed has to stay done.
 - With generated passwords, whoever is welcomed can log in again, and a password that differs by a byte lets nobody in.
-- The rest has example tests: reading a line, the wording of replies, the pictures, the news and the limits on pace.
+- In generated games, each gardener's `news` is compared with a diary of all that happened.
+- The rest has example tests: reading a line, the wording of replies, the pictures and the limits on pace.

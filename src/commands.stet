@@ -29,6 +29,7 @@ pub fn run(edit garden: State, gardener: Name, command: Command) -> Text {
   claim garden.hour == (old garden).hour and identical(garden.gardeners, (old garden).gardeners)
 
   claim if (old garden).is_valid() { garden.is_valid() }
+  claim state.keeps_plant_notices(old garden, garden)
 
   // A fair command is never refused.
   claim succeeds == is_fair(command, gardener, old garden)
@@ -52,22 +53,26 @@ pub fn run(edit garden: State, gardener: Name, command: Command) -> Text {
       fallen = plant.prune(gardener, branch)
       garden.save_plant(id, plant)
       cut = "cut {fallen.with_noun("shoot", "shoots")} from {plant.title(id)}."
-      if plant.owner != gardener { garden.tell(plant.owner, "{gardener} {cut}") }
+      if plant.owner != gardener { garden.tell_of_plant(plant.owner, "{gardener} {cut}") }
       "You {cut}"
     }
     :allow(helper, id) => {
       garden.check_gardener(helper)
       var plant = garden.plant(id)
+      is_new = not plant.pruners.has(helper)
       plant.allow(gardener, helper)
       garden.save_plant(id, plant)
-      garden.tell(helper, "Now you may prune {plant.title(id)}.")
+      if is_new {
+        garden.tell_of_permission(helper, "Now you may prune {plant.title(id)}.")
+      }
+
       "Now {helper} may prune {plant.title(id)}."
     }
     :revoke(helper, id) => {
       var plant = garden.plant(id)
       plant.revoke(gardener, helper)
       garden.save_plant(id, plant)
-      garden.tell(helper, "Now you may not prune {plant.title(id)}.")
+      garden.tell_of_permission(helper, "Now you may not prune {plant.title(id)}.")
       "Now {helper} may not prune {plant.title(id)}."
     }
     :say(speech) => {

@@ -1,9 +1,10 @@
-// What gardeners have said, and notices of what has happened to their plants.
+// What gardeners have said, and notices of what has happened to their plants and permissions.
 import server/store
 import ./calendar { Hour }
 import ./names { Name }
 
-// This many are kept for each gardener, and as many for everyone, so chat can't push a notice out.
+// This many public lines are kept. So are this many notices about each gardener's plants, and this
+// many of their notices of permission, so that no kind can push out another.
 const max_kept = 30
 
 // No gardener has this name.
@@ -14,8 +15,12 @@ pub type NoticeNumber = Size
 
 pub data Notice { hour: Hour, speaker: Name? = none, text: Text }
 
+// The keys begin with the audience: a gardener's name, or `everyone`.
+type Notices = store.Table<(Text, NoticeNumber), Notice>
+
 pub type News {
-  notices: store.Table<(Text, NoticeNumber), Notice> = store.Table(),
+  notices: Notices = store.Table(),  // The public lines, and the notices about plants.
+  permissions: Notices = store.Table(),
   pub readonly latest: NoticeNumber = 0,
 }
 
@@ -23,22 +28,37 @@ pub News is store.Tables
 
 pub fn News.new() -> News { News {} }
 
-pub fn News.tell(edit self, gardener: Name, notice: Notice) { @post(gardener, notice) }
-pub fn News.announce(edit self, notice: Notice) { @post(everyone, notice) }
+pub fn News.tell_of_plant(edit self, owner: Name, notice: Notice) {
+  post(edit @notices, edit @latest, owner, notice)
+}
 
-fn News.post(edit self, audience: Str, notice: Notice) {
-  @latest += 1
-  @notices.insert((audience, @latest), notice)
-  if @notices.count_under(audience) > max_kept {
-    for oldest in @notices.all().under(audience).limit(1).keys() { @notices.remove(oldest) }
+pub fn News.tell_of_permission(edit self, helper: Name, notice: Notice) {
+  post(edit @permissions, edit @latest, helper, notice)
+}
+
+pub fn News.announce(edit self, notice: Notice) {
+  post(edit @notices, edit @latest, everyone, notice)
+}
+
+fn post(edit notices: Notices, edit latest: NoticeNumber, audience: Str, notice: Notice) {
+  claim every other: Text, number: NoticeNumber {
+    other == audience or identical(notices.row((other, number)), (old notices).row((other, number)))
+  }
+
+  latest += 1
+  notices.insert((audience, latest), notice)
+  if notices.count_under(audience) > max_kept {
+    for oldest in notices.all().under(audience).limit(1).keys() { notices.remove(oldest) }
   }
 }
 
 // Returns the notices after `seen` that are for this gardener, with the oldest first.
 pub fn News.since(self, seen: NoticeNumber, gardener: Name) -> List<Notice> {
-  own = @notices.all().under(gardener).after((gardener, seen)).to_list()
+  of_plants = @notices.all().under(gardener).after((gardener, seen)).to_list()
+  of_permission = @permissions.all().under(gardener).after((gardener, seen)).to_list()
   public = @notices.all().under(everyone).after((everyone, seen)).to_list()
-  (own + public).sorted_by((((_, number), _)) => number).map(((_, notice)) => notice)
+  unseen = of_plants + of_permission + public
+  unseen.sorted_by((((_, number), _)) => number).map(((_, notice)) => notice)
 }
 
 // No notice about this gardener's plants has been added, changed or dropped.

@@ -177,8 +177,12 @@ pub fn State.check_gardener(self, name: Name) {
 
 // ## News
 
-pub fn State.tell(edit self, gardener: Name, text: Str) {
-  @news.tell(gardener, Notice { hour: @hour, text })
+pub fn State.tell_of_plant(edit self, owner: Name, text: Str) {
+  @news.tell_of_plant(owner, Notice { hour: @hour, text })
+}
+
+pub fn State.tell_of_permission(edit self, helper: Name, text: Str) {
+  @news.tell_of_permission(helper, Notice { hour: @hour, text })
 }
 
 pub fn State.announce(edit self, text: Str, speaker: Name? = none) {
@@ -244,6 +248,7 @@ pub fn State.pass_hour(edit self) {
   claim @hour == old @hour + 1
   claim @light_gained(old self) is some(units) and units <= sun.rays_per_hour
   claim identical(@gardeners, old @gardeners) and @plants_sown == old @plants_sown
+  claim keeps_plant_notices(old self, self)
 
   var living = @all_plants()
   prove identical(living, @rows())
@@ -263,6 +268,7 @@ pub fn State.pass_hour(edit self) {
 // `living` has what each of the garden's plants has become, with the oldest first.
 fn State.save_living(edit self, living: [Plant]) {
   proved require living.size == @plants.entries().size
+  proved require every i, entry in @plants.entries() { living[i].owner == entry.1.owner }
   claim every i, entry in (old @plants).entries() {
     is_saved(living[i], entry.1, @plants.row(entry.0))
   }
@@ -280,6 +286,8 @@ fn State.save_living(edit self, living: [Plant]) {
     and identical(@gardeners, old @gardeners)
     and @plants_sown == old @plants_sown
 
+  claim keeps_plant_notices(old self, self)
+
   spec rows = @plants.entries()
   for position, id in @plants.all().keys() {
     invariant every i in 0..position { is_saved(living[i], rows[i].1, @plants.row(rows[i].0)) }
@@ -288,11 +296,15 @@ fn State.save_living(edit self, living: [Plant]) {
         <= living[..position].sum(plant => plant.gathered)
           - (old self).rows()[..position].sum(plant => plant.gathered)
     invariant every i in position..rows.size { identical(@plants.row(rows[i].0), some(rows[i].1)) }
+    invariant every owner: Name {
+      @news.has_same_plant_notices(old @news, owner)
+        or any i in 0..position { living[i].owner == owner and living[i].has_withered() }
+    }
 
     plant = living[position]
     if plant.has_withered() {
       @plants.remove(id)
-      @tell(
+      @tell_of_plant(
         plant.owner,
         "Your {plant.species.name} {Int(id)} has withered, after a year in the dark.",
       )
