@@ -22,9 +22,7 @@ fn send(connection: Str, line: Str) -> Text {
 // Returns the news that has come without being asked for.
 fn hear(connection: Str) -> Text { write_bytes(connection, "", 1s).bytes().utf8_lossy() }
 
-fn connect(connection: Str) {
-  expect send(connection, "").starts_with("The Sinkhole Garden")
-}
+fn connect(connection: Str) { expect hear(connection).starts_with("The Sinkhole Garden") }
 
 // Signs up a gardener on a connection of the same name.
 fn join(name: Str) {
@@ -427,6 +425,48 @@ test "a name can't be entered without its own password, or with no gardener behi
     refused = write_bytes("thief", "{line}\nplant fern j7\n", 2s)
     expect refused.bytes() == "Sorry, that name and password don't match.\n\n"
     expect refused.is_closed() and send("ann", "gardeners") == "Nothing is growing here yet."
+  })
+}
+
+// ## Floods
+
+const too_fast = "Sorry, that's too many too quickly. Try again in a while.\n\n"
+const too_many_lines = "Sorry, that's too many lines. Goodbye.\n\n"
+const no_such_command = "Sorry, there's no such command. Try: help\n\n"
+const how_to_enter = "New here?     join NAME PASSWORD\nBeen before?  login NAME PASSWORD\n\n"
+
+type Ending = open | closed
+
+// Sends the lines all at once, and returns all that comes back.
+fn flood(connection: Str, lines: Str) -> (Text, Ending) {
+  received = write_bytes(connection, lines, 1s)
+  (received.bytes().utf8_lossy(), if received.is_closed() { :closed } else { :open })
+}
+
+test "a stranger can join on the 20th line, but not on the 21st" {
+  with_server(() => {
+    connect("cy")
+    expect flood("cy", "\n".repeat(10) + "help\n".repeat(9)) == (how_to_enter.repeat(9), :open)
+    expect send("cy", "join cy moss-and-stone").starts_with("Welcome, cy.")
+
+    connect("stranger")
+    expect flood("stranger", "\n".repeat(10) + "help\n".repeat(10) + "join di moss-and-stone\n")
+      == (how_to_enter.repeat(10) + too_many_lines, :closed)
+    join("di")
+  })
+}
+
+test "a flood of mistyped or blank lines closes that connection, and not the gardener's other one" {
+  (line, answer) = each(("xyzzy\n", no_such_command), ("\n", ""))
+  with_server(() => {
+    join("ann")
+    log_in("other", "ann")
+    expect flood("ann", line.repeat(2000))
+      == (answer.repeat(200) + too_fast.repeat(99) + too_many_lines, :closed)
+
+    wait(1s)
+    expect send("other", "plants") == "Nothing of ann's is growing here."
+    log_in("back", "ann")
   })
 }
 
