@@ -470,6 +470,118 @@ test "a flood of mistyped or blank lines closes that connection, and not the gar
   })
 }
 
+// The lines that leave a stranger connected.
+table Dawdle | line: Str                 | answer: Str {
+  blank      | ""                        | ""
+  spaces     | " \t"                     | ""
+  help       | "help"                    | how_to_enter
+  mistyped   | "login ann"               | "Sorry, that goes: login NAME PASSWORD\n\n"
+  refused    | "join ann moss-and-stone" | "Sorry, that name is taken.\n\n"
+}
+
+test "whatever a stranger's 20 lines say they're answered, and whatever the 21st says it isn't" (
+  dawdles: [Dawdle; 20],
+) {
+  lines = dawdles.map(it => "{it.line}\n").join("")
+  answers = dawdles.map(it => it.answer).join("")
+  too_long = "x".repeat(401)
+  with_server(() => {
+    join("ann")
+    for i, last in ["", "help", "quit", "EHLO", "login ann moss-and-stone", too_long] {
+      connect("stranger-{i}")
+      expect flood("stranger-{i}", "{lines}{last}\nhelp\n") == (answers + too_many_lines, :closed)
+    }
+  })
+}
+
+// One for each way that a gardener's line can go.
+table Line    | line: Str    | answer: Str {
+  blank       | ""           | ""
+  unknown     | "xyzzy"      | no_such_command
+  mistyped    | "quit now"   | "Sorry, that goes: quit\n\n"
+  unprintable | "say \u{1b}" | "Sorry, that has a character which can't be shown to others.\n\n"
+  query       | "plants"     | "Nothing of ann's is growing here.\n\n"
+  bad_query   | "show 9"     | "Sorry, there's no plant with that number.\n\n"
+  bad_command | "uproot 9"   | "Sorry, there's no plant with that number.\n\n"
+}
+
+test "whatever a gardener's lines say, a burst is answered and the 100th after it is the last" (
+  mix: [Line; 10],
+) {
+  lines = mix.map(it => "{it.line}\n").join("")
+  answers = mix.map(it => it.answer).join("")
+  with_server(() => {
+    join("ann")
+    expect flood("ann", lines.repeat(31))
+      == (answers.repeat(20) + too_fast.repeat(99) + too_many_lines, :closed)
+  })
+}
+
+test "whatever a gardener's lines say, ten a second are never refused for pace" (mix: [Line; 10]) {
+  lines = mix.map(it => "{it.line}\n").join("")
+  answers = mix.map(it => it.answer).join("")
+  with_server(() => {
+    join("ann")
+    expect flood("ann", lines.repeat(20)) == (answers.repeat(20), :open)
+    for _ in 0..11 {
+      wait(1s)
+      expect flood("ann", lines) == (answers, :open)
+    }
+  })
+}
+
+test "any line that's within the pace starts the count of refusals again" {
+  between = each(Line.all)
+  with_server(() => {
+    join("ann")
+    expect flood("ann", "plants\n".repeat(260))
+      == (Line.query.answer.repeat(200) + too_fast.repeat(60), :open)
+
+    wait(1s)
+    expect flood("ann", "{between.line}\n".repeat(71))
+      == (between.answer.repeat(11) + too_fast.repeat(60), :open)
+  })
+}
+
+test "speech that's refused for pace counts too, and a gardener who's over the pace can still quit" {
+  (last, goodbye) = each(("say hi", too_many_lines), ("quit", "Goodbye.\n\n"))
+  blanks = each(0, 180)  // With 180, her 20 speeches use up her burst of lines as well.
+  with_server(() => {
+    join("ann")
+    expect flood("ann", "\n".repeat(blanks) + "say hi\n".repeat(119) + "{last}\n")
+      == ("You say: hi\n\n".repeat(20) + too_fast.repeat(99) + goodbye, :closed)
+  })
+}
+
+test "a gardener's connections share one pace, but each has its own count of refusals" {
+  with_server(() => {
+    join("ann")
+    for i in 0..3 { log_in("client-{i}", "ann") }
+    replies = tasks.map_index(3, i => flood("client-{i}", "plants\n".repeat(300)))
+    expect replies.sum(reply => reply.0.count("Nothing of")) == 200
+    for (answers, ending) in replies {
+      expect answers.ends_with(too_fast.repeat(99) + too_many_lines) and ending == :closed
+    }
+  })
+}
+
+test "others at a gardener's address can have her lines refused, but can't have her cut off" {
+  (size, due) = each(
+    (200, (too_fast.repeat(200), Ending.open)),
+    (2000, (too_fast.repeat(200) + too_many_lines, Ending.closed)),
+  )
+  with_server(() => {
+    for i in 0..=10 { join("gardener-{i}") }
+    replies = tasks.map_index(11, i => {
+      if i < 10 { return flood("gardener-{i}", "\n".repeat(200)) }
+      _ = tasks.sleep(5ms)  // The others have used up the address's burst. It gains a line at 10ms.
+      flood("gardener-{i}", "plants\n".repeat(size))
+    })
+
+    expect replies[10] == due
+  })
+}
+
 // ## Passwords
 
 // Says whether a line signs its sender in, on a new connection.

@@ -98,6 +98,9 @@ fn respond(gardener: Name, source: u64, line: Str) -> Text? {
       and any protocol.parse(typed) returned :command(asked) { typed == line and asked == command }
   }
 
+  // Every line but `quit` counts toward the gardener's pace.
+  claim protocol.parse returned :quit or rate.spend(lines_per_gardener, gardener, 1) called
+
   request = protocol.parse(line)
   if request is :query(_) | :command(_) { check_pace(gardener, source, request) }
   match request {
@@ -124,6 +127,10 @@ fn check_pace(gardener: Name, source: u64, request: protocol.Request) {
 // Returns the gardener who signed in, or none if the connection should close. It closes at any line
 // that isn't a command, since the client may be speaking some other protocol.
 fn admit(edit connection: listener.Connection) -> Name? {
+  // A stranger has 20 lines to sign in with, and nothing is read after the 21st.
+  claim before sign_in(_, _, _) { read_line.calls.size <= 20 }
+  claim read_line.calls.size <= 21
+
   loop {
     line = read_line(edit connection)
     words = line.words().list()
