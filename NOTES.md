@@ -1,7 +1,7 @@
 # Notes
 
 ## Open questions
-- Should connections, and lines that do nothing, be limited? One gardener or stranger may hold any number of connections. Blank lines, mistyped or refused ones and a stranger's `help` are read as fast as they come, and can keep a core busy, though the others still get their turns. The alternative is to close such connections.
+- Should a line that's over only the address's pace ever get the goodbye? Here it doesn't, though it counts among the 100 refusals. Otherwise others behind the same tunnel could have a gardener cut off who keeps to their own pace, against rule 9. The goodbye then waits for a line that's over the gardener's own pace.
 
 ## Rules that always hold
 1. Each unit of sunlight is absorbed at most once, by the first leaf or rock it meets.
@@ -12,6 +12,7 @@
 6. The almanac tells the truth, about where the beam will go and about whose leaves take my light.
 7. What the garden has told me is done stays done, even if the server crashes.
 8. Only a later notice about my own plants can push such a notice out of my news.
+9. Once I've signed in, I'm never cut off for too many lines while I keep to the pace.
 
 ## Other rules
 - A ray meets one cell on each level, and a leaf fills its cell. Stakes cast no shade and take no room.
@@ -32,7 +33,9 @@
 - A name is 2 to 16 letters, digits or hyphens, starts with a letter and ignores case. A password is one word of 8 characters or more, in UTF-8, that fits on a `login` line. It can't be changed or recovered.
 - `news` is one list, oldest first, of the last 30 public lines, the gardener's last 30 notices about their own plants (prunings by others, and witherings) and their last 30 notices of permission. Notices that were saved before those were kept apart all count as being about plants.
 - An `allow` for someone who's already allowed gets the usual reply, and sends no notice.
-- After a burst, a gardener may send 10 commands a second and 20 of `say`, `allow` and `revoke` a minute, and an address may send 100 commands a second.
+- After a burst, a gardener may send 10 lines a second and 20 of `say`, `allow` and `revoke` a minute, and an address may send 100 lines a second. After sign-in every line but `quit` counts, even a blank or mistyped one, and is refused if it's over.
+- The 100th line in a row on one connection that's refused for pace gets `Sorry, that's too many lines. Goodbye.` instead, and that connection closes. The gardener's others stay open, and they may log in again.
+- Before sign-in a connection may send 20 lines, counting blank and refused ones. A 21st, whatever it says and however long, isn't carried out. It gets that same goodbye, and the connection closes.
 - The connection closes after a wrong password, a line of over 400 bytes, or before sign-in any line that isn't `join`, `login`, `help` or blank. It also closes after 5 silent minutes before sign-in, or 4 silent hours after.
 - Passwords that weren't UTF-8, and were saved before `join` refused them, still log in. Any other bytes that aren't UTF-8 match in their places.
 - Accounts are free and nothing removes one, so 49 of them can plant every ledge.

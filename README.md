@@ -35,7 +35,7 @@ A plant is made of shoots, each with one leaf. Each hour 84 rays come through th
 
 `shade` names only the leaf that absorbs a ray. Another may lie beneath it, so pruning all that it names may just uncover a second neighbor.
 
-A reply ends with an empty line, and a refusal begins with `Sorry, `. News can arrive between replies, in lines that begin with `* `.
+A reply ends with an empty line, and a refusal begins with `Sorry, `. News can arrive between replies, in lines that begin with `* `. The server closes a connection that sends more than 20 lines before signing in, or that goes on sending faster than the pace in NOTES.md.
 
 ## What's proved
 These hold of every change that the server can save, in a garden that began empty:
@@ -59,6 +59,7 @@ These hold of one function each. That the hour or the reply uses it correctly is
 - **What it aims for.** Its aim is its stake, or else is worked out from the leaf with the most recent light. With neither, it has none. That this point is up the beam from that leaf is only tested.
 - **Recent light.** A leaf's goes up by one for each ray that lands on it, and a night halves it.
 - **Signing up.** A gardener is added just when the name is free and there are fewer than 100,000.
+- **Floods.** No line after a connection's 20th is tried as a `join` or `login`, and at most 21 are read before sign-in. After it, every line that isn't read as `quit` is put to the gardener's limit on pace. Refusing it, the address's limit and closing the connection are only tested.
 - **The almanac's figures.** A place's light is the number of rays that get to it with no leaf or rock in the way. Picking the leaves and the hours, and printing the figures, are only tested.
 - **Shade.** A ray counts as lost just when another's leaf absorbs it and it would otherwise have reached yours, and it's blamed on that leaf. The report blames only others' plants, and only for shading yours. That it leaves out none of your leaves, and its sums and order, are only tested.
 
@@ -72,4 +73,5 @@ The store also checks every change, and saves nothing that replaces a gardener, 
 - Each kind of command, a sign-up and an hour are run through simulated crashes, power failures and disk faults. What was confirmed has to stay done.
 - With generated passwords, whoever is welcomed can log in again, and a password that differs by a byte lets nobody in.
 - In generated games, each gardener's `news` is compared with a diary of all that happened.
+- With generated mixes of lines, a flood is cut off at just the right line, and a gardener who keeps to the pace is never refused for it.
 - The rest has example tests: reading a line, the wording of replies, the pictures and the limits on pace.

@@ -355,7 +355,7 @@ test "a gardener who floods the garden is refused for a while, and the others ar
     _ = send("ann", "plant fern j7")
     wait(1s)
     (line, allowed) = each(("say hi", 20), ("allow bo 1", 20), ("plants", 200))
-    replies = send("ann", "{line}\n".repeat(allowed + 5)).lines()
+    replies = send("ann", "{line}\n".repeat(allowed + 5).trim_end()).lines()
     expect replies.count(it => it.starts_with("Sorry, that's too many too quickly.")) == 5
     expect send("bo", "say hi") == "You say: hi"
     wait(5s)
@@ -378,7 +378,7 @@ test "one address can't get past its limit by sending as several gardeners" {
   with_server(() => {
     gardeners = List.filled_by(12, i => "gardener-{i}")
     for name in gardeners { join(name) }
-    replies = tasks.map(gardeners, name => send(name, "plants\n".repeat(200)))
+    replies = tasks.map(gardeners, name => send(name, "plants\n".repeat(200).trim_end()))
     expect replies.sum(reply => reply.count("Nothing of")) == 2000
     expect replies.sum(reply => reply.count("Sorry, that's too many")) == 400
   })

@@ -13,6 +13,7 @@ pub type Refusal =
   | wrong_password
   | too_many_gardeners
   | too_fast
+  | address_too_fast  // The line is within the gardener's pace, but over their address's.
   | unprintable
   | no_such_gardener
   | no_such_plant
@@ -42,7 +43,7 @@ pub fn Refusal.message(self) -> Text {
     :long_password => "that password is too long to log in with."
     :wrong_password => "that name and password don't match."
     :too_many_gardeners => "the garden has no room for another gardener."
-    :too_fast => "that's too many too quickly. Try again in a while."
+    :too_fast | :address_too_fast => "that's too many too quickly. Try again in a while."
     :unprintable => "that has a character which can't be shown to others."
     :no_such_gardener => "there's no gardener of that name."
     :no_such_plant => "there's no plant with that number."

@@ -16,6 +16,8 @@ import ./refusal { Refusal }
 import ./state { database }
 
 const max_line_size = 400
+const max_lines_to_sign_in = 20
+const max_refused_in_a_row = 100  // This counts only refusals for pace.
 
 // These are far above what anyone types, and keep one script from crowding out the other gardeners.
 const lines_per_gardener = rate.Rate { name: "lines", n: 10, burst: 200 }
@@ -40,6 +42,8 @@ const greeting = """
   {how_to_enter}
   """
 
+const too_many_lines = "Sorry, that's too many lines. Goodbye."
+
 pub fn handle_connection(edit connection: listener.Connection) {
   // A line is carried out for the gardener who signed in on this connection, and for nobody else.
   claim before commands.run(_, gardener, _) {
@@ -55,10 +59,23 @@ pub fn handle_connection(edit connection: listener.Connection) {
     edit connection,
     "Welcome, {name}. Type help for the commands, or news for what you missed.",
   )
+  var refused_in_a_row = 0
   loop {
     seen = send_news(edit connection, name, seen)
     line = read_line_or_news(edit connection, seen) else continue
-    response = respond(name, connection.source(), line) catch e { apology(e) }
+    response = respond(name, connection.source(), line) catch e {
+      refused_in_a_row = if e is :too_fast | :address_too_fast { refused_in_a_row + 1 } else { 0 }
+
+      // Others can use up an address's pace, so only the gardener's own can end the connection.
+      if e is :too_fast and refused_in_a_row >= max_refused_in_a_row {
+        return reply(edit connection, too_many_lines)
+      }
+
+      reply(edit connection, apology(e))
+      continue
+    }
+
+    refused_in_a_row = 0
     text = response else return reply(edit connection, "Goodbye.")
     if not text.is_empty() { reply(edit connection, text) }
   }
@@ -101,8 +118,12 @@ fn respond(gardener: Name, source: u64, line: Str) -> Text? {
   // Every line but `quit` counts toward the gardener's pace.
   claim protocol.parse returned :quit or rate.spend(lines_per_gardener, gardener, 1) called
 
-  request = protocol.parse(line)
-  if request is :query(_) | :command(_) { check_pace(gardener, source, request) }
+  request = protocol.parse(line) catch mistake {
+    check_pace(gardener, source, none)
+    fail mistake
+  }
+
+  if request is not :quit { check_pace(gardener, source, request) }
   match request {
     // Other gardeners get their turns while a long forecast is worked out.
     :query(query) => {
@@ -115,13 +136,14 @@ fn respond(gardener: Name, source: u64, line: Str) -> Text? {
   }
 }
 
-fn check_pace(gardener: Name, source: u64, request: protocol.Request) {
+// `request` is none for a mistyped line.
+fn check_pace(gardener: Name, source: u64, request: protocol.Request?) {
+  if not rate.spend(lines_per_gardener, gardener, 1) { fail Refusal.too_fast }
+  if not rate.spend(lines_per_address, "{source}", 1) { fail Refusal.address_too_fast }
+
   // A change of permission sends a notice, so it could be used to flood someone just as speech can.
-  is_speech = request is :command(:say(_) | :allow(_, _) | :revoke(_, _))
-  is_allowed = rate.spend(lines_per_gardener, gardener, 1)
-    and rate.spend(lines_per_address, "{source}", 1)
-    and (not is_speech or rate.spend(speeches, gardener, 1))
-  if not is_allowed { fail Refusal.too_fast }
+  is_speech = request is some(:command(:say(_) | :allow(_, _) | :revoke(_, _)))
+  if is_speech and not rate.spend(speeches, gardener, 1) { fail Refusal.too_fast }
 }
 
 // Returns the gardener who signed in, or none if the connection should close. It closes at any line
@@ -131,7 +153,7 @@ fn admit(edit connection: listener.Connection) -> Name? {
   claim before sign_in(_, _, _) { read_line.calls.size <= 20 }
   claim read_line.calls.size <= 21
 
-  loop {
+  for _ in 0..max_lines_to_sign_in {
     line = read_line(edit connection)
     words = line.words().list()
     verb = (words.first() else continue).lower_ascii()
@@ -154,6 +176,10 @@ fn admit(edit connection: listener.Connection) -> Name? {
       continue
     }
   }
+
+  _ = read_line(edit connection) catch :too_long {}
+  reply(edit connection, too_many_lines)
+  none
 }
 
 fn sign_in(connection: listener.Connection, verb: Str, arguments: [Str]) -> Name {
