@@ -61,7 +61,7 @@ These hold of one function each. That the hour or the reply uses it correctly is
 - **Signing up.** A gardener is added just when the name is free and there are fewer than 100,000.
 - **Floods.** No line after a connection's 20th is tried as a `join` or `login`, and at most 21 are read before sign-in. After it, every line that isn't read as `quit` is put to the gardener's limit on pace. Refusing it, the address's limit and closing the connection are only tested.
 - **The almanac's figures.** A place's light is the number of rays that get to it with no leaf or rock in the way. Picking the leaves and the hours, and printing the figures, are only tested.
-- **Shade.** A ray counts as lost just when another's leaf absorbs it and it would otherwise have reached yours, and it's blamed on that leaf. The report blames only others' plants, and only for shading yours. That it leaves out none of your leaves, and its sums and order, are only tested.
+- **Shade.** A ray counts as lost just when another's leaf absorbs it and it would otherwise have reached yours, and it's blamed on that leaf. The report blames only others' plants, and only for shading yours, and its losses are in order with the largest first. That it leaves out none of your leaves, and its sums, are only tested.
 
 The proofs take as given the shape of the rock, the rays and their paths, the table of species, and that the store and the password check work as their authors say. They're about calls that return, so they don't rule out a panic.
 

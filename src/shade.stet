@@ -45,6 +45,10 @@ fn losses(garden: [Plant], gardener: Name, from: Hour, hours: Size) -> List<Loss
   // It blames only the neighbors, and only for the gardener's own plants.
   claim every loss in result { is_to_neighbor(loss, garden, gardener) }
 
+  claim every i in 1..result.size {
+    result[i - 1].units_by_shoot.values().sum() >= result[i].units_by_shoot.values().sum()
+  }
+
   leaves = canopy.of(garden)
   own = leaves.filter((_, leaf) => garden[leaf.plant].owner == gardener)
   var found = Map<(Size, Size), Loss>()

@@ -77,6 +77,21 @@ test "the report has plants' own numbers and the worst first, and counts from th
     """
 }
 
+test "large losses are in order too" {
+  var garden = new_garden()
+  for spot in ["j7", "j13"] { _ = play(edit garden, "ann", "plant fern {spot}") }
+  _ = play(edit garden, "bo", "plant tree j8")
+  _ = play(edit garden, "cy", "plant tree j12")
+  pass_hours(edit garden, calendar.hours_per_year + each(0..4) * calendar.hours_per_season)
+  rows = play(edit garden, "ann", "shade 28").trim_end().lines()[2..]
+  expect rows.map(row => row.words().list()[..6].join(" ")) == [
+    "bo's tree 3 fern 1 1092",
+    "cy's tree 4 fern 2 955",
+    "cy's tree 4 fern 1 50",
+    "bo's tree 3 fern 2 6",
+  ]
+}
+
 // ## Every row of the reply, against the model
 
 // One unit that's lost. The plants are named as the reply names them.
