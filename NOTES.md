@@ -36,6 +36,7 @@
 - After a burst, a gardener may send 10 lines a second and 20 of `say`, `allow` and `revoke` a minute, and an address may send 100 lines a second. After sign-in every line but `quit` counts, even a blank or mistyped one, and is refused if it's over.
 - The 100th line in a row on one connection that's refused for pace gets `Sorry, that's too many lines. Goodbye.` instead, and that connection closes. The gardener's others stay open, and they may log in again.
 - Before sign-in a connection may send 20 lines, counting blank and refused ones. A 21st, whatever it says and however long, isn't carried out. It gets that same goodbye, and the connection closes.
+- After a goodbye, what a client still sends is discarded for at most a second, so that the goodbye reaches it. Nothing limits how often it may connect again.
 - The connection closes after a wrong password, a line of over 400 bytes, or before sign-in any line that isn't `join`, `login`, `help` or blank. It also closes after 5 silent minutes before sign-in, or 4 silent hours after.
 - Passwords that weren't UTF-8, and were saved before `join` refused them, still log in. Any other bytes that aren't UTF-8 match in their places.
 - Accounts are free and nothing removes one, so 49 of them can plant every ledge.

@@ -73,5 +73,5 @@ The store also checks every change, and saves nothing that replaces a gardener, 
 - Each kind of command, a sign-up and an hour are run through simulated crashes, power failures and disk faults. What was confirmed has to stay done.
 - With generated passwords, whoever is welcomed can log in again, and a password that differs by a byte lets nobody in.
 - In generated games, each gardener's `news` is compared with a diary of all that happened.
-- With generated mixes of lines, a flood is cut off at just the right line, and a gardener who keeps to the pace is never refused for it.
+- With generated mixes of lines, a flood is cut off at just the right line, and a gardener who keeps to the pace is never refused for it. The built server is flooded too, by clients that ignore its goodbye.
 - The rest has example tests: reading a line, the wording of replies, the pictures and the limits on pace.

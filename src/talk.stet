@@ -27,6 +27,7 @@ const speeches = rate.Rate { name: "speeches", n: 20, per: 1m, burst: 20 }
 pub const options: listener.Options = listener.Options {
   idle_timeout: 5m,
   shutdown_timeout: 4s,
+  close_wait: 250ms,  // After a goodbye, a flood is read and discarded for four times this long.
   files_per_connection: 0,
   limits: tasks.Limits { cpu: :per_slice(10s), memory: account.hash_memory_bytes + (8 << 20) },
 }
