@@ -1,5 +1,6 @@
 import ./helpers { new_garden, play }
 import ./plants { PlantId }
+import ./shaft
 import ./state { State }
 
 test "a gardener gets their own notices and everyone's, in order, and chat doesn't push theirs out" {
@@ -22,9 +23,9 @@ test "a gardener gets their own notices and everyone's, in order, and chat doesn
 
 type Topic = public | plants_of(Name) | permission_for(Name)
 
-// Ann has fern 1 and bo has tree 2.
 data Game { garden: State, diary: List<(Topic, Text)> = [] }
 
+// Ann has fern 1 and bo has tree 2.
 fn new_game() -> Game {
   var game = Game { garden: new_garden() }
   game.send("ann", "plant fern j7")
@@ -40,9 +41,16 @@ fn Game.note(edit self, take topic: Topic, text: Str) {
 }
 
 fn Game.pass_hour(edit self) {
+  before = @garden.plants.all().to_list()
   @garden.pass_hour()
   if @garden.hour % 63 == 0 {
     @note(:public, "It's {calendar.season(@garden.hour).name} now.")
+  }
+
+  for (id, plant) in before {
+    if @garden.plants.has(id) { continue }
+    title = "{plant.species.name} {Int(id)}"
+    @note(:plants_of(plant.owner), "Your {title} has withered, after a year in the dark.")
   }
 }
 
@@ -65,14 +73,30 @@ fn Game.revoke(edit self, owner: Name, helper: Name, id: Int) {
   @note(:permission_for(helper), "Now you may not prune {title}.")
 }
 
-// Waits until the plant has a shoot to spare, and cuts the newest.
+// Waits until the plant has a shoot to spare, and cuts the newest. A shaded plant may never
+// have one, or may wither first.
 fn Game.cut(edit self, by: Name, id: Int) {
-  while @garden.plant(PlantId(id)).shoots.size < 3 { @pass_hour() }
+  deadline = @garden.hour + calendar.hours_per_year
+  while @garden.plant(PlantId(id)).shoots.size < 3 {
+    @pass_hour()
+    if @garden.hour == deadline or not @garden.plants.has(PlantId(id)) { return }
+  }
+
   plant = @garden.plant(PlantId(id))
   @send(by, "prune {id} {plant.shoots.keys().max() else panic("it has shoots")}")
   if by != plant.owner {
     @note(:plants_of(plant.owner), "{by} cut 1 shoot from {plant.title(PlantId(id))}.")
   }
+}
+
+// Returns the number of the gardener's plant, and sows another if it has withered.
+fn Game.plant_of(edit self, owner: Name) -> Int {
+  if @garden.plants_of(owner).first() is some((id, _)) { return Int(id) }
+  for y in 6..19 {
+    return Int(@garden.sow(owner, :fern, shaft.Spot { x: 9, y }) catch :spot_taken(_) { continue })
+  }
+
+  panic("one neighbor can't fill a column")
 }
 
 fn Game.sow_in_the_dark(edit self, owner: Name) -> PlantId {
@@ -83,7 +107,6 @@ fn Game.sow_in_the_dark(edit self, owner: Name) -> PlantId {
 fn Game.wither(edit self, owner: Name) {
   id = @sow_in_the_dark(owner)
   while @garden.plants.has(id) { @pass_hour() }
-  @note(:plants_of(owner), "Your fern {Int(id)} has withered, after a year in the dark.")
 }
 
 fn Game.news_of(edit self, reader: Name) -> List<Text> {
@@ -113,8 +136,8 @@ test "in any game, a line leaves the news only for 30 later ones on its own topi
   for Spree { is_by_ann, deed, times } in sprees {
     owner: Name = if is_by_ann { "ann" } else { "bo" }
     neighbor: Name = if is_by_ann { "bo" } else { "ann" }
-    id = if is_by_ann { 1 } else { 2 }
     for _ in 0..times {
+      id = game.plant_of(owner)
       match deed {
         :say => game.say(owner)
         :allow => game.allow(owner, neighbor, id)
