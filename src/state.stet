@@ -312,6 +312,13 @@ fn State.save_living(edit self, living: [Plant]) {
       @plants.put(id, plant)  // In most hours most plants are in the dark, and needn't be written.
     }
   }
+
+  // Each plant that is left has the shoots of one in `living`, so the garden stays valid.
+  prove every id: PlantId {
+    if @plants.row(id) is some(plant) {
+      any i in 0..rows.size { rows[i].0 == id and plant.shoots == living[i].shoots }
+    }
+  }
 }
 
 spec fn is_saved(plant: Plant, was: Plant, row: Plant?) -> Bool {
