@@ -296,6 +296,8 @@ fn State.save_living(edit self, living: [Plant]) {
         <= living[..position].sum(plant => plant.gathered)
           - (old self).rows()[..position].sum(plant => plant.gathered)
     invariant every i in position..rows.size { identical(@plants.row(rows[i].0), some(rows[i].1)) }
+
+    // Only those whose plants have withered are told anything.
     invariant every owner: Name {
       @news.has_same_plant_notices(old @news, owner)
         or any i in 0..position { living[i].owner == owner and living[i].has_withered() }
