@@ -52,7 +52,8 @@ pub fn run(edit garden: State, gardener: Name, command: Command) -> Text {
       var plant = garden.plant(id)
       fallen = plant.prune(gardener, branch)
       garden.save_plant(id, plant)
-      cut = "cut {fallen.with_noun("shoot", "shoots")} from {plant.title(id)}."
+      shoots = fallen.shoots.with_noun("shoot", "shoots")
+      cut = "cut {shoots} from {plant.title(id)}{and_fruit_fell(fallen.fruit)}."
       if plant.owner != gardener { garden.tell_of_plant(plant.owner, "{gardener} {cut}") }
       "You {cut}"
     }
@@ -80,11 +81,15 @@ pub fn run(edit garden: State, gardener: Name, command: Command) -> Text {
       "You say: {speech}"
     }
     :uproot(id) => {
-      species = garden.plant(id).species
+      plant = garden.plant(id)
       garden.uproot(gardener, id)
-      "You pull up {species.name} {Int(id)}."
+      "You pull up {plant.species.name} {Int(id)}{and_fruit_fell(plant.fruit.size)}."
     }
   }
+}
+
+fn and_fruit_fell(fruit: Size) -> Text {
+  if fruit == 0 { "" } else { ", and {fruit} fruit fell" }
 }
 
 spec fn is_fair(command: Command, by: Name, garden: State) -> Bool {

@@ -1,4 +1,4 @@
-import ./helpers { new_garden, pass_hours, play }
+import ./helpers { fruiting_garden, new_garden, pass_hours, play }
 
 test "a seed goes on a free ledge" {
   var garden = new_garden()
@@ -167,4 +167,43 @@ test "gardeners are ranked by their plants' recent light" {
     ann       1       7       7             15
     bo        2       2       0             0
     """
+}
+
+// ## Fruit
+
+// The shoots of a plant that have fruit, and its energy.
+fn crop(garden: State, id: Int) -> (List<Size>, Size) {
+  plant = garden.plant(PlantId(id))
+  (plant.fruit.keys().sorted(), plant.energy)
+}
+
+test "full-grown plants turn their light into fruit" {
+  garden = fruiting_garden()
+  expect crop(garden, 1) == ([3, 4, 5, 6, 8, 9, 11, 12], 15)
+  expect crop(garden, 2) == (List.filled_by(25, i => 12 + i), 58)
+  expect crop(garden, 3).0.size == 11 and crop(garden, 3).1 == 0
+}
+
+test "a fruit takes a whole store, and a plant with one on every shoot keeps its energy" {
+  var garden = new_garden()
+  _ = play(edit garden, "ann", "plant fern j10")
+  pass_hours(edit garden, 3 * 9 + 2)
+  expect crop(garden, 1).0.is_empty()
+  pass_hours(edit garden, 1)
+  expect crop(garden, 1) == ([5], 0)
+
+  pass_hours(edit garden, 252 - garden.hour)
+  expect crop(garden, 1).0.size == 12 and crop(garden, 1).1 == 36
+}
+
+test "fruit falls with its shoot, and the reply and the notice say how much" {
+  var garden = fruiting_garden()
+  expect play(edit garden, "bo", "prune 1 7") == "You cut 1 shoot from ann's fern 1."
+  expect play(edit garden, "bo", "prune 1 4")
+    == "You cut 2 shoots from ann's fern 1, and 2 fruit fell."
+  expect helpers.without_dates(play(edit garden, "ann", "news")).last_items(2)
+    == ["bo cut 1 shoot from ann's fern 1.", "bo cut 2 shoots from ann's fern 1, and 2 fruit fell."]
+
+  expect crop(garden, 1).0 == [3, 5, 6, 8, 9, 12]
+  expect play(edit garden, "ann", "uproot 1") == "You pull up fern 1, and 6 fruit fell."
 }

@@ -11,7 +11,8 @@ data Bud { parent: ShootId, cell: Cell }
 // A point that a plant reaches for, in hundredths of a cell.
 data Aim { x: Int, y: Int, level: Int }
 
-// Each plant that can afford it grows one shoot. The earlier plant gets a cell that two want.
+// Each plant that can afford it grows one shoot, or once it's full-grown, one fruit. The earlier
+// plant gets a cell that two want.
 pub fn grow(edit garden: List<Plant>) {
   claim garden.size == old garden.size
   claim every i in 0..garden.size { is_fair_growth((old garden)[i], garden[i]) }
@@ -54,7 +55,7 @@ fn take_turn(edit garden: List<Plant>, position: Size, edit leaves: Canopy) {
   }
 
   plant = garden[position]
-  if not plant.can_sprout() { return }
+  if not plant.can_sprout() { return garden[position].bear_fruit() }
   aim = aim_of(plant) else return
   bud = nearest_bud(plant, aim, garden, leaves) else return
   shoot = garden[position].sprout(bud.parent, bud.cell)
@@ -120,6 +121,7 @@ spec fn is_in_tree(cell: Cell, garden: [Plant]) -> Bool {
 }
 
 pub spec fn is_fair_growth(before: Plant, after: Plant) -> Bool {
+  if plants.can_fruit(before) { return plants.has_fruited(before, after) }
   identical(after, before)
     or (plants.has_sprouted(before, after)
       and after.shoots.get(after.last_shoot) is some(shoot)

@@ -123,19 +123,20 @@ test "a plant that's drawn down off its ledge stops where its droop ends" {
 
 // ## Every shoot of every hour, against the rules as a gardener is told them
 
-data Habit { cost: Int, max_shoots: Int, spread: Int, rise: Int, droop: Int }
+data Habit { cost: Int, max_shoots: Int, spread: Int, rise: Int, droop: Int, fruit_cost: Int }
 
 fn habit(species: Species) -> Habit {
   match species {
-    :fern => Habit { cost: 3, max_shoots: 12, spread: 2, rise: 2, droop: 1 }
-    :vine => Habit { cost: 5, max_shoots: 30, spread: 7, rise: 8, droop: 8 }
-    :tree => Habit { cost: 8, max_shoots: 36, spread: 4, rise: 10, droop: 0 }
+    :fern => Habit { cost: 3, max_shoots: 12, spread: 2, rise: 2, droop: 1, fruit_cost: 36 }
+    :vine => Habit { cost: 5, max_shoots: 30, spread: 7, rise: 8, droop: 8, fruit_cost: 60 }
+    :tree => Habit { cost: 8, max_shoots: 36, spread: 4, rise: 10, droop: 0, fruit_cost: 96 }
   }
 }
 
 test "the kinds of plant have those habits" {
   species = each(Species.all)
-  Habit { cost, max_shoots, spread, rise, droop } = habit(species)
+  Habit { cost, max_shoots, spread, rise, droop, fruit_cost } = habit(species)
+  expect species.fruit_cost() == fruit_cost
   expect [species.cost, species.max_shoots, species.spread, species.rise, species.droop]
     == [cost, max_shoots, spread, rise, droop]
 }
@@ -205,6 +206,21 @@ fn gap(cell: Cell, to: Cell) -> Int {
   [100 * cell.x - to.x, 100 * cell.y - to.y, 100 * cell.level - to.level].sum(it => it * it)
 }
 
+// The shoot that a fruit is due on, if one is.
+fn next_fruit(plant: Plant) -> ShootId? {
+  Habit { fruit_cost, max_shoots, .. } = habit(plant.species)
+  if plant.shoots.size != max_shoots or plant.energy != fruit_cost { return none }
+  var best: ShootId? = none, most = 0
+  for id in plant.shoots.keys().sorted() {
+    if not plant.fruit.has(id) and plant.shoots[id].recent_light >= most {
+      best = id
+      most = plant.shoots[id].recent_light
+    }
+  }
+
+  best
+}
+
 fn expect_fair_growth(edit garden: List<Plant>) {
   before = copy garden
   grow(edit garden)
@@ -217,6 +233,10 @@ fn expect_fair_growth(edit garden: List<Plant>) {
       shoot = garden[i].shoots[garden[i].last_shoot]
       expect open.has(shoot.cell) and open.get(shoot.cell) == shoot.parent
       expect open.keys().map(cell => gap(cell, to)).min() == gap(shoot.cell, to)
+      expect garden[i].fruit == plant.fruit
+    } else if next_fruit(plant) is some(id) {
+      expect garden[i].fruit.keys() == plant.fruit.keys() + [id]
+      expect garden[i].energy == 0 and garden[i].shoots == plant.shoots
     } else {
       expect garden[i] == plant
     }

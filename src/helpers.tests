@@ -53,3 +53,22 @@ pub fn crowded_garden() -> State {
   pass_hours(edit garden, 8 * 9 + 4)
   garden
 }
+
+// Who sends what in the first hour of the fruiting garden.
+pub const fruiting_lines: List<(Name, Text)> = [
+  ("ann", "plant fern j7"),
+  ("bo", "plant tree j12"),
+  ("ann", "plant vine f9"),
+  ("ann", "allow bo 1"),
+]
+
+// Ann's fern 1, bo's tree 2 and ann's vine 3 have 8, 25 and 11 fruit, at 8:00 on winter 1, year 1.
+pub fn fruiting_garden() -> State {
+  var garden = new_garden()
+  for (gardener, line) in fruiting_lines {
+    _ = play(edit garden, gardener, line) catch _ { panic("each of these is allowed") }
+  }
+
+  pass_hours(edit garden, 21 * 9)
+  garden
+}

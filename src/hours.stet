@@ -48,19 +48,31 @@ pub fn pass(edit garden: List<Plant>, hour: Hour) {
   }
 }
 
-// It has gathered those units and no others. It keeps every shoot, and if it has one more, it paid
-// for that from its store.
+// It has gathered those units and no others. It keeps every shoot and fruit, and if it has one more
+// of either, it paid for that from its store.
 pub spec fn has_lived(before: Plant, after: Plant, units: Int, hour: Hour) -> Bool {
   opaque
 
   new_shoots = after.shoots.size - before.shoots.size
+  stored = plants.with_light(before, units)
+  bears_fruit = before.shoots.size >= before.species.max_shoots
+    and stored >= 12 * before.species.cost
+    and any id, _ in before.shoots { not before.fruit.has(id) }
   plants.keeps_choices(before, after)
     and after.gathered == before.gathered + units
     and after.nights_since_light == nights_in_the_dark(before, units, hour)
     and plants.keeps_shoots(before.shoots, after.shoots)
     and (new_shoots == 0 or new_shoots == 1)
-    and after.energy
-      == plants.with_light(before, units) - if new_shoots == 1 { before.species.cost } else { 0 }
+    and (if bears_fruit {
+      new_shoots == 0
+        and after.energy == stored - 12 * before.species.cost
+        and after.fruit_borne == before.fruit_borne + 1
+        and after.fruit.size == before.fruit.size + 1
+        and every id in before.fruit { after.fruit.has(id) }
+    } else {
+      plants.has_same_fruit(before, after)
+        and after.energy == stored - if new_shoots == 1 { before.species.cost } else { 0 }
+    })
     and every id, shoot in after.shoots {
       before.shoots.has(id)
         or (id > before.last_shoot

@@ -83,9 +83,11 @@ fn Game.cut(edit self, by: Name, id: Int) {
   }
 
   plant = @garden.plant(PlantId(id))
-  @send(by, "prune {id} {plant.shoots.keys().max() else panic("it has shoots")}")
+  newest = plant.shoots.keys().max() else panic("it has shoots")
+  @send(by, "prune {id} {newest}")
   if by != plant.owner {
-    @note(:plants_of(plant.owner), "{by} cut 1 shoot from {plant.title(PlantId(id))}.")
+    ending = if plant.fruit.has(newest) { ", and 1 fruit fell." } else { "." }
+    @note(:plants_of(plant.owner), "{by} cut 1 shoot from {plant.title(PlantId(id))}{ending}")
   }
 }
 

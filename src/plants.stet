@@ -30,11 +30,19 @@ pub type Plant {
   pub readonly gathered: Size = 0,            // All the light that it has ever caught.
   pub readonly nights_since_light: Size = 0,  // Or since it was sown, if it has caught none.
   pub readonly last_shoot: ShootId = base,
-  pub readonly pruners: Set<Name> = Set(),  // Who the owner has allowed to prune it.
-  pub readonly stake: Cell? = none,         // The top of a pole that stands on the ledge below.
+  pub readonly pruners: Set<Name> = Set(),   // Who the owner has allowed to prune it.
+  pub readonly stake: Cell? = none,          // The top of a pole that stands on the ledge below.
+  pub readonly fruit: Set<ShootId> = Set(),  // The shoots that have one.
+  pub readonly fruit_borne: Size = 0,        // All that it has ever had.
 }
-  // Every shoot that it has ever grown was paid for, by its seed or by light that it caught.
-  claim @energy + (@last_shoot - base) * @species.cost <= @species.seed_energy() + @gathered
+  // Every shoot and fruit that it has ever grown was paid for, by its seed or by light that it
+  // caught.
+  claim @energy + (@last_shoot - base) * @species.cost + @fruit_borne * @species.fruit_cost()
+    <= @species.seed_energy() + @gathered
+
+  // Every fruit was counted in that, and hangs on a shoot that's still there.
+  claim @fruit.size <= @fruit_borne
+  claim every id in @fruit { @shoots.has(id) }
 
   claim @shoots.has(base)
 
@@ -65,6 +73,11 @@ pub spec fn has_same_shoots(before: Plant, after: Plant) -> Bool {
     and after.shoots.size == before.shoots.size
     and keeps_shoots(before.shoots, after.shoots)
     and keeps_shoots(after.shoots, before.shoots)
+}
+
+// No fruit has come or gone.
+pub spec fn has_same_fruit(before: Plant, after: Plant) -> Bool {
+  identical(after.fruit, before.fruit) and after.fruit_borne == before.fruit_borne
 }
 
 // All that a gardener chose for it is as it was.
@@ -98,6 +111,8 @@ pub spec fn is_seedling(plant: Plant, owner: Name, species: Species, root: Cell)
     and plant.nights_since_light == 0
     and plant.pruners.is_empty()
     and plant.stake is none
+    and plant.fruit.is_empty()
+    and plant.fruit_borne == 0
 }
 
 // Names it for other gardeners, as in "ann's fern 3".
@@ -123,6 +138,7 @@ pub fn Plant.catch_light(edit self, id: ShootId) {
 pub spec fn has_caught(before: Plant, after: Plant, units: Int) -> Bool {
   keeps_choices(before, after)
     and has_same_shoots(before, after)
+    and has_same_fruit(before, after)
     and after.gathered == before.gathered + units
     and after.energy == with_light(before, units)
     and after.nights_since_light == if units > 0 { 0 } else { before.nights_since_light }
@@ -153,6 +169,7 @@ pub fn Plant.sleep(edit self) {
 pub spec fn has_slept(before: Plant, after: Plant, nights: Int) -> Bool {
   keeps_choices(before, after)
     and has_same_shoots(before, after)
+    and has_same_fruit(before, after)
     and after.energy == before.energy
     and after.gathered == before.gathered
     and after.nights_since_light == before.nights_since_light + nights
@@ -200,6 +217,7 @@ pub fn Plant.sprout(edit self, parent: ShootId, cell: Cell) -> ShootId {
 // It has paid in full for one new shoot, which has the next number, and it keeps all the others.
 pub spec fn has_sprouted(before: Plant, after: Plant) -> Bool {
   keeps_choices(before, after)
+    and has_same_fruit(before, after)
     and after.energy == before.energy - before.species.cost
     and after.gathered == before.gathered
     and after.nights_since_light == before.nights_since_light
@@ -235,19 +253,74 @@ pub spec fn is_staked(before: Plant, after: Plant, top: Cell?) -> Bool {
   identical(after, Plant { ..before, stake: top })
 }
 
+// ## Fruit
+
+// A full-grown plant spends a full store on a fruit, if it has a shoot without one.
+pub fn Plant.bear_fruit(edit self) {
+  claim if can_fruit(old self) { has_fruited(old self, self) } else { identical(self, old self) }
+
+  if @shoots.size < @species.max_shoots or @energy < @species.fruit_cost() { return }
+  bare = @shoots.keys().filter(id => not @fruit.has(id))
+  best = bare.max_by(id => (@shoots[id].recent_light, id)) else return
+  @energy -= @species.fruit_cost()
+  @fruit.add(best)
+  @fruit_borne += 1
+}
+
+pub spec fn can_fruit(plant: Plant) -> Bool {
+  plant.shoots.size >= plant.species.max_shoots
+    and plant.energy >= 12 * plant.species.cost
+    and any id, _ in plant.shoots { not plant.fruit.has(id) }
+}
+
+// It has paid in full for one new fruit, on its best bare shoot, and nothing else has changed.
+pub spec fn has_fruited(before: Plant, after: Plant) -> Bool {
+  identical(after, Plant {
+    ..before,
+    energy: after.energy,
+    fruit: after.fruit,
+    fruit_borne: after.fruit_borne,
+  })
+    and after.energy == before.energy - 12 * before.species.cost
+    and after.fruit_borne == before.fruit_borne + 1
+    and after.fruit.size == before.fruit.size + 1
+    and every id: ShootId {
+      after.fruit.has(id) == (before.fruit.has(id) or is_best_bare_shoot(before, id))
+    }
+}
+
+// Of the shoots with no fruit, none has more recent light, and no newer one has as much.
+spec fn is_best_bare_shoot(plant: Plant, id: ShootId) -> Bool {
+  plant.shoots.get(id) is some(best)
+    and not plant.fruit.has(id)
+    and every other, shoot in plant.shoots {
+      plant.fruit.has(other)
+        or shoot.recent_light < best.recent_light
+        or (shoot.recent_light == best.recent_light and other <= id)
+    }
+}
+
 // ## Pruning
 
-// Cuts off a shoot with all that grows from it, and returns how many shoots fell.
-pub fn Plant.prune(edit self, by: Name, branch: ShootId) -> Size {
+pub data Fallen { shoots: Size, fruit: Size }
+
+// Cuts off a shoot with all that grows from it.
+pub fn Plant.prune(edit self, by: Name, branch: ShootId) -> Fallen {
   claim succeeds == may_prune(old self, by, branch)
   claim if succeeds { is_pruned(old self, self, branch) } else { identical(self, old self) }
+  claim if succeeds {
+    result.shoots == (old @shoots).size - @shoots.size
+      and result.fruit == (old @fruit).size - @fruit.size
+  }
 
   if by != @owner and not @pruners.has(by) { fail Refusal.no_permission(@owner) }
   if not @shoots.has(branch) { fail Refusal.no_such_shoot }
   if branch == base { fail Refusal.cuts_base }
   kept = @shoots.filter((id, _) => not @is_in_branch(id, branch))
-  fallen = @shoots.size - kept.size
+  kept_fruit = @fruit.filter(id => kept.has(id))
+  fallen = Fallen { shoots: @shoots.size - kept.size, fruit: @fruit.size - kept_fruit.size }
   @shoots = kept
+  @fruit = kept_fruit
   fallen
 }
 
@@ -255,12 +328,15 @@ pub spec fn may_prune(plant: Plant, by: Name, branch: ShootId) -> Bool {
   (by == plant.owner or plant.pruners.has(by)) and branch != base and plant.shoots.has(branch)
 }
 
-// Exactly the branch goes. The other shoots, the energy, the stake and all else are as they were.
+// Exactly the branch goes, with the fruit on it. The other shoots and their fruit, the energy, the
+// stake and all else are as they were.
 pub spec fn is_pruned(before: Plant, after: Plant, branch: ShootId) -> Bool {
-  identical(after, Plant { ..before, shoots: after.shoots }) and every id: ShootId {
-    after.shoots.get(id)
-      == if grows_from(before.shoots, id, branch) { none } else { before.shoots.get(id) }
-  }
+  identical(after, Plant { ..before, shoots: after.shoots, fruit: after.fruit })
+    and every id: ShootId {
+      is_cut = grows_from(before.shoots, id, branch)
+      after.shoots.get(id) == (if is_cut { none } else { before.shoots.get(id) })
+        and after.fruit.has(id) == (before.fruit.has(id) and not is_cut)
+    }
 }
 
 // A branch is one shoot, and each shoot whose parent is in the branch.

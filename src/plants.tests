@@ -23,7 +23,7 @@ test "pruning agrees with letting unsupported shoots fall" (parents: Parents, ch
   }
 
   (energy, size) = (plant.energy, plant.shoots.size)
-  expect plant.prune("ann", branch) == size - left.size
+  expect plant.prune("ann", branch) == Fallen { shoots: size - left.size, fruit: 0 }
   expect plant.shoots == left and plant.energy == energy
 }
 
@@ -39,4 +39,47 @@ test "a plant has room for twenty helpers" {
   for i in 0..20 { plant.allow("ann", "helper-{i}") }
   expect plant.allow("ann", "helper-0") succeeds
   expect plant.allow("ann", "one-more") fails :too_many_pruners(20)
+}
+
+// Fills the plant's store with light on one leaf, and lets it bear a fruit.
+fn ripen(edit plant: Plant, lit: ShootId) {
+  while plant.energy < 96 { plant.catch_light(lit) }
+  plant.bear_fruit()
+}
+
+test "fruit sets on the brightest bare shoot, the newest of equals, until every shoot has one" {
+  var plant = shaped(List.filled(35, u8(0)))
+  for _ in 0..20 { plant.sleep() }
+  plant.catch_light(7)
+  for _ in 0..36 {
+    ripen(edit plant, 3)
+    expect plant.energy == 0
+  }
+
+  in_the_dark = List.filled_by(36, i => 36 - i).filter(id => id != 3 and id != 7)
+  expect plant.fruit.keys() == [3, 7] + in_the_dark
+  ripen(edit plant, 3)
+  expect plant.energy == 96 and plant.fruit.size == 36
+}
+
+test "a plant that's one shoot or one energy short bears no fruit" {
+  (shoots, energy) = each((35, 96), (36, 95))
+  var plant = shaped(List.filled(shoots - 1, u8(0)))
+  while plant.energy < energy { plant.catch_light(base) }
+  before = copy plant
+  plant.bear_fruit()
+  expect plant == before
+}
+
+test "pruning takes the fruit on the shoots that fall, and no other" (
+  parents: [u8; 35],
+  lit: Parents,
+  choice: u8,
+) {
+  var plant = shaped(parents)
+  for shoot in lit { ripen(edit plant, 1 + shoot % 36) }
+  before = copy plant.fruit
+  fallen = plant.prune("ann", 2 + choice % 35)
+  expect plant.fruit == before.intersection(Set.of(plant.shoots.keys()))
+  expect fallen.fruit == lit.size - plant.fruit.size
 }

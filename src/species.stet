@@ -15,3 +15,6 @@ pub fn Species.seed_energy(self) -> Size { 3 * @cost }
 
 // Light that's caught once a plant has this much is wasted.
 pub fn Species.max_energy(self) -> Size { 12 * @cost }
+
+// A fruit takes a whole store.
+pub fn Species.fruit_cost(self) -> Size { @max_energy() }

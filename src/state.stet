@@ -92,8 +92,8 @@ pub State is saved_state.Stored {
 
 fn all_light(plant: Plant) -> Int { plant.gathered }
 
-// Between hours no plant gains light, energy or a shoot, or gets nearer to withering. A new one is
-// a seedling, with a number that hasn't been used.
+// Between hours no plant gains light, energy, a shoot or a fruit, or gets nearer to withering. A
+// new one is a seedling, with a number that hasn't been used.
 spec fn is_same_hour(before: State, after: State) -> Bool {
   after.hour == before.hour and after.plants_sown >= before.plants_sown and every id: PlantId {
     if after.plants.row(id) is some(plant) {
@@ -106,6 +106,8 @@ spec fn is_same_hour(before: State, after: State) -> Bool {
           and plant.gathered == was.gathered
           and plant.energy == was.energy
           and plants.keeps_shoots(plant.shoots, was.shoots)
+          and plant.fruit_borne == was.fruit_borne
+          and every shoot in plant.fruit { was.fruit.has(shoot) }
       } else {
         plants.is_seedling(plant, plant.owner, plant.species, plant.root)
           and before.plants_sown < Int(id) <= after.plants_sown

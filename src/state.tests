@@ -97,7 +97,9 @@ fn expect_fair_hour(edit garden: State) {
     grown = plant.shoots.size - before[i].shoots.size
     stored = min(before[i].energy + due[i], 12 * plant.species.cost)
     expect plant.gathered == before[i].gathered + due[i]
-    expect 0 <= grown <= 1 and plant.energy == stored - grown * plant.species.cost
+    fruited = plant.fruit.size - before[i].fruit.size
+    expect (grown, fruited) is (0, 0) | (1, 0) | (0, 1) and plant.fruit.has_all(before[i].fruit)
+    expect plant.energy == stored - (grown + 12 * fruited) * plant.species.cost
     expect cells_of(plant).first_items(before[i].shoots.size) == cells_of(before[i])
     for _, shoot in plant.shoots {
       parent = plant.shoots[shoot.parent else continue].cell
