@@ -14,7 +14,7 @@ pub fn run(edit garden: State, gardener: Name, command: Command) -> Text {
     }
   }
 
-  // A command does just what it says to one plant, even among the gardener's own.
+  // A command does just what it says to the plants that it names, even among the gardener's own.
   claim if succeeds {
     every id: PlantId {
       is_carried_out(command, gardener, id, (old garden).plants.row(id), garden.plants.row(id))
@@ -76,6 +76,7 @@ pub fn run(edit garden: State, gardener: Name, command: Command) -> Text {
       garden.tell_of_permission(helper, "Now you may not prune {plant.title(id)}.")
       "Now {helper} may not prune {plant.title(id)}."
     }
+    :harvest(chosen) => "You pick {garden.harvest(gardener, chosen)} fruit."
     :say(speech) => {
       garden.announce(speech, gardener)
       "You say: {speech}"
@@ -108,6 +109,7 @@ spec fn is_fair(command: Command, by: Name, garden: State) -> Bool {
       garden.plants.row(id) is some(plant) and plant.owner == by and plant.pruners.has(helper)
     }
     :uproot(id) => garden.plants.row(id) is some(plant) and plant.owner == by
+    :harvest(chosen) => garden.may_harvest(by, chosen)
     :say(_) => true
   }
 }
@@ -135,6 +137,9 @@ spec fn is_carried_out(
     }
     (:revoke(helper, chosen), some(was), some(now)) if chosen == id => {
       was.owner == by and plants.has_set_permission(was, now, helper, false)
+    }
+    (:harvest(chosen), some(was), some(now)) if state.is_harvested(id, was, by, chosen) => {
+      plants.is_picked(was, now)
     }
     (:uproot(chosen), some(was), none) if chosen == id => was.owner == by
     (

@@ -194,6 +194,9 @@ test "a fruit takes a whole store, and a plant with one on every shoot keeps its
 
   pass_hours(edit garden, 252 - garden.hour)
   expect crop(garden, 1).0.size == 12 and crop(garden, 1).1 == 36
+  expect play(edit garden, "ann", "harvest") == "You pick 12 fruit."
+  pass_hours(edit garden, 1)
+  expect crop(garden, 1) == ([11], 0)
 }
 
 test "fruit falls with its shoot, and the reply and the notice say how much" {
@@ -206,4 +209,31 @@ test "fruit falls with its shoot, and the reply and the notice say how much" {
 
   expect crop(garden, 1).0 == [3, 5, 6, 8, 9, 12]
   expect play(edit garden, "ann", "uproot 1") == "You pull up fern 1, and 6 fruit fell."
+  expect counts(garden, each("ann", "bo")) == (0, 0)
+}
+
+// A gardener's fruit this year, and in all.
+fn counts(garden: State, gardener: Name) -> (Size, Size) {
+  (garden.harvests.fruit_this_year(gardener), garden.harvests.all_fruit(gardener))
+}
+
+test "only the owner picks, from one plant or from all, and each fruit is picked once" {
+  var garden = fruiting_garden()
+  expect play(edit garden, "bo", "harvest 1") fails :not_yours
+  expect play(edit garden, "ann", "harvest 1") == "You pick 8 fruit."
+  expect play(edit garden, "ann", "harvest 1") fails :no_fruit
+  expect play(edit garden, "bo", "harvest 1") fails :not_yours
+  expect play(edit garden, "ann", "harvest") == "You pick 11 fruit."
+  expect play(edit garden, "bo", "harvest") == "You pick 25 fruit."
+  expect play(edit garden, each("ann", "cy"), "harvest") fails :no_fruit
+  expect ["ann", "bo", "cy"].map(name => counts(garden, name)) == [(19, 19), (25, 25), (0, 0)]
+}
+
+test "a harvest has to name a plant that's there, or none" {
+  var garden = fruiting_garden()
+  expect play(edit garden, "ann", "harvest 4") fails :no_such_plant
+  expect play(edit garden, "ann", each("harvest fern", "harvest 1 3")) fails :usage(
+    "harvest [PLANT]"
+  )
+  expect play(edit garden, "ann", "help").contains("harvest [PLANT]")
 }

@@ -300,6 +300,22 @@ spec fn is_best_bare_shoot(plant: Plant, id: ShootId) -> Bool {
     }
 }
 
+// Takes all its fruit, and returns how much that was.
+pub fn Plant.pick(edit self, by: Name) -> Size {
+  claim succeeds == (by == @owner)
+  claim if succeeds { is_picked(old self, self) and result == (old @fruit).size }
+  claim if fails { identical(self, old self) }
+
+  @check_owner(by)
+  picked = @fruit.size
+  @fruit.clear()
+  picked
+}
+
+pub spec fn is_picked(before: Plant, after: Plant) -> Bool {
+  identical(after, Plant { ..before, fruit: after.fruit }) and after.fruit.is_empty()
+}
+
 // ## Pruning
 
 pub data Fallen { shoots: Size, fruit: Size }

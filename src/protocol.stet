@@ -22,6 +22,7 @@ table Verb  | form: Str                   | purpose: Str {
   allow     | "allow NAME PLANT"          | "let another gardener prune a plant of yours"
   revoke    | "revoke NAME PLANT"         | "take that back"
   uproot    | "uproot PLANT"              | "pull up a plant of yours"
+  harvest   | "harvest [PLANT]"           | "pick the fruit of all your plants, or of one"
   gardeners | "gardeners"                 | "whose plants are catching the most light"
   say       | "say WORDS"                 | "talk to everyone"
   news      | "news"                      | "what's been said, and what has happened to your plants"
@@ -52,6 +53,7 @@ pub type Command =
   | allow(Name, PlantId)
   | revoke(Name, PlantId)
   | uproot(PlantId)
+  | harvest(PlantId?)  // With none, it's all the gardener's plants.
   | say(Text)
 
 pub type Request = query(Query) | command(Command) | quit | blank
@@ -86,6 +88,8 @@ fn parse_arguments(verb: Verb, arguments: [Str]) -> Request? {
     (:allow, [name, plant]) => :command(:allow(try names.parse(name), try parse_plant(plant)))
     (:revoke, [name, plant]) => :command(:revoke(try names.parse(name), try parse_plant(plant)))
     (:uproot, [plant]) => :command(:uproot(try parse_plant(plant)))
+    (:harvest, []) => :command(:harvest(none))
+    (:harvest, [plant]) => :command(:harvest(try parse_plant(plant)))
     (:gardeners, []) => :query(:gardeners)
     (:news, []) => :query(:news)
     (:help, ["plants"]) => :query(:help_with_plants)

@@ -29,6 +29,7 @@ pub type Refusal =
   | is_owner
   | not_a_pruner
   | too_many_pruners(Int)
+  | no_fruit
   | down
   | unsure  // The disk failed at a bad moment.
 
@@ -59,6 +60,7 @@ pub fn Refusal.message(self) -> Text {
     :is_owner => "you need no permission to prune your own plant."
     :not_a_pruner => "that gardener isn't allowed to prune it anyway."
     :too_many_pruners(most) => "only {most} gardeners can be allowed to prune one plant."
+    :no_fruit => "there's no fruit to pick."
     :down => "the garden can't do that just now. Nothing has changed."
     :unsure => "the garden can't tell whether that was saved. Look before you try again."
   }

@@ -8,6 +8,7 @@ import server/store
 import ./calendar { Hour }
 import ./canopy
 import ./daylight
+import ./harvests { Harvests }
 import ./hours
 import ./names { Name }
 import ./news { News, Notice }
@@ -52,6 +53,7 @@ pub type State {
   pub readonly plants: store.Table<PlantId, Plant, store.InMemory, PlantIndexes> = store.Table(),
   plants_sown: Size = 0,
   pub readonly news: News = News(),
+  pub readonly harvests: Harvests = Harvests(),
 }
 
 pub State is store.Tables
@@ -238,6 +240,37 @@ pub fn State.uproot(edit self, by: Name, id: PlantId) {
 
   @plant(id).check_owner(by)
   @plants.remove(id)
+}
+
+// Picks the fruit of the chosen plant, or with none, of all the gardener's. Returns how much.
+pub fn State.harvest(edit self, by: Name, chosen: PlantId?) -> Size {
+  ids: List<PlantId> = match chosen {
+    some(id) => [id]
+    none => @plants.all_with_key(it => it.owner, by).keys()
+  }
+
+  var picked: Size = 0
+  for id in ids {
+    var plant = @plant(id)
+    fruit = plant.pick(by)
+    if fruit > 0 { @plants.put(id, plant) }
+    picked += fruit
+  }
+
+  if picked == 0 { fail Refusal.no_fruit }
+  @harvests.add(by, picked)
+  picked
+}
+
+pub spec fn State.may_harvest(self, by: Name, chosen: PlantId?) -> Bool {
+  any id: PlantId {
+    @plants.row(id) is some(plant) and is_harvested(id, plant, by, chosen)
+  }
+}
+
+// The plant has fruit, is the gardener's own, and is one that they asked for.
+pub spec fn is_harvested(id: PlantId, plant: Plant, by: Name, chosen: PlantId?) -> Bool {
+  plant.fruit.size > 0 and plant.owner == by and (chosen is none or chosen == id)
 }
 
 // Saves a plant that one of its own methods has changed.
