@@ -8,7 +8,7 @@ test "a seed goes on a free ledge" {
   expect play(edit garden, "bo", "plant tree f6") == "You plant tree 2 at f6:3."
   expect play(edit garden, "ann", "map").lines()[7] == " 6    5*5*5*F*t*2 2 2 . . 2 2 2 4 8 8 8"
   expect play(edit garden, "ann", "plants bo").lines()[1]
-    == "tree 2  f6:3  1/36    24/96   0             0"
+    == "tree 2  f6:3  1/36    24/96   0             0          0"
 }
 
 test "only its owner can uproot a plant, and its number isn't used again" {
@@ -41,7 +41,8 @@ test "a plant is shown as a tree of shoots" {
   pass_hours(edit garden, 9)
   expect play(edit garden, "bo", "show 1").trim_end() == """
     ann's fern 1 has 7 of 12 shoots, and 6 energy. A shoot costs 3.
-    shoot  place  recent light
+    It has 0 fruit.
+    shoot  place  recent light  fruit
     1      j7:0   3
     +-2    j7:1   2
     | +-3  j7:2   2
@@ -111,7 +112,8 @@ test "a pruning leaves the stake, the helpers and the energy, whoever prunes" {
     ann's fern 1 has 2 of 12 shoots, and 6 energy. A shoot costs 3.
     It's staked to j9:2.
     Allowed to prune it: bo, cy.
-    shoot  place  recent light
+    It has 0 fruit.
+    shoot  place  recent light  fruit
     1      j7:0   3
     +-7    j8:1   -
     """
@@ -156,16 +158,16 @@ test "a plant withers after a whole year in the dark, but not if it's lit for pa
   expect play(edit garden, "ann", "show 2") succeeds
 }
 
-test "gardeners are ranked by their plants' recent light" {
+test "gardeners with no fruit are ranked by their plants' recent light" {
   var garden = new_garden()
   expect play(edit garden, "cy", "gardeners") == "Nothing is growing here yet."
   for spot in ["j17", "k17"] { _ = play(edit garden, "bo", "plant fern {spot}") }
   _ = play(edit garden, "ann", "plant fern j7")
   pass_hours(edit garden, 9)
   expect play(edit garden, "cy", "gardeners").trim_end() == """
-    gardener  plants  shoots  recent light  all light
-    ann       1       7       7             15
-    bo        2       2       0             0
+    gardener  plants  shoots  recent light  all light  fruit this year  all fruit
+    ann       1       7       7             15         0                0
+    bo        2       2       0             0          0                0
     """
 }
 
@@ -236,4 +238,57 @@ test "a harvest has to name a plant that's there, or none" {
     "harvest [PLANT]"
   )
   expect play(edit garden, "ann", "help").contains("harvest [PLANT]")
+}
+
+test "a plant's fruit is listed, and marked on its shoots" {
+  var garden = fruiting_garden()
+  expect play(edit garden, "ann", "plants").trim_end() == """
+    plant   root  shoots  energy  recent light  all light  fruit
+    fern 1  j7:0  12/12   15/36   50            439        8
+    vine 3  f9:0  30/30   0/60    115           1061       11
+    """
+
+  shown = play(edit garden, "bo", "show 1").lines()
+  expect shown[2] == "It has 8 fruit."
+  marked = shown.filter(row => row.ends_with("  yes")).map(row => row.trim_chars(ascii_set(" |+-")))
+  expect marked.filter_map(row => row.words().first()?.to_int()).sorted()
+    == [3, 4, 5, 6, 8, 9, 11, 12]
+}
+
+test "the help gives each kind's figures" {
+  var garden = new_garden()
+  expect play(edit garden, "ann", "help plants").trim_end().lines().last_items(5)[..4] == [
+    "      energy a shoot  most shoots  spread  rise  droop  energy a fruit",
+    "fern  3               12           2       2     1      36",
+    "vine  5               30           7       8     8      60",
+    "tree  8               36           4       10    0      96",
+  ]
+}
+
+fn standings(edit garden: State) -> List<Text> {
+  helpers.fruit_in_standings(play(edit garden, "cy", "gardeners"))
+}
+
+test "gardeners are ranked by this year's fruit, then by recent light, then by name" {
+  var garden = fruiting_garden()
+  garden.add_gardener("al", "hash")
+  _ = play(edit garden, "cy", "plant fern g1")
+  _ = play(edit garden, "al", "plant fern h1")
+  expect standings(edit garden) == ["ann 0 0", "bo 0 0", "al 0 0", "cy 0 0"]
+
+  for gardener in ["ann", "bo"] { _ = play(edit garden, gardener, "harvest") }
+  expect standings(edit garden) == ["bo 25 25", "ann 19 19", "al 0 0", "cy 0 0"]
+}
+
+test "a gardener who has picked this year is listed, even when nothing is growing" {
+  var garden = fruiting_garden()
+  _ = play(edit garden, "bo", "harvest")
+  for (gardener, id) in [("ann", 1), ("bo", 2), ("ann", 3)] {
+    _ = play(edit garden, gardener, "uproot {id}")
+  }
+
+  expect play(edit garden, "cy", "gardeners").trim_end() == """
+    gardener  plants  shoots  recent light  all light  fruit this year  all fruit
+    bo        0       0       0             0          25               25
+    """
 }

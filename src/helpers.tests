@@ -28,6 +28,14 @@ pub fn without_dates(news: Str) -> List<Text> {
   news.lines().filter_map(line => "{try line.cut_text(": ").1}")
 }
 
+// Each row of a reply to `gardeners`, as the name, this year's fruit and all fruit.
+pub fn fruit_in_standings(reply: Str) -> List<Text> {
+  reply.trim_end().lines()[1..].map(row => {
+    words = row.words().list()
+    "{words[0]} {words[5]} {words[6]}"
+  })
+}
+
 pub fn pass_hours(edit garden: State, hours: Size) {
   for _ in 0..hours { garden.pass_hour() }
 }

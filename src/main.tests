@@ -180,7 +180,7 @@ test "whatever fails, each other command's reply is still true after a power fai
     ("plant vine k7", "plants", "vine 2"),
     ("stake 1 j9:2", "show 1", "staked to j9:2"),
     ("allow cy 1", "show 1", "bo, cy"),
-    ("revoke bo 1", "show 1", "costs 3.\nshoot"),
+    ("revoke bo 1", "show 1", "costs 3.\nIt has 0 fruit"),
     ("uproot 1", "plants", "Nothing of ann's"),
     ("say hello", "news", "ann says: hello"),
   )

@@ -23,7 +23,7 @@ table Verb  | form: Str                   | purpose: Str {
   revoke    | "revoke NAME PLANT"         | "take that back"
   uproot    | "uproot PLANT"              | "pull up a plant of yours"
   harvest   | "harvest [PLANT]"           | "pick the fruit of all your plants, or of one"
-  gardeners | "gardeners"                 | "whose plants are catching the most light"
+  gardeners | "gardeners"                 | "who has picked the most this year, and whose plants catch the most light"
   say       | "say WORDS"                 | "talk to everyone"
   news      | "news"                      | "what's been said, and what has happened to your plants"
   help      | "help [plants]"             | "this list, or how plants grow"

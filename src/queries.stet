@@ -45,7 +45,9 @@ fn help_with_plants() -> Text {
     A plant is made of shoots, each with one leaf. A leaf in full sun earns about 4 energy an hour.
     Each hour that it can afford to, it grows a shoot near the leaf with the most recent light,
     or toward its stake if it has one. Once it's full size, prune dark shoots to make room.
-    It withers if it catches no light for a whole year.
+    A full-size plant spends each full store on one fruit, on its best-lit shoot that has none.
+    Fruit falls with its shoot, so harvest it first. It counts for the year in which you pick it.
+    A plant withers if it catches no light for a whole year.
     A vine has to touch rock, a tree or its stake. Nothing grows above level {shaft.top_growing_level}.
     {reports.kinds_of_plant().trim_end()}
     Spread, rise and droop are how far it can get from its root: sideways, up and down.

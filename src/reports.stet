@@ -9,7 +9,9 @@ import ./state { State }
 pub fn plants_of(garden: State, owner: Name) -> Text {
   owned = garden.plants_of(owner)
   if owned.is_empty() { return "Nothing of {owner}'s is growing here." }
-  var rows: List<List<Text>> = [["plant", "root", "shoots", "energy", "recent light", "all light"]]
+  var rows: List<List<Text>> = [
+    ["plant", "root", "shoots", "energy", "recent light", "all light", "fruit"],
+  ]
   for (id, plant) in owned {
     rows.push([
       "{plant.species.name} {Int(id)}",
@@ -18,6 +20,7 @@ pub fn plants_of(garden: State, owner: Name) -> Text {
       "{plant.energy}/{plant.species.max_energy()}",
       "{plant.recent_light()}",
       "{plant.gathered}",
+      "{plant.fruit.size}",
     ])
   }
 
@@ -25,7 +28,7 @@ pub fn plants_of(garden: State, owner: Name) -> Text {
 }
 
 pub fn plant_in_full(id: PlantId, plant: Plant) -> Text {
-  var rows: List<List<Text>> = [["shoot", "place", "recent light"]]
+  var rows: List<List<Text>> = [["shoot", "place", "recent light", "fruit"]]
   add_branch(edit rows, plant, plants.base, "", "")
   kind = plant.species
   var text = "{plant.title(id)} has {plant.shoots.size} of {kind.max_shoots} shoots, "
@@ -40,6 +43,7 @@ pub fn plant_in_full(id: PlantId, plant: Plant) -> Text {
     text.add("Allowed to prune it: {plant.pruners.keys().sorted().join(", ")}.\n")
   }
 
+  text.add("It has {plant.fruit.size} fruit.\n")
   text + unicode.format_table(rows, [])
 }
 
@@ -47,7 +51,7 @@ pub fn plant_in_full(id: PlantId, plant: Plant) -> Text {
 fn add_branch(edit rows: List<List<Text>>, plant: Plant, id: ShootId, lead: Str, indent: Str) {
   shoot = plant.shoots[id]
   light = if shoot.recent_light == 0 { "-" } else { "{shoot.recent_light}" }
-  rows.push(["{lead}{id}", shoot.cell.label(), light])
+  rows.push(["{lead}{id}", shoot.cell.label(), light, if plant.fruit.has(id) { "yes" } else { "" }])
 
   children = plant.shoots.keys().filter(other => plant.shoots[other].parent == id)
   for i, child in children {
@@ -59,16 +63,26 @@ fn add_branch(edit rows: List<List<Text>>, plant: Plant, id: ShootId, lead: Str,
 }
 
 pub fn standings(garden: State) -> Text {
-  by_owner = garden.all_plants().group_by(plant => plant.owner).into_list()
+  harvests = garden.harvests
+  var by_owner = garden.all_plants().group_by(plant => plant.owner)
+  for picker in harvests.this_year.all().keys() { _ = by_owner.get_or_insert(picker, []) }
   if by_owner.is_empty() { return "Nothing is growing here yet." }
-  var rows: List<List<Text>> = [["gardener", "plants", "shoots", "recent light", "all light"]]
-  for (owner, owned) in by_owner.sorted_by(((_, own)) => -own.sum(plant => plant.recent_light())) {
+  var rows: List<List<Text>> = [
+    ["gardener", "plants", "shoots", "recent light", "all light", "fruit this year", "all fruit"],
+  ]
+  ranked = by_owner.into_list().sorted_by(((owner, owned)) => {
+    (-harvests.fruit_this_year(owner), -owned.sum(plant => plant.recent_light()), owner)
+  })
+
+  for (owner, owned) in ranked {
     rows.push([
       owner,
       "{owned.size}",
       "{owned.sum(plant => plant.shoots.size)}",
       "{owned.sum(plant => plant.recent_light())}",
       "{owned.sum(plant => plant.gathered)}",
+      "{harvests.fruit_this_year(owner)}",
+      "{harvests.all_fruit(owner)}",
     ])
   }
 
@@ -82,9 +96,11 @@ pub fn recent_news(garden: State, gardener: Name) -> Text {
 }
 
 pub fn kinds_of_plant() -> Text {
-  var rows: List<List<Text>> = [["", "energy a shoot", "most shoots", "spread", "rise", "droop"]]
+  var rows: List<List<Text>> = [
+    ["", "energy a shoot", "most shoots", "spread", "rise", "droop", "energy a fruit"],
+  ]
   for kind in Species.all {
-    sizes = [kind.cost, kind.max_shoots, kind.spread, kind.rise, kind.droop]
+    sizes = [kind.cost, kind.max_shoots, kind.spread, kind.rise, kind.droop, kind.fruit_cost()]
     name: List<Text> = [kind.name]
     rows.push(name + sizes.map(size => "{size}"))
   }

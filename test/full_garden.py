@@ -77,7 +77,7 @@ try:
     print(f"{len(crowd)} gardeners looked around in {time.monotonic() - began:.1f} s")
 
     # All the light that the plants have ever caught fits in the hours that have passed.
-    caught = sum(int(row.split()[-1]) for row in watcher.ask("gardeners").splitlines()[1:])
+    caught = sum(int(row.split()[4]) for row in watcher.ask("gardeners").splitlines()[1:])
     year = int(watcher.ask("almanac").split(", year ")[1].split(".")[0])
     assert 84 * 252 // 2 < caught <= 84 * 252 * year, (caught, year)
 
