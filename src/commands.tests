@@ -292,3 +292,51 @@ test "a gardener who has picked this year is listed, even when nothing is growin
     bo        0       0       0             0          25               25
     """
 }
+
+// ## The year's harvest
+
+fn last_news(edit garden: State, lines: Size) -> List<Text> {
+  helpers.without_dates(play(edit garden, "cy", "news")).last_items(lines).map(line => line)
+}
+
+test "a year ends with its best harvest, if anyone picked, and the counts start again" {
+  var garden = fruiting_garden()
+  for gardener in ["ann", "bo"] { _ = play(edit garden, gardener, "harvest") }
+  pass_hours(edit garden, 63)
+  expect last_news(edit garden, 2)
+    == ["The best harvest of year 1 was 25 fruit, by bo.", "It's spring now."]
+  expect standings(edit garden) == ["ann 0 19", "bo 0 25"]
+  expect [1, 2, 3].map(id => crop(garden, id).0.size) == [5, 3, 7]
+
+  pass_hours(edit garden, 252)
+  expect last_news(edit garden, 2) == ["It's winter now.", "It's spring now."]
+}
+
+test "equal harvests are all named, and a picker with no plants is listed until the year ends" {
+  var garden = fruiting_garden()
+  expect play(edit garden, "bo", "prune 2 19").ends_with(", and 4 fruit fell.")
+  expect play(edit garden, "bo", "prune 2 23").ends_with(", and 2 fruit fell.")
+  for gardener in ["bo", "ann"] {
+    expect play(edit garden, gardener, "harvest") == "You pick 19 fruit."
+  }
+
+  expect play(edit garden, "bo", "uproot 2") == "You pull up tree 2."
+  expect play(edit garden, "cy", "gardeners").lines()[2].words().list()[..2] == ["bo", "0"]
+
+  pass_hours(edit garden, 63)
+  expect last_news(edit garden, 2)[0] == "The best harvest of year 1 was 19 fruit, by ann, bo."
+  expect standings(edit garden) == ["ann 0 19"]
+}
+
+test "fruit counts for the year in which it's picked, however long it has hung" {
+  var garden = fruiting_garden()
+  pass_hours(edit garden, 62)
+  expect play(edit garden, "ann", "harvest 1") == "You pick 12 fruit."
+  pass_hours(edit garden, 1)
+  expect last_news(edit garden, 2)[0] == "The best harvest of year 1 was 12 fruit, by ann."
+
+  expect play(edit garden, "ann", "harvest 3") == "You pick 18 fruit."
+  expect counts(garden, "ann") == (18, 30)
+  pass_hours(edit garden, 252)
+  expect last_news(edit garden, 2)[0] == "The best harvest of year 2 was 18 fruit, by ann."
+}

@@ -23,3 +23,12 @@ pub fn Harvests.add(edit self, gardener: Name, fruit: Size) {
   @this_year.put(gardener, @fruit_this_year(gardener) + fruit)
   @all_years.put(gardener, @all_fruit(gardener) + fruit)
 }
+
+// The most fruit that anyone has picked this year, and all who picked that much, alphabetically.
+pub fn Harvests.best(self) -> (Size, List<Name>)? {
+  counts = @this_year.all().to_list()
+  most = try counts.map(((_, fruit)) => fruit).max()
+  (most, counts.filter(((_, fruit)) => fruit == most).map(((gardener, _)) => gardener))
+}
+
+pub fn Harvests.start_year(edit self) { @this_year.clear() }

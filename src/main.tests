@@ -428,6 +428,77 @@ test "a name can't be entered without its own password, or with no gardener behi
   })
 }
 
+// ## Fruit
+
+// Sows the fruiting garden, and returns after that many of its hours, with ann and bo connected.
+fn grow_fruit(hours: Size) {
+  for name in ["ann", "bo"] { join(name) }
+  for (gardener, line) in helpers.fruiting_lines { _ = send(gardener, line) }
+  wait(1m * hours, jumps: 2 * hours)
+}
+
+fn standings(connection: Str) -> List<Text> {
+  helpers.fruit_in_standings(send(connection, "gardeners"))
+}
+
+test "a harvest is still counted after a crash, and everyone hears of the year's best" {
+  with_server(() => {
+    grow_fruit(189)
+    expect send("bo", "harvest 1") == "Sorry, only that plant's owner can do that."
+    expect send("ann", "harvest 1") == "You pick 8 fruit."
+    expect send("ann", "harvest 1") == "Sorry, there's no fruit to pick."
+    expect send("ann", "harvest") == "You pick 11 fruit."
+    expect send("bo", "harvest") == "You pick 25 fruit."
+    expect standings("ann") == ["bo 25 25", "ann 19 19"]
+
+    power_loss()
+    start([])
+    log_in("back", "ann")
+    expect standings("back") == ["bo 25 25", "ann 19 19"]
+    wait(63m + 30s)
+    expect hear("back") == "* The best harvest of year 1 was 25 fruit, by bo.\n* It's spring now.\n"
+    expect standings("back") == ["ann 0 19", "bo 0 25"]
+  })
+}
+
+test "when two harvests race a pruning, each fruit is picked once or falls" {
+  set_time_limit(120s)
+  with_server(() => {
+    grow_fruit(189)
+    log_in("other", "ann")
+    (first, second, cut) = simulate(only: [], () => {
+      tasks.all(
+        () => send("ann", "harvest 1"),
+        () => send("other", "harvest 1"),
+        () => send("bo", "prune 1 4"),
+      )
+    })
+
+    picked = if cut == "You cut 2 shoots from ann's fern 1, and 2 fruit fell." { 6 } else { 8 }
+    if picked == 8 { expect cut == "You cut 2 shoots from ann's fern 1." }
+    expect [first, second].sorted()
+      == ["Sorry, there's no fruit to pick.", "You pick {picked} fruit."]
+    expect standings("bo") == ["ann {picked} {picked}", "bo 0 0"]
+  })
+}
+
+test "whatever fails, a harvest is counted once or its fruit is still there, and the reply is true" {
+  set_time_limit(120s)
+  with_server(() => {
+    grow_fruit(189)
+    reply = simulate(() => send("ann", "harvest"))
+
+    power_loss()
+    start([])
+    log_in("back", "ann")
+    again = send("back", "harvest")
+    expect again == "You pick 19 fruit." or again == "Sorry, there's no fruit to pick."
+    expect standings("back") == ["ann 19 19", "bo 0 0"]
+    if reply.starts_with("You ") { expect again.starts_with("Sorry") }
+    if reply.ends_with("Nothing has changed.") { expect again.starts_with("You ") }
+  })
+}
+
 // ## Floods
 
 const too_fast = "Sorry, that's too many too quickly. Try again in a while.\n\n"

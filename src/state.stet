@@ -296,8 +296,17 @@ pub fn State.pass_hour(edit self) {
   }
 
   @hour += 1
+  if @hour % calendar.hours_per_year == 0 { @end_year() }
   if @hour % calendar.hours_per_season == 0 { @announce("It's {calendar.season(@hour).name} now.") }
   @save_living(living)
+}
+
+// `@hour` is the first of the new year.
+fn State.end_year(edit self) {
+  (fruit, gardeners) = @harvests.best() else return
+  year = @hour / calendar.hours_per_year
+  @announce("The best harvest of year {year} was {fruit} fruit, by {gardeners.join(", ")}.")
+  @harvests.start_year()
 }
 
 // `living` has what each of the garden's plants has become, with the oldest first.
