@@ -8,7 +8,7 @@ test "a seed goes on a free ledge" {
   expect play(edit garden, "bo", "plant tree f6") == "You plant tree 2 at f6:3."
   expect play(edit garden, "ann", "map").lines()[7] == " 6    5*5*5*F*t*2 2 2 . . 2 2 2 4 8 8 8"
   expect play(edit garden, "ann", "plants bo").lines()[1]
-    == "tree 2  f6:3  1/36    24/96   0             0          0"
+    == "tree 2  f6:3  1/36    24/96   0             0          0      112"
 }
 
 test "only its owner can uproot a plant, and its number isn't used again" {
@@ -41,7 +41,7 @@ test "a plant is shown as a tree of shoots" {
   pass_hours(edit garden, 9)
   expect play(edit garden, "bo", "show 1").trim_end() == """
     ann's fern 1 has 7 of 12 shoots, and 6 energy. A shoot costs 3.
-    It has 0 fruit.
+    It has 0 fruit, and 55 nights left.
     shoot  place  recent light  fruit
     1      j7:0   3
     +-2    j7:1   2
@@ -112,7 +112,7 @@ test "a pruning leaves the stake, the helpers and the energy, whoever prunes" {
     ann's fern 1 has 2 of 12 shoots, and 6 energy. A shoot costs 3.
     It's staked to j9:2.
     Allowed to prune it: bo, cy.
-    It has 0 fruit.
+    It has 0 fruit, and 55 nights left.
     shoot  place  recent light  fruit
     1      j7:0   3
     +-7    j8:1   -
@@ -154,8 +154,10 @@ test "a plant withers after a whole year in the dark, but not if it's lit for pa
     "8:00 on spring 2, year 2: Your fern 1 has withered, after a year in the dark.",
   ]
 
-  pass_hours(edit garden, 30 * 9)
+  pass_hours(edit garden, 27 * 9 - 1)
   expect play(edit garden, "ann", "show 2") succeeds
+  pass_hours(edit garden, 1)
+  expect play(edit garden, "ann", "news").ends_with("Your fern 2 has died of old age.")
 }
 
 test "gardeners with no fruit are ranked by their plants' recent light" {
@@ -240,16 +242,17 @@ test "a harvest has to name a plant that's there, or none" {
   expect play(edit garden, "ann", "help").contains("harvest [PLANT]")
 }
 
-test "a plant's fruit is listed, and marked on its shoots" {
+test "a plant's fruit and nights left are given, and the fruit is marked on its shoots" {
   var garden = fruiting_garden()
   expect play(edit garden, "ann", "plants").trim_end() == """
-    plant   root  shoots  energy  recent light  all light  fruit
-    fern 1  j7:0  12/12   15/36   50            439        8
-    vine 3  f9:0  30/30   0/60    115           1061       11
+    plant   root  shoots  energy  recent light  all light  fruit  nights left
+    fern 1  j7:0  12/12   15/36   50            439        8      35
+    vine 3  f9:0  30/30   0/60    115           1061       11     63
     """
 
   shown = play(edit garden, "bo", "show 1").lines()
-  expect shown[2] == "It has 8 fruit."
+  expect shown[2] == "It has 8 fruit, and 35 nights left."
+  expect play(edit garden, "bo", "show 2").lines()[1] == "It has 25 fruit, and 91 nights left."
   marked = shown.filter(row => row.ends_with("  yes")).map(row => row.trim_chars(ascii_set(" |+-")))
   expect marked.filter_map(row => row.words().first()?.to_int()).sorted()
     == [3, 4, 5, 6, 8, 9, 11, 12]
@@ -258,10 +261,10 @@ test "a plant's fruit is listed, and marked on its shoots" {
 test "the help gives each kind's figures" {
   var garden = new_garden()
   expect play(edit garden, "ann", "help plants").trim_end().lines().last_items(5)[..4] == [
-    "      energy a shoot  most shoots  spread  rise  droop  energy a fruit",
-    "fern  3               12           2       2     1      36",
-    "vine  5               30           7       8     8      60",
-    "tree  8               36           4       10    0      96",
+    "      energy a shoot  most shoots  spread  rise  droop  energy a fruit  nights of life",
+    "fern  3               12           2       2     1      36              56",
+    "vine  5               30           7       8     8      60              84",
+    "tree  8               36           4       10    0      96              112",
   ]
 }
 
@@ -339,4 +342,34 @@ test "fruit counts for the year in which it's picked, however long it has hung" 
   expect counts(garden, "ann") == (18, 30)
   pass_hours(edit garden, 252)
   expect last_news(edit garden, 2)[0] == "The best harvest of year 2 was 18 fruit, by ann."
+}
+
+// ## Old age
+
+test "each kind dies on its last night, with its fruit uncounted, and leaves its spot free" {
+  (id, owner, kind, spot, years) =
+    each((1, "ann", "fern", "j7", 2), (3, "ann", "vine", "f9", 3), (2, "bo", "tree", "j12", 4))
+  var garden = fruiting_garden()
+  pass_hours(edit garden, years * 252 - 1 - garden.hour)
+  expect play(edit garden, "cy", "show {id}").contains("fruit, and 1 night left.")
+
+  pass_hours(edit garden, 1)
+  expect play(edit garden, "cy", "show {id}") fails :no_such_plant
+  expect helpers.without_dates(play(edit garden, owner, "news")).last_items(2)
+    == ["It's spring now.", "Your {kind} {id} has died of old age."]
+  expect play(edit garden, "cy", "plant fern {spot}") succeeds
+  expect ["ann", "bo"].all(name => counts(garden, name) == (0, 0))
+}
+
+test "a life is counted in nights from the sowing, whatever the hour and whatever a gardener does" {
+  var garden = new_garden()
+  pass_hours(edit garden, each(9, 17))
+  _ = play(edit garden, "ann", "plant fern j10")
+  pass_hours(edit garden, 400)
+  for line in ["harvest", "prune 1 2", "stake 1 j10:2", "allow bo 1"] {
+    _ = play(edit garden, "ann", line)
+  }
+
+  while garden.plants.has(PlantId(1)) { garden.pass_hour() }
+  expect garden.hour == 57 * 9
 }

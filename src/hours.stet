@@ -61,6 +61,7 @@ pub spec fn has_lived(before: Plant, after: Plant, units: Int, hour: Hour) -> Bo
   plants.keeps_choices(before, after)
     and after.gathered == before.gathered + units
     and after.nights_since_light == nights_in_the_dark(before, units, hour)
+    and after.age == age_after(before, hour)
     and plants.keeps_shoots(before.shoots, after.shoots)
     and (new_shoots == 0 or new_shoots == 1)
     and (if bears_fruit {
@@ -83,4 +84,8 @@ pub spec fn has_lived(before: Plant, after: Plant, units: Int, hour: Hour) -> Bo
 
 pub spec fn nights_in_the_dark(before: Plant, units: Int, hour: Hour) -> Int {
   (if units > 0 { 0 } else { before.nights_since_light }) + if hour % 9 == 8 { 1 } else { 0 }
+}
+
+pub spec fn age_after(before: Plant, hour: Hour) -> Int {
+  before.age + if hour % 9 == 8 { 1 } else { 0 }
 }

@@ -1,5 +1,6 @@
 import ./helpers { new_garden, play }
-import ./plants { PlantId }
+import ./model
+import ./plants { Plant, PlantId }
 import ./shaft
 import ./state { State }
 
@@ -50,8 +51,15 @@ fn Game.pass_hour(edit self) {
   for (id, plant) in before {
     if @garden.plants.has(id) { continue }
     title = "{plant.species.name} {Int(id)}"
-    @note(:plants_of(plant.owner), "Your {title} has withered, after a year in the dark.")
+    is_withered = plant.nights_since_light == 28 and not is_lit(plant, before, @garden.hour - 1)
+    cause = if is_withered { "withered, after a year in the dark" } else { "died of old age" }
+    @note(:plants_of(plant.owner), "Your {title} has {cause}.")
   }
+}
+
+fn is_lit(plant: Plant, garden: [(PlantId, Plant)], hour: Hour) -> Bool {
+  light = model.light_by_cell(garden.map(((_, other)) => other), hour, 1)
+  model.cells_of(plant).any(cell => light.has(cell))
 }
 
 fn Game.say(edit self, speaker: Name) {
@@ -74,7 +82,7 @@ fn Game.revoke(edit self, owner: Name, helper: Name, id: Int) {
 }
 
 // Waits until the plant has a shoot to spare, and cuts the newest. A shaded plant may never
-// have one, or may wither first.
+// have one, or may die first.
 fn Game.cut(edit self, by: Name, id: Int) {
   deadline = @garden.hour + calendar.hours_per_year
   while @garden.plant(PlantId(id)).shoots.size < 3 {
@@ -91,7 +99,7 @@ fn Game.cut(edit self, by: Name, id: Int) {
   }
 }
 
-// Returns the number of the gardener's plant, and sows another if it has withered.
+// Returns the number of the gardener's plant, and sows another if it has died.
 fn Game.plant_of(edit self, owner: Name) -> Int {
   if @garden.plants_of(owner).first() is some((id, _)) { return Int(id) }
   for y in 6..19 {

@@ -34,6 +34,7 @@ pub type Plant {
   pub readonly stake: Cell? = none,          // The top of a pole that stands on the ledge below.
   pub readonly fruit: Set<ShootId> = Set(),  // The shoots that have one.
   pub readonly fruit_borne: Size = 0,        // All that it has ever had.
+  pub readonly age: Size = 0,                // In nights.
 }
   // Every shoot and fruit that it has ever grown was paid for, by its seed or by light that it
   // caught.
@@ -109,6 +110,7 @@ pub spec fn is_seedling(plant: Plant, owner: Name, species: Species, root: Cell)
     and plant.energy == 3 * species.cost
     and plant.gathered == 0
     and plant.nights_since_light == 0
+    and plant.age == 0
     and plant.pruners.is_empty()
     and plant.stake is none
     and plant.fruit.is_empty()
@@ -142,6 +144,7 @@ pub spec fn has_caught(before: Plant, after: Plant, units: Int) -> Bool {
     and after.gathered == before.gathered + units
     and after.energy == with_light(before, units)
     and after.nights_since_light == if units > 0 { 0 } else { before.nights_since_light }
+    and after.age == before.age
 }
 
 pub spec fn with_light(plant: Plant, units: Int) -> Int {
@@ -163,6 +166,7 @@ pub fn Plant.sleep(edit self) {
   }
 
   @nights_since_light += 1
+  @age += 1
 }
 
 // Sleep costs it nothing.
@@ -173,10 +177,14 @@ pub spec fn has_slept(before: Plant, after: Plant, nights: Int) -> Bool {
     and after.energy == before.energy
     and after.gathered == before.gathered
     and after.nights_since_light == before.nights_since_light + nights
+    and after.age == before.age + nights
 }
 
 // A plant that's lit on just one day of each year survives.
 pub fn Plant.has_withered(self) -> Bool { @nights_since_light > calendar.days_per_year }
+
+// It dies of old age on the last of these.
+pub fn Plant.nights_left(self) -> Int { @species.life() - @age }
 
 pub fn Plant.recent_light(self) -> Int { @shoots.values().sum(shoot => shoot.recent_light) }
 
@@ -221,6 +229,7 @@ pub spec fn has_sprouted(before: Plant, after: Plant) -> Bool {
     and after.energy == before.energy - before.species.cost
     and after.gathered == before.gathered
     and after.nights_since_light == before.nights_since_light
+    and after.age == before.age
     and after.last_shoot == before.last_shoot + 1
     and after.shoots.has(after.last_shoot)
     and after.shoots.size == before.shoots.size + 1

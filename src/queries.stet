@@ -47,7 +47,7 @@ fn help_with_plants() -> Text {
     or toward its stake if it has one. Once it's full size, prune dark shoots to make room.
     A full-size plant spends each full store on one fruit, on its best-lit shoot that has none.
     Fruit falls with its shoot, so harvest it first. It counts for the year in which you pick it.
-    A plant withers if it catches no light for a whole year.
+    A plant withers if it catches no light for a whole year, and in the end it dies of old age.
     A vine has to touch rock, a tree or its stake. Nothing grows above level {shaft.top_growing_level}.
     {reports.kinds_of_plant().trim_end()}
     Spread, rise and droop are how far it can get from its root: sideways, up and down.

@@ -10,7 +10,7 @@ pub fn plants_of(garden: State, owner: Name) -> Text {
   owned = garden.plants_of(owner)
   if owned.is_empty() { return "Nothing of {owner}'s is growing here." }
   var rows: List<List<Text>> = [
-    ["plant", "root", "shoots", "energy", "recent light", "all light", "fruit"],
+    ["plant", "root", "shoots", "energy", "recent light", "all light", "fruit", "nights left"],
   ]
   for (id, plant) in owned {
     rows.push([
@@ -21,6 +21,7 @@ pub fn plants_of(garden: State, owner: Name) -> Text {
       "{plant.recent_light()}",
       "{plant.gathered}",
       "{plant.fruit.size}",
+      "{plant.nights_left()}",
     ])
   }
 
@@ -43,7 +44,8 @@ pub fn plant_in_full(id: PlantId, plant: Plant) -> Text {
     text.add("Allowed to prune it: {plant.pruners.keys().sorted().join(", ")}.\n")
   }
 
-  text.add("It has {plant.fruit.size} fruit.\n")
+  nights = plant.nights_left().with_noun("night", "nights")
+  text.add("It has {plant.fruit.size} fruit, and {nights} left.\n")
   text + unicode.format_table(rows, [])
 }
 
@@ -97,10 +99,21 @@ pub fn recent_news(garden: State, gardener: Name) -> Text {
 
 pub fn kinds_of_plant() -> Text {
   var rows: List<List<Text>> = [
-    ["", "energy a shoot", "most shoots", "spread", "rise", "droop", "energy a fruit"],
+    [
+      "", "energy a shoot", "most shoots", "spread", "rise", "droop", "energy a fruit",
+      "nights of life",
+    ],
   ]
   for kind in Species.all {
-    sizes = [kind.cost, kind.max_shoots, kind.spread, kind.rise, kind.droop, kind.fruit_cost()]
+    sizes = [
+      kind.cost,
+      kind.max_shoots,
+      kind.spread,
+      kind.rise,
+      kind.droop,
+      kind.fruit_cost(),
+      kind.life(),
+    ]
     name: List<Text> = [kind.name]
     rows.push(name + sizes.map(size => "{size}"))
   }

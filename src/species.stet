@@ -18,3 +18,10 @@ pub fn Species.max_energy(self) -> Size { 12 * @cost }
 
 // A fruit takes a whole store.
 pub fn Species.fruit_cost(self) -> Size { @max_energy() }
+
+// A plant dies of old age on this night of its life.
+pub table Species.life(self) -> Size {
+  :fern => 56
+  :vine => 84
+  :tree => 112
+}

@@ -94,8 +94,8 @@ pub State is saved_state.Stored {
 
 fn all_light(plant: Plant) -> Int { plant.gathered }
 
-// Between hours no plant gains light, energy, a shoot or a fruit, or gets nearer to withering. A
-// new one is a seedling, with a number that hasn't been used.
+// Between hours no plant gains light, energy, a shoot or a fruit, or gets nearer to dying. A new
+// one is a seedling, with a number that hasn't been used.
 spec fn is_same_hour(before: State, after: State) -> Bool {
   after.hour == before.hour and after.plants_sown >= before.plants_sown and every id: PlantId {
     if after.plants.row(id) is some(plant) {
@@ -105,6 +105,7 @@ spec fn is_same_hour(before: State, after: State) -> Bool {
           and plant.root == was.root
           and plant.last_shoot == was.last_shoot
           and plant.nights_since_light == was.nights_since_light
+          and plant.age == was.age
           and plant.gathered == was.gathered
           and plant.energy == was.energy
           and plants.keeps_shoots(plant.shoots, was.shoots)
@@ -341,19 +342,17 @@ fn State.save_living(edit self, living: [Plant]) {
           - (old self).rows()[..position].sum(plant => plant.gathered)
     invariant every i in position..rows.size { identical(@plants.row(rows[i].0), some(rows[i].1)) }
 
-    // Only those whose plants have withered are told anything.
+    // Only those whose plants have died are told anything.
     invariant every owner: Name {
-      @news.has_same_plant_notices(old @news, owner)
-        or any i in 0..position { living[i].owner == owner and living[i].has_withered() }
+      @news.has_same_plant_notices(old @news, owner) or any i in 0..position {
+        living[i].owner == owner and cause_of_death(living[i]) is not none
+      }
     }
 
     plant = living[position]
-    if plant.has_withered() {
+    if cause_of_death(plant) is some(cause) {
       @plants.remove(id)
-      @tell_of_plant(
-        plant.owner,
-        "Your {plant.species.name} {Int(id)} has withered, after a year in the dark.",
-      )
+      @tell_of_plant(plant.owner, "Your {plant.species.name} {Int(id)} has {cause}.")
     } else if @plants.get(id) != plant {
       @plants.put(id, plant)  // In most hours most plants are in the dark, and needn't be written.
     }
@@ -367,15 +366,31 @@ fn State.save_living(edit self, living: [Plant]) {
   }
 }
 
+// Returns none if the plant lives on.
+fn cause_of_death(plant: Plant) -> Str? {
+  if plant.has_withered() { return "withered, after a year in the dark" }
+  if plant.nights_left() <= 0 { "died of old age" } else { none }
+}
+
+spec fn is_dead(species: Species, age: Int, nights_in_the_dark: Int) -> Bool {
+  nights_in_the_dark > 28
+    or age >= match species {
+      :fern => 56
+      :vine => 84
+      :tree => 112
+    }
+}
+
 spec fn is_saved(plant: Plant, was: Plant, row: Plant?) -> Bool {
-  if plant.nights_since_light > 28 {
+  if is_dead(plant.species, plant.age, plant.nights_since_light) {
     row is none
   } else {
     identical(row, some(plant)) or (identical(row, some(was)) and was == plant)
   }
 }
 
-// Each plant has lived through one hour of the sun, or has gone after its 29th night in the dark.
+// Each plant has lived through one hour of the sun, or has gone after its 29th night in the dark
+// or the last of its life.
 spec fn is_next_hour(before: State, after: State) -> Bool {
   after.hour == before.hour + 1
     and after.plants_sown == before.plants_sown
@@ -384,7 +399,8 @@ spec fn is_next_hour(before: State, after: State) -> Bool {
     })
     and every (id, plant) in before.plants.entries() {
       units = daylight.light_for(plant, before.rows(), sun.rays(before.hour))
-      if hours.nights_in_the_dark(plant, units, before.hour) > 28 {
+      dark = hours.nights_in_the_dark(plant, units, before.hour)
+      if is_dead(plant.species, hours.age_after(plant, before.hour), dark) {
         after.plants.row(id) is none
       } else {
         after.plants.row(id) is some(lived) and hours.has_lived(plant, lived, units, before.hour)

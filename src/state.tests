@@ -137,3 +137,17 @@ test "in any game, light, growth and pruning follow the rules" (moves: Moves) {
     }
   }
 }
+
+test "a plant that withers on its last night gets only the notice of withering" {
+  (dark, cause) = each((27, "died of old age"), (28, "withered, after a year in the dark"))
+  var garden = new_garden()
+  _ = play(edit garden, "ann", "plant fern g1")
+  var fern = garden.plant(PlantId(1))
+  for _ in 0..55 - dark { fern.sleep() }
+  fern.catch_light(plants.base)
+  for _ in 0..dark { fern.sleep() }
+  garden.save_plant(PlantId(1), fern)
+
+  pass_hours(edit garden, 9)
+  expect play(edit garden, "ann", "news") == "8:00 on spring 2, year 1: Your fern 1 has {cause}."
+}
