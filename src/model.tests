@@ -9,6 +9,23 @@ pub fn cells_of(plant: Plant) -> List<Cell> { plant.shoots.values().map(shoot =>
 
 pub fn leaves_of(garden: [Plant]) -> Set<Cell> { Set.of(garden.flat_map(plant => cells_of(plant))) }
 
+// The plants that haven't died of old age once the hours from `from` to just before `to` have
+// passed.
+pub fn survivors(garden: [Plant], from: Hour, to: Hour) -> List<Plant> {
+  var nights = 0
+  for hour in from..to {
+    if calendar.clock_time(hour) == "16:00" { nights += 1 }
+  }
+
+  garden.filter(
+    plant => plant.age + nights < match plant.species {
+      :fern => 56
+      :vine => 84
+      :tree => 112
+    }
+  )
+}
+
 // The cells that a ray lights, from the top down. It ends at a leaf, or just short of the rock.
 pub fn lit_by(ray: Ray, leaves: Set<Cell>) -> List<Cell> {
   var lit = List<Cell>()

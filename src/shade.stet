@@ -49,8 +49,8 @@ fn losses(garden: [Plant], gardener: Name, from: Hour, hours: Size) -> List<Loss
     result[i - 1].units_by_shoot.values().sum() >= result[i].units_by_shoot.values().sum()
   }
 
-  leaves = canopy.of(garden)
-  own = leaves.filter((_, leaf) => garden[leaf.plant].owner == gardener)
+  var leaves = canopy.of(garden)
+  var own = leaves.filter((_, leaf) => garden[leaf.plant].owner == gardener)
   var found = Map<(Size, Size), Loss>()
   for hour in from..from + hours {
     for ray in sun.rays(hour) {
@@ -58,6 +58,13 @@ fn losses(garden: [Plant], gardener: Name, from: Hour, hours: Size) -> List<Loss
       nothing_yet = Loss { caster: caster.plant, shaded: shaded.plant, units_by_shoot: Map() }
       edit loss = found.get_or_insert((caster.plant, shaded.plant), nothing_yet)
       loss.units_by_shoot.increment(caster.shoot)
+    }
+
+    // A plant that has died of old age neither takes light nor loses any.
+    if calendar.hour_of_day(hour + 1) == 0 {
+      nights = (hour + 1) / hours_per_day - from / hours_per_day
+      leaves.retain((_, leaf) => garden[leaf.plant].nights_left() > nights)
+      own.retain((_, leaf) => garden[leaf.plant].nights_left() > nights)
     }
   }
 

@@ -52,6 +52,24 @@ test "the report names the shoots to prune, and pruning them brings the light ba
   expect play(edit garden, "ann", each("shade 0", "shade 29")) fails :usage(_)
 }
 
+test "once the higher of two neighbors has died, the lower is blamed" {
+  var garden = List<Plant>()
+  for (owner, level) in [("ann", 1), ("bo", 5), ("cy", 9)] {
+    garden.push(Plant(owner, :tree, shaft.Cell { x: 9, y: 9, level }))
+  }
+
+  for _ in 0..111 { garden[2].sleep() }
+  (last_day, next_day) = (2 * hours_per_day, 3 * hours_per_day)
+  due = losses(garden, "ann", last_day, hours_per_day)
+    + losses(garden[..2], "ann", next_day, hours_per_day)
+  found = losses(garden, "ann", last_day, 2 * hours_per_day)
+  for caster in [1, 2] {
+    units = found.filter(loss => loss.caster == caster).sum(loss => loss.units())
+    expect units > 0
+      and units == due.filter(loss => loss.caster == caster).sum(loss => loss.units())
+  }
+}
+
 test "of two neighbors in the way of a ray, only the higher is blamed" {
   noon = 3 * hours_per_day + 4  // On spring 4, the beam falls straight down.
   ray = sun.axis(noon)
@@ -82,14 +100,40 @@ test "large losses are in order too" {
   for spot in ["j7", "j13"] { _ = play(edit garden, "ann", "plant fern {spot}") }
   _ = play(edit garden, "bo", "plant tree j8")
   _ = play(edit garden, "cy", "plant tree j12")
-  pass_hours(edit garden, calendar.hours_per_year + each(0..4) * calendar.hours_per_season)
-  rows = play(edit garden, "ann", "shade 28").trim_end().lines()[2..]
-  expect rows.map(row => row.words().list()[..6].join(" ")) == [
+  pass_hours(edit garden, calendar.hours_per_year)
+  expect losses_in(play(edit garden, "ann", "shade 28")) == [
     "bo's tree 3 fern 1 1092",
     "cy's tree 4 fern 2 955",
     "cy's tree 4 fern 1 50",
     "bo's tree 3 fern 2 6",
   ]
+
+  // The ferns die as this year ends, so each season they have less to lose.
+  var lost = 1092 + 955 + 50 + 6
+  for _ in 0..3 {
+    pass_hours(edit garden, calendar.hours_per_season)
+    expect_true_report(edit garden, "ann", 28)
+    less = thefts(garden, "ann", calendar.hours_per_year).size
+    expect less < lost
+    lost = less
+  }
+}
+
+// The rows of a reply, without the shoots.
+fn losses_in(reply: Str) -> List<Text> {
+  reply.trim_end().lines()[2..].map(row => row.words().list()[..6].join(" "))
+}
+
+test "a tree takes no light after the night that it will die" {
+  var garden = new_garden()
+  _ = play(edit garden, "bo", "plant tree j8")
+  pass_hours(edit garden, 3 * calendar.hours_per_year)
+  _ = play(edit garden, "ann", "plant fern j7")
+  pass_hours(edit garden, 3 * calendar.hours_per_season)
+  expect play(edit garden, "ann", "show 1").contains(" 7 nights left.")
+  for (days, units) in [(1, 66), (7, 425), (8, 425), (28, 425)] {
+    expect losses_in(play(edit garden, "ann", "shade {days}")) == ["bo's tree 1 fern 2 {units}"]
+  }
 }
 
 // ## Every row of the reply, against the model
@@ -104,10 +148,11 @@ fn thefts(garden: State, gardener: Name, hours: Size) -> List<Theft> {
     for number, shoot in plant.shoots { holders[shoot.cell] = (id, plant, number) }
   }
 
-  all_leaves = Set.of(holders.keys())
-  own_leaves = model.leaves_of(garden.all_plants().filter(plant => plant.owner == gardener))
   var found = List<Theft>()
   for hour in garden.hour..garden.hour + hours {
+    living = model.survivors(garden.all_plants(), garden.hour, hour)
+    all_leaves = model.leaves_of(living)
+    own_leaves = model.leaves_of(living.filter(plant => plant.owner == gardener))
     for ray in sun.rays(hour) {
       due = model.lit_by(ray, own_leaves).last() else continue
       if not own_leaves.has(due) { continue }
@@ -172,4 +217,20 @@ test "in any garden, the report is the model's" (seeds: Seeds, hours: Few, garde
 
   pass_hours(edit garden, 2 * hours_per_day + 2 * hours)
   expect_true_report(edit garden, gardener.name, 2)
+}
+
+test "whichever plants are about to die, and at whatever hour it's asked, the report is the model's" (
+  spare_nights: [Few; 5],
+  hours: (Few, Few),
+  gardener: Owner,
+) {
+  var garden = crowded_garden()
+  pass_hours(edit garden, hours.0 + hours.1)
+  for i, id in garden.plants.all().keys() {
+    var plant = garden.plant(id)
+    while plant.nights_left() > 1 + spare_nights[i] { plant.sleep() }
+    garden.save_plant(id, plant)
+  }
+
+  expect_true_report(edit garden, gardener.name, 3)
 }
