@@ -31,6 +31,15 @@ pub fn run(edit garden: State, gardener: Name, command: Command) -> Text {
   claim if (old garden).is_valid() { garden.is_valid() }
   claim state.keeps_plant_notices(old garden, garden)
 
+  // Only a harvest changes a count, and it adds all that it picked to the gardener's own.
+  claim state.counts_only_picked_fruit(old garden, garden)
+  claim if succeeds and command is :harvest(_) {
+    gained = garden.harvests.all_fruit(gardener) - (old garden).harvests.all_fruit(gardener)
+    state.has_picked(old garden, garden, gardener, gained)
+  } else {
+    identical(garden.harvests, (old garden).harvests)
+  }
+
   // A fair command is never refused.
   claim succeeds == is_fair(command, gardener, old garden)
 

@@ -53,7 +53,17 @@ fn losses(garden: [Plant], gardener: Name, from: Hour, hours: Size) -> List<Loss
   var own = leaves.filter((_, leaf) => garden[leaf.plant].owner == gardener)
   var found = Map<(Size, Size), Loss>()
   for hour in from..from + hours {
+    invariant every cell, leaf in leaves {
+      leaf.plant < garden.size
+        and own.get(cell) == if garden[leaf.plant].owner == gardener { some(leaf) } else { none }
+    }
+
+    invariant every cell, _ in own { leaves.has(cell) }
+    invariant every _, loss in found { is_to_neighbor(loss, garden, gardener) }
+
     for ray in sun.rays(hour) {
+      invariant every _, loss in found { is_to_neighbor(loss, garden, gardener) }
+
       Shadow { caster, shaded } = shadow(ray, leaves, own) else continue
       nothing_yet = Loss { caster: caster.plant, shaded: shaded.plant, units_by_shoot: Map() }
       edit loss = found.get_or_insert((caster.plant, shaded.plant), nothing_yet)
@@ -64,7 +74,7 @@ fn losses(garden: [Plant], gardener: Name, from: Hour, hours: Size) -> List<Loss
     if calendar.hour_of_day(hour + 1) == 0 {
       nights = (hour + 1) / hours_per_day - from / hours_per_day
       leaves.retain((_, leaf) => garden[leaf.plant].nights_left() > nights)
-      own.retain((_, leaf) => garden[leaf.plant].nights_left() > nights)
+      own = leaves.filter((_, leaf) => garden[leaf.plant].owner == gardener)
     }
   }
 

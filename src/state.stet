@@ -27,6 +27,10 @@ data PlantIndexes { owner: store.Index<Name>, cell: store.Index<Cell> }
 
 PlantIndexes is store.Indexes<PlantId, Plant> {
   fn add_keys(edit self, _id: PlantId, plant: Plant) {
+    claim every name: Name {
+      @owner.has(name) == ((old @owner).has(name) or name == plant.owner)
+    }
+
     claim every cell: Cell {
       @cell.has(cell)
         == ((old @cell).has(cell) or any _, shoot in plant.shoots { shoot.cell == cell })
@@ -47,10 +51,12 @@ PlantIndexes is store.Indexes<PlantId, Plant> {
   }
 }
 
+type Plants = store.Table<PlantId, Plant, store.InMemory, PlantIndexes>
+
 pub type State {
   pub readonly hour: Hour = 0,  // The hour whose light has yet to be absorbed.
   pub readonly gardeners: store.Table<Name, Gardener> = store.Table(),
-  pub readonly plants: store.Table<PlantId, Plant, store.InMemory, PlantIndexes> = store.Table(),
+  pub readonly plants: Plants = store.Table(),
   plants_sown: Size = 0,
   pub readonly news: News = News(),
   pub readonly harvests: Harvests = Harvests(),
@@ -88,11 +94,13 @@ pub State is saved_state.Stored {
       }
 
       proved require keeps_plant_notices(before, after)
+      proved require counts_only_picked_fruit(before, after)
     }
   }
 }
 
 fn all_light(plant: Plant) -> Int { plant.gathered }
+fn hanging_fruit(plant: Plant) -> Int { plant.fruit.size }
 
 // Between hours no plant gains light, energy, a shoot or a fruit, or gets nearer to dying. A new
 // one is a seedling, with a number that hasn't been used.
@@ -133,6 +141,32 @@ pub spec fn keeps_plant_notices(before: State, after: State) -> Bool {
 spec fn has_lost_a_shoot(was: Plant, row: Plant?) -> Bool {
   plant = row else return true
   any number, _ in was.shoots { not plant.shoots.has(number) }
+}
+
+// A gardener's counts change only by what they pick, except that each year's starts at 0.
+pub spec fn counts_only_picked_fruit(before: State, after: State) -> Bool {
+  is_new_year = after.hour != before.hour and after.hour % 252 == 0
+  every name: Name {
+    gained =
+      (after.harvests.all_years.row(name) else 0) - (before.harvests.all_years.row(name) else 0)
+    (gained == 0 or has_picked(before, after, name, gained))
+      and (after.harvests.this_year.row(name) else 0)
+        == if is_new_year { 0 } else { (before.harvests.this_year.row(name) else 0) + gained }
+  }
+}
+
+// Just that much fruit has left the garden's plants. All of it was picked from that gardener's.
+pub spec fn has_picked(before: State, after: State, by: Name, fruit: Int) -> Bool {
+  fruit > 0
+    and after.plants.sum_change(before.plants, hanging_fruit) is some(change)
+    and change == -fruit
+    and every id: PlantId {
+      identical(after.plants.row(id), before.plants.row(id))
+        or (before.plants.row(id) is some(was)
+          and after.plants.row(id) is some(now)
+          and was.owner == by
+          and plants.is_picked(was, now))
+    }
 }
 
 // No shoot is in rock, and no two are in one cell.
@@ -245,21 +279,79 @@ pub fn State.uproot(edit self, by: Name, id: PlantId) {
 
 // Picks the fruit of the chosen plant, or with none, of all the gardener's. Returns how much.
 pub fn State.harvest(edit self, by: Name, chosen: PlantId?) -> Size {
+  claim succeeds == (old self).may_harvest(by, chosen)
+  claim if succeeds {
+    has_picked(old self, self, by, result) and @harvests.has_added(old @harvests, by, result)
+  }
+
+  claim if succeeds {
+    every id: PlantId {
+      if (old @plants).row(id) is some(was) and is_harvested(id, was, by, chosen) {
+        @plants.row(id) is some(now) and plants.is_picked(was, now)
+      } else {
+        identical(@plants.row(id), (old @plants).row(id))
+      }
+    }
+  }
+
+  claim if fails { identical(self, old self) }
+
+  picked = pick_fruit(edit @plants, by, chosen)
+  if picked == 0 { fail Refusal.no_fruit }
+  @harvests.add(by, picked)
+  picked
+}
+
+fn pick_fruit(edit garden: Plants, by: Name, chosen: PlantId?) -> Size {
+  claim succeeds == if chosen is some(id) { (old garden).row(id)?.owner == by } else { true }
+  claim if fails or result == 0 { identical(garden, old garden) }
+  claim if succeeds {
+    garden.sum_change(old garden, hanging_fruit) is some(change) and change == -result
+  }
+
+  claim if succeeds {
+    every id: PlantId {
+      if (old garden).row(id) is some(was) and is_harvested(id, was, by, chosen) {
+        result > 0 and garden.row(id) is some(now) and plants.is_picked(was, now)
+      } else {
+        identical(garden.row(id), (old garden).row(id))
+      }
+    }
+  }
+
+  claim if succeeds and result > 0 {
+    any id: PlantId {
+      (old garden).row(id) is some(was) and is_harvested(id, was, by, chosen)
+    }
+  }
+
   ids: List<PlantId> = match chosen {
     some(id) => [id]
-    none => @plants.all_with_key(it => it.owner, by).keys()
+    none => garden.all_with_key(it => it.owner, by).keys()
   }
 
   var picked: Size = 0
-  for id in ids {
-    var plant = @plant(id)
+  for done, id in ids {
+    invariant if picked == 0 { identical(garden, old garden) }
+    invariant garden.sum_change(old garden, hanging_fruit) is some(change) and change == -picked
+    invariant every other: PlantId {
+      if ids[..done].has(other) and (old garden).row(other) is some(was) and was.fruit.size > 0 {
+        picked > 0 and garden.row(other) is some(now) and plants.is_picked(was, now)
+      } else {
+        identical(garden.row(other), (old garden).row(other))
+      }
+    }
+
+    invariant every i in 0..done { (old garden).row(ids[i])?.owner == by }
+    invariant picked == 0
+      or any i in 0..done { (old garden).row(ids[i]) is some(was) and was.fruit.size > 0 }
+
+    var plant = garden.get(id) else fail Refusal.no_such_plant
     fruit = plant.pick(by)
-    if fruit > 0 { @plants.put(id, plant) }
+    if fruit > 0 { garden.put(id, plant) }
     picked += fruit
   }
 
-  if picked == 0 { fail Refusal.no_fruit }
-  @harvests.add(by, picked)
   picked
 }
 
@@ -284,7 +376,7 @@ pub fn State.pass_hour(edit self) {
   claim @hour == old @hour + 1
   claim @light_gained(old self) is some(units) and units <= sun.rays_per_hour
   claim identical(@gardeners, old @gardeners) and @plants_sown == old @plants_sown
-  claim keeps_plant_notices(old self, self)
+  claim keeps_plant_notices(old self, self) and counts_only_picked_fruit(old self, self)
 
   var living = @all_plants()
   prove identical(living, @rows())
@@ -329,6 +421,7 @@ fn State.save_living(edit self, living: [Plant]) {
   claim if canopy.is_in_air(living) and canopy.is_apart(living) { @is_valid() }
   claim @hour == old @hour
     and identical(@gardeners, old @gardeners)
+    and identical(@harvests, old @harvests)
     and @plants_sown == old @plants_sown
 
   claim keeps_plant_notices(old self, self)
