@@ -333,6 +333,8 @@ fn pick_fruit(edit garden: Plants, by: Name, chosen: PlantId?) -> Size {
   var picked: Size = 0
   for done, id in ids {
     invariant if picked == 0 { identical(garden, old garden) }
+
+    // All that has been counted so far has come off a plant.
     invariant garden.sum_change(old garden, hanging_fruit) is some(change) and change == -picked
     invariant every other: PlantId {
       if ids[..done].has(other) and (old garden).row(other) is some(was) and was.fruit.size > 0 {
