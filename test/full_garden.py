@@ -57,6 +57,10 @@ def look_around(gardener):
         assert reply and not reply.startswith("Sorry"), (line, reply)
 
 
+def fruit_on_plants(gardener):
+    return sum(int(row.split()[-2]) for row in gardener.ask("plants").splitlines()[1:])
+
+
 server = start("1h")
 try:
     count = fill_garden()
@@ -70,6 +74,11 @@ try:
         assert time.monotonic() < deadline, "a year took too long"
         time.sleep(0.2)
 
+    # At that speed, every plant could die of old age while the crowd was signing in.
+    server.terminate()
+    assert server.wait(20) == 0, "the server didn't stop cleanly"
+    server = start("250ms")
+    watcher = Gardener("login", "gardener-0")
     crowd = [Gardener("login", f"gardener-{i % count}") for i in range(4 * count)]
     began = time.monotonic()
     with ThreadPoolExecutor(len(crowd)) as pool:
@@ -86,6 +95,16 @@ try:
     server.wait()
     server = start("1h")
     assert "gardener-0 says: remember me" in Gardener("login", "gardener-1").ask("news")
+
+    # Everyone picks on two connections at once, and each fruit is counted just once.
+    crowd = [Gardener("login", f"gardener-{i % count}") for i in range(2 * count)]
+    hanging = sum(fruit_on_plants(gardener) for gardener in crowd[:count])
+    with ThreadPoolExecutor(len(crowd)) as pool:
+        replies = list(pool.map(lambda gardener: gardener.ask("harvest"), crowd))
+    picked = sum(int(reply.split()[2]) for reply in replies if reply.startswith("You pick"))
+    counted = sum(int(row.split()[-1]) for row in crowd[0].ask("gardeners").splitlines()[1:])
+    assert 0 < hanging == picked == counted, (hanging, picked, counted)
+    assert not any(fruit_on_plants(gardener) for gardener in crowd[:count])
 finally:
     server.kill()
     server.wait()
