@@ -1,11 +1,13 @@
 # The Sinkhole Garden
-A shared garden at the bottom of a deep shaft, played a line at a time over TCP. One small opening lets in a beam of sun, which crosses the floor each day and swings north and south with the seasons. You plant ferns, vines and trees, prune and stake them, and talk to the neighbors whose leaves take your light.
+A shared garden at the bottom of a deep shaft, played a line at a time over TCP. One small opening lets in a beam of sun, which crosses the floor each day and swings north and south with the seasons. You plant ferns, vines and trees, prune and stake them, pick their fruit, and talk to the neighbors whose leaves take your light.
 
     stet build
     tmp/main --listen 127.0.0.1:7000
     nc 127.0.0.1 7000
 
 The garden is saved in `data`, or the folder that `--data` names. Its hour lasts 10 seconds, or what `--hour` says. A day has 9 hours and a season 7 days, so a year takes 42 minutes. Passwords cross the network unencrypted, so put a tunnel in front of a public server. Have the tunnel limit each client, since the server then sees them all as one address.
+
+A garden that was saved before there was fruit still opens. Back it up first, since the older server won't open it afterward.
 
 ## Playing
 In a new garden, try these, and then look again in a few minutes:
@@ -28,40 +30,48 @@ In a new garden, try these, and then look again in a few minutes:
 | `prune PLANT SHOOT` | Cuts off that shoot and all that grows from it |
 | `allow NAME PLANT`, `revoke NAME PLANT` | Gives or takes back permission to prune |
 | `stake PLANT SPOT:LEVEL`, `unstake PLANT` | Trains a plant to a place, or lets it follow the light |
-| `gardeners`, `say WORDS`, `news` | Ranks the gardeners, talks to them, and shows what you missed |
+| `harvest [PLANT]` | Picks the fruit of all your plants, or of one |
+| `gardeners`, `say WORDS`, `news` | Ranks the gardeners by this year's fruit, talks to them, and shows what you missed |
 | `help`, `help plants`, `quit` | |
 
-A plant is made of shoots, each with one leaf. Each hour 84 rays come through the opening, and a leaf earns one energy for each that lands on it. A plant that can afford to then grows one shoot, just up the beam from the leaf that has lately caught the most. Ferns are cheap and low, vines creep along rock and up trees and stakes, and trees are dear but spread a crown over everything. A full-grown plant stops, so prune its dark shoots to let it follow the season.
+A plant is made of shoots, each with one leaf. Each hour 84 rays come through the opening, and a leaf earns one energy for each that lands on it. A plant that can afford to then grows one shoot, just up the beam from the leaf that has lately caught the most. Ferns are cheap and low, vines creep along rock and up trees and stakes, and trees are dear but spread a crown over everything. A full-grown plant adds no more shoots, so prune its dark ones to let it follow the season.
 
-`shade` names only the leaf that absorbs a ray. Another may lie beneath it, so pruning all that it names may just uncover a second neighbor.
+It spends each full store of energy on a fruit instead, until every shoot has one. Fruit counts for the year in which you pick it, and each year ends by naming the best harvest. What you haven't picked is lost with its shoot. A fern dies of old age after two years, a vine after three and a tree after four, and `plants` says how many nights each has left.
+
+`shade` names only the leaf that absorbs a ray. Another may lie beneath it, so pruning all that it names may just uncover a second neighbor. It allows for the plants that will die of old age, and `almanac` doesn't.
 
 A reply ends with an empty line, and a refusal begins with `Sorry, `. News can arrive between replies, in lines that begin with `* `. The server closes a connection that sends more than 20 lines before signing in, or that goes on sending faster than the pace in NOTES.md.
 
 ## What's proved
 These hold of every change that the server can save, in a garden that began empty:
 - **Light.** In an hour, each plant gathers one unit for each ray that meets one of its leaves before any other leaf or rock, and stores as much of that as it has room for. Together the plants gather no more than has shone. Between hours they gather none.
-- **Growth.** In an hour a plant keeps all its shoots, and adds at most one, whose full cost comes out of its store. That shoot touches its parent, and is within the plant's spread, rise and droop. Between hours no plant gains a shoot or any energy, and a new one is only a seedling. Over its life, no plant spends more than its seed and the light that it has caught.
-- **Withering.** An hour removes a plant just when it has had 29 nights without light. It changes no plant's owner, stake or pruners.
+- **Growth.** In an hour a plant keeps all its shoots, and adds at most one, whose full cost comes out of its store. That shoot touches its parent, and is within the plant's spread, rise and droop. Between hours no plant gains a shoot or any energy, and a new one is only a seedling. Over its life, a plant's shoots and fruit together never cost more than its seed and the light that it has caught.
+- **Fruit.** In an hour a plant keeps all its fruit. It adds one, for a whole store, just when it has its most shoots, a full store and a shoot without one. Between hours no plant gains any.
+- **Counting fruit.** A gardener's counts go up only by the amount of fruit that the same change takes from that gardener's own plants, which keep all their shoots. Nothing else changes a count, except that the year's goes back to 0 as the year ends.
+- **Withering and old age.** Each night, and nothing else, makes a plant a night older. An hour removes a plant just when it has had 29 nights without light, or has reached its 56th night as a fern, its 84th as a vine or its 112th as a tree. It changes no plant's owner, stake or pruners.
 - **Room.** No shoot is ever in rock, or in the same cell as another.
 - **Notices.** The saved notices about a gardener's plants stay just as they are, unless one of those plants loses a shoot or goes. So no permission, speech or pruning of someone else's plant can push one out. That a notice is sent, which one it pushes out and what `news` shows are only tested.
 - **Names and numbers.** A gardener's name is never taken over, and a plant's number is never used again.
 
 These hold of every command, from when it's been read and has passed the limits on pace until its reply has been worded. A disk that fails can still refuse it.
-- **Pruning.** It removes exactly the chosen shoot and what grows from it, and changes nothing else in the plant. It's accepted just when the shoot exists and isn't the base, and the gardener is the owner or on the plant's list of pruners.
+- **Pruning.** It removes exactly the chosen shoot, what grows from it and the fruit on those, and changes nothing else in the plant. It's accepted just when the shoot exists and isn't the base, and the gardener is the owner or on the plant's list of pruners.
+- **Harvesting.** It takes all the fruit from the chosen plant, or from all the gardener's, changes nothing else in them, and adds just that much to both of the gardener's counts. It's accepted just when that's some fruit, on a plant of their own. No other command changes a count.
 - **The other commands.** `stake`, `unstake`, `allow`, `revoke` and `uproot` work only for the plant's owner, and do only what they say. `plant` adds one seedling. Each is accepted just when its rules allow it, as `plant` is on a free ledge for a gardener with fewer than six plants. No command touches any other plant, even the gardener's own, and one that's refused touches none.
 - **Who's asking.** A command is the one that was read from the line, and runs under the name that `join` or `login` accepted on that connection. `join` saves the hash of the password that it was given, and `login` checks its password against that same gardener's hash. Getting the password from the bytes that were sent is only tested.
 - **Passwords.** No reply or refusal, to a command or to a question such as `show`, depends on anyone's password hash.
 
-Nothing but a command calls the code that sows, prunes, stakes, uproots or changes a permission. The store doesn't know who made a change, though, so no proof would stop new code in state.stet from removing a plant by itself.
+Nothing but a command calls the code that sows, prunes, stakes, picks, uproots or changes a permission. The store doesn't know who made a change, though, so no proof would stop new code in state.stet from removing a plant by itself.
 
 These hold of one function each. That the hour or the reply uses it correctly is only tested:
 - **Where a plant grows.** The plants take turns, oldest first. Each that has the energy, the room and an aim takes the open cell nearest to that aim. For a vine, an open cell has to touch rock, a tree or its own stake.
 - **What it aims for.** Its aim is its stake, or else is worked out from the leaf with the most recent light. With neither, it has none. That this point is up the beam from that leaf is only tested.
+- **Where a fruit sets.** It's on the shoot with the most recent light among those that have none, the newest of equals.
+- **The best harvest.** It's the largest of the year's counts, with just the gardeners who have it. Their order, the announcement and the ranking in `gardeners` are only tested.
 - **Recent light.** A leaf's goes up by one for each ray that lands on it, and a night halves it.
 - **Signing up.** A gardener is added just when the name is free and there are fewer than 100,000.
 - **Floods.** No line after a connection's 20th is tried as a `join` or `login`, and at most 21 are read before sign-in. After it, every line that isn't read as `quit` is put to the gardener's limit on pace. Refusing it, the address's limit and closing the connection are only tested.
 - **The almanac's figures.** A place's light is the number of rays that get to it with no leaf or rock in the way. Picking the leaves and the hours, and printing the figures, are only tested.
-- **Shade.** A ray counts as lost just when another's leaf absorbs it and it would otherwise have reached yours, and it's blamed on that leaf. The report blames only others' plants, and only for shading yours, and its losses are in order with the largest first. That it leaves out none of your leaves, and its sums, are only tested.
+- **Shade.** A ray counts as lost just when another's leaf absorbs it and it would otherwise have reached yours, and it's blamed on that leaf. The report blames only others' plants, and only for shading yours, and its losses are in order with the largest first. That it leaves out none of your leaves, that it drops a plant on the night of its death, and its sums, are only tested.
 
 The proofs take as given the shape of the rock, the rays and their paths, the table of species, and that the store and the password check work as their authors say. They're about calls that return, so they don't rule out a panic.
 
@@ -70,6 +80,8 @@ The store also checks every change, and saves nothing that replaces a gardener, 
 
 ## What's only tested
 - In sample gardens, every figure in an `almanac` or `shade` reply is compared with a slow, plain model of the light, and each new shoot with a plain list of the cells that were open to it.
+- In generated games, the counts, the best harvests and the replies about picked and fallen fruit are compared with a ledger that follows each fruit.
+- The built server opens a garden that was saved before there was fruit, and its replies are compared with the old server's.
 - Each kind of command, a sign-up and an hour are run through simulated crashes, power failures and disk faults. What was confirmed has to stay done.
 - With generated passwords, whoever is welcomed can log in again, and a password that differs by a byte lets nobody in.
 - In generated games, each gardener's `news` is compared with a diary of all that happened.
