@@ -482,6 +482,23 @@ test "when two harvests race a pruning, each fruit is picked once or falls" {
   })
 }
 
+// This scene is short, so that its race is run in many more orders.
+test "a first fruit that's harvested twice and pruned at once is picked or falls, and not both" {
+  with_server(() => {
+    for name in ["ann", "bo"] { join(name) }
+    for line in ["plant fern j10", "allow bo 1"] { _ = send("ann", line) }
+    wait(30m)
+    log_in("other", "ann")
+    lines = [("ann", "harvest"), ("other", "harvest 1"), ("bo", "prune 1 5")]
+    replies =
+      simulate(only: [], () => tasks.map(lines, ((connection, line)) => send(connection, line)))
+
+    picked = replies.count(reply => reply == "You pick 1 fruit.")
+    expect picked + replies.count(reply => reply.ends_with(", and 1 fruit fell.")) == 1
+    expect standings("bo") == ["ann {picked} {picked}"]
+  })
+}
+
 test "whatever fails, a harvest is counted once or its fruit is still there, and the reply is true" {
   set_time_limit(120s)
   with_server(() => {
