@@ -1,7 +1,7 @@
 # Notes
 
 ## Open questions
-None.
+- Should permission to prune outlast a gift? The ticket doesn't say. For now a gift ends it, since the new owner never gave it, and rule 4 would otherwise be broken. Those who lose it aren't told, just as when a plant is uprooted.
 
 ## Rules that always hold
 1. Each unit of sunlight is absorbed at most once, by the first leaf or rock it meets.
@@ -14,7 +14,10 @@ None.
 8. Only a later notice about my own plants can push such a notice out of my news.
 9. Once I've signed in, I'm never cut off for too many lines while I keep to the pace.
 10. A plant's shoots and fruit together never cost more than its seed and the light that it has caught.
-11. Each fruit is counted at most once, only when it's picked, and only for the owner of the plant that bore it.
+11. Each fruit is counted at most once, only when it's picked, and only for the gardener who owned the plant when it bore that fruit.
+12. Nobody gives my plant away but me.
+13. A gift changes nothing about how a plant grows, or when it dies.
+14. Nobody ever has more than six plants.
 
 ## Other rules
 - A ray meets one cell on each level, and a leaf fills its cell. Stakes cast no shade and take no room.
@@ -24,7 +27,9 @@ None.
 - Nothing grows above level 14, so nobody can cap the opening.
 - A staked plant grows toward and around the top of its stake, in place of its best light, until it's unstaked.
 - A vine needs support only as it grows, and stays when its tree or stake goes.
-- Permission to prune is for one plant and one gardener, and lasts until the owner takes it back. Only the owner may uproot.
+- Permission to prune is for one plant and one gardener, and lasts until the owner takes it back or gives the plant away. It doesn't return if the plant does. Only the owner may uproot.
+- A gift needs nobody's consent, and its new owner needn't be signed in. The plant is then wholly theirs: they may give it on or back, and later notices about it go to them. The giver keeps their fruit counts and notices.
+- A gift is refused for the first of these that's so: there's no such gardener, there's no such plant, it isn't the giver's, it's a gift to oneself, it has fruit on it, or the other gardener has 6 plants.
 - Pruning gives no energy back, and the plant may grow into the same place again. Shoot 1 can't be pruned, since that would be uprooting.
 - A plant's or a shoot's number is never used again, so a late command can't hit a newer one.
 - A plant withers on its 29th night since it last caught light, or since it was sown.
@@ -38,11 +43,11 @@ None.
 - `almanac` supposes that today's leaves stay as they are. So does `shade`, except that a plant neither takes light nor loses any from the night that it will die of old age. It doesn't foresee withering, and it leaves out the light that a gardener's own leaves take from each other.
 - A season's map has one mark for each spot: its light in tens, rounded up, or + for over 90 units.
 - Time stands still while the server is stopped, or can't save.
-- A gardener may have 6 plants, and allow 20 others to prune each. The garden takes 100,000 gardeners, and 100 tries at signing up an hour from one address. A weak password uses up a try.
+- A gardener may allow 20 others to prune each plant. The garden takes 100,000 gardeners, and 100 tries at signing up an hour from one address. A weak password uses up a try.
 - A name is 2 to 16 letters, digits or hyphens, starts with a letter and ignores case. A password is one word of 8 characters or more, in UTF-8, that fits on a `login` line. It can't be changed or recovered.
-- `news` is one list, oldest first, of the last 30 public lines, the gardener's last 30 notices about their own plants (prunings by others, witherings and deaths of old age) and their last 30 notices of permission. Notices that were saved before those were kept apart all count as being about plants.
+- `news` is one list, oldest first, of the last 30 public lines, the gardener's last 30 notices about their own plants (prunings by others, witherings and deaths of old age) and their last 30 notices of permission, which include those of gifts. Notices that were saved before those were kept apart all count as being about plants.
 - An `allow` for someone who's already allowed gets the usual reply, and sends no notice.
-- After a burst, a gardener may send 10 lines a second and 20 of `say`, `allow` and `revoke` a minute, and an address may send 100 lines a second. After sign-in every line but `quit` counts, even a blank or mistyped one, and is refused if it's over.
+- After a burst, a gardener may send 10 lines a second and 20 of `say`, `allow`, `revoke` and `give` a minute, and an address may send 100 lines a second. After sign-in every line but `quit` counts, even a blank or mistyped one, and is refused if it's over.
 - The 100th line in a row on one connection that's refused for pace gets `Sorry, that's too many lines. Goodbye.` instead, and that connection closes. The gardener's others stay open, and they may log in again.
 - A line that's over only the address's pace counts among those 100, but the goodbye waits for one that's over the gardener's own.
 - Before sign-in a connection may send 20 lines, counting blank and refused ones. A 21st, whatever it says and however long, isn't carried out. It gets that same goodbye, and the connection closes.
