@@ -29,6 +29,7 @@ In a new garden, try these, and then look again in a few minutes:
 | `plants [NAME]`, `show PLANT` | Lists a gardener's plants, or one plant's numbered shoots |
 | `prune PLANT SHOOT` | Cuts off that shoot and all that grows from it |
 | `allow NAME PLANT`, `revoke NAME PLANT` | Gives or takes back permission to prune |
+| `give NAME PLANT` | Gives a plant of yours to another gardener |
 | `stake PLANT SPOT:LEVEL`, `unstake PLANT` | Trains a plant to a place, or lets it follow the light |
 | `harvest [PLANT]` | Picks the fruit of all your plants, or of one |
 | `gardeners`, `say WORDS`, `news` | Ranks the gardeners by this year's fruit, talks to them, and shows what you missed |
@@ -37,6 +38,8 @@ In a new garden, try these, and then look again in a few minutes:
 A plant is made of shoots, each with one leaf. Each hour 84 rays come through the opening, and a leaf earns one energy for each that lands on it. A plant that can afford to then grows one shoot, just up the beam from the leaf that has lately caught the most. Ferns are cheap and low, vines creep along rock and up trees and stakes, and trees are dear but spread a crown over everything. A full-grown plant adds no more shoots, so prune its dark ones to let it follow the season.
 
 It spends each full store of energy on a fruit instead, until every shoot has one. Fruit counts for the year in which you pick it, and each year ends by naming the best harvest. What you haven't picked is lost with its shoot. A fern dies of old age after two years, a vine after three and a tree after four, and `plants` says how many nights each has left.
+
+A plant that you give away goes on growing as it was, and becomes one of the other gardener's six. Harvest it first, since it can't be given with fruit on it. A gift ends every permission to prune it, until its new owner allows someone.
 
 `shade` names only the leaf that absorbs a ray. Another may lie beneath it, so pruning all that it names may just uncover a second neighbor. It allows for the plants that will die of old age, and `almanac` doesn't.
 

@@ -95,6 +95,12 @@ pub fn run(edit garden: State, gardener: Name, command: Command) -> Text {
       garden.uproot(gardener, id)
       "You pull up {plant.species.name} {Int(id)}{and_fruit_fell(plant.fruit.size)}."
     }
+    :give(recipient, id) => {
+      garden.give(gardener, recipient, id)
+      gift = "{garden.plant(id).species.name} {Int(id)}"
+      garden.tell_of_permission(recipient, "{gardener} gave you {gift}.")
+      "You give {gift} to {recipient}."
+    }
   }
 }
 
@@ -118,6 +124,7 @@ spec fn is_fair(command: Command, by: Name, garden: State) -> Bool {
       garden.plants.row(id) is some(plant) and plant.owner == by and plant.pruners.has(helper)
     }
     :uproot(id) => garden.plants.row(id) is some(plant) and plant.owner == by
+    :give(recipient, id) => garden.may_give(by, recipient, id)
     :harvest(chosen) => garden.may_harvest(by, chosen)
     :say(_) => true
   }
@@ -147,6 +154,9 @@ spec fn is_carried_out(
     (:revoke(helper, chosen), some(was), some(now)) if chosen == id => {
       was.owner == by and plants.has_set_permission(was, now, helper, false)
     }
+    (:give(recipient, chosen), some(was), some(now)) if chosen == id => {
+      was.owner == by and plants.is_given(was, now, recipient)
+    }
     (:harvest(chosen), some(was), some(now)) if state.is_harvested(id, was, by, chosen) => {
       plants.is_picked(was, now)
     }
@@ -156,6 +166,7 @@ spec fn is_carried_out(
         | :prune(chosen, _)
         | :allow(_, chosen)
         | :revoke(_, chosen)
+        | :give(_, chosen)
         | :uproot(chosen),
       _,
       _,

@@ -1,4 +1,4 @@
-import ./helpers { fruiting_garden, new_garden, pass_hours, play }
+import ./helpers { fruiting_garden, losses_in, new_garden, pass_hours, play }
 
 test "a seed goes on a free ledge" {
   var garden = new_garden()
@@ -372,4 +372,130 @@ test "a life is counted in nights from the sowing, whatever the hour and whateve
 
   while garden.plants.has(PlantId(1)) { garden.pass_hour() }
   expect garden.hour == 57 * 9
+}
+
+// ## Gifts
+
+// The fruiting garden, once ann has harvested fern 1 and given it to that gardener.
+fn garden_after_gift(recipient: Name) -> State {
+  var garden = fruiting_garden()
+  expect play(edit garden, "ann", "give {recipient} 1") fails :has_fruit
+  expect play(edit garden, "ann", "harvest 1") == "You pick 8 fruit."
+  expect play(edit garden, "ann", "give {recipient} 1") == "You give fern 1 to {recipient}."
+  garden
+}
+
+fn news_of(edit garden: State, gardener: Name) -> List<Text> {
+  helpers.without_dates(play(edit garden, gardener, "news"))
+}
+
+test "a plant that's given goes on as it was, among its new owner's, who is told" {
+  var garden = garden_after_gift("cy")
+  expect news_of(edit garden, "cy").last() == "ann gave you fern 1."
+  expect play(edit garden, "bo", "plants cy").trim_end() == """
+    plant   root  shoots  energy  recent light  all light  fruit  nights left
+    fern 1  j7:0  12/12   15/36   50            439        0      35
+    """
+  expect play(edit garden, "bo", "plants ann").trim_end().lines()[1..].map(row => row[..6])
+    == ["vine 3"]
+  expect play(edit garden, "bo", "show 1").starts_with("cy's fern 1 has 12 of 12 shoots")
+  expect ["ann", "bo", "cy"].map(name => play(edit garden, name, "map").lines()[8].has('F'))
+    == [false, false, true]
+}
+
+test "the giver keeps her count, and has no more say over the plant or its shade" {
+  var garden = garden_after_gift("cy")
+  expect standings(edit garden) == ["ann 8 8", "bo 0 0", "cy 0 0"]
+  rows = play(edit garden, "cy", "gardeners").trim_end().lines()[1..]
+  expect rows.all(row => row.words().get(1) == "1")
+  expect losses_in(play(edit garden, "cy", "shade 7")) == ["bo's tree 2 fern 1 228"]
+  expect losses_in(play(edit garden, "ann", "shade 7")) == ["bo's tree 2 vine 3 38"]
+
+  line = each("harvest 1", "uproot 1", "give bo 1", "give ann 1", "unstake 1", "allow bo 1")
+  expect play(edit garden, "ann", line) fails :not_yours
+}
+
+test "a gift's later fruit, and the notice of its death, are its new owner's" {
+  var garden = garden_after_gift("cy")
+  pass_hours(edit garden, 62)
+  expect play(edit garden, "cy", "harvest") == "You pick 5 fruit."
+  pass_hours(edit garden, 1)
+  expect last_news(edit garden, 2)[0] == "The best harvest of year 1 was 8 fruit, by ann."
+
+  pass_hours(edit garden, 252)
+  expect news_of(edit garden, "cy").last() == "Your fern 1 has died of old age."
+  expect not play(edit garden, "ann", "news").contains("fern 1")
+}
+
+test "a plant can be given back, and shade is between whoever owns the plants now" {
+  var garden = garden_after_gift("bo")
+  expect play(edit garden, "bo", "shade 7").contains("nobody's leaves will shade yours")
+  expect play(edit garden, "bo", "give ann 1") == "You give fern 1 to ann."
+  expect losses_in(play(edit garden, "ann", "shade 7"))
+    == ["bo's tree 2 fern 1 228", "bo's tree 2 vine 3 38"]
+}
+
+test "a gift ends every permission to prune, even if the plant comes back" {
+  var garden = garden_after_gift("cy")  // Ann had allowed bo.
+  expect not play(edit garden, "cy", "show 1").contains("Allowed")
+  expect play(edit garden, each("ann", "bo"), "prune 1 7") fails :no_permission("cy")
+
+  _ = play(edit garden, "cy", "allow bo 1")
+  expect play(edit garden, "bo", "prune 1 7") == "You cut 1 shoot from cy's fern 1."
+  expect news_of(edit garden, "cy").last() == "bo cut 1 shoot from cy's fern 1."
+
+  _ = play(edit garden, "cy", "give ann 1")
+  expect play(edit garden, each("bo", "cy"), "prune 1 4") fails :no_permission("ann")
+}
+
+test "a gift is refused for the first reason that applies, and changes nothing" {
+  var garden = fruiting_garden()
+  for row in 1..=5 { _ = play(edit garden, "bo", "plant fern g{row}") }
+  _ = play(edit garden, "ann", "harvest 3")
+  (gardener, line, reason) = each(
+    ("ann", "give zed 99", "there's no gardener of that name."),
+    ("ann", "give bo 99", "there's no plant with that number."),
+    ("bo", "give bo 1", "only that plant's owner can do that."),
+    ("ann", "give ann 1", "that plant is already yours."),
+    ("bo", "give bo 4", "that plant is already yours."),
+    ("ann", "give bo 1", "harvest its fruit first."),
+    ("ann", "give bo 3", "bo already has 6 plants."),
+    ("ann", "give bo", "that goes: give NAME PLANT"),
+    ("ann", "give 1 bo", "that goes: give NAME PLANT"),
+  )
+  before = (garden.all_plants(), garden.news.latest)
+  expect (play(edit garden, gardener, line) catch refusal { refusal.message() }) == reason
+  expect (garden.all_plants(), garden.news.latest) == before
+  expect play(edit garden, gardener, "help").contains("give NAME PLANT")
+}
+
+test "a gift is one of its new owner's six plants, and no longer one of the giver's" {
+  var garden = new_garden()
+  _ = play(edit garden, "ann", "plant fern j7")
+  for row in 1..=6 { _ = play(edit garden, "bo", "plant fern g{row}") }
+  expect play(edit garden, "ann", "give BO 1") fails :recipient_full("bo", 6)
+  _ = play(edit garden, "bo", "uproot 2")
+  expect play(edit garden, "ann", "give BO 1") == "You give fern 1 to bo."
+
+  expect play(edit garden, "bo", "plant fern g1") fails :too_many_plants(6)
+  for row in 1..=6 {
+    expect play(edit garden, "ann", "plant fern k{row}") succeeds
+  }
+}
+
+test "a staked vine that's given away grows just as if it had been kept" {
+  var kept = new_garden()
+  for line in ["plant vine f9", "stake 1 g9:4"] { _ = play(edit kept, "ann", line) }
+  var given = copy kept
+  _ = play(edit given, "ann", "give bo 1")
+  pass_hours(edit kept, 63)
+  pass_hours(edit given, 63)
+
+  shown = play(edit given, "cy", "show 1")
+  expect shown.lines()[..3] == [
+    "bo's vine 1 has 30 of 30 shoots, and 49 energy. A shoot costs 5.",
+    "It's staked to g9:4.",
+    "It has 2 fruit, and 77 nights left.",
+  ]
+  expect shown == play(edit kept, "cy", "show 1").replace("ann's", "bo's")
 }

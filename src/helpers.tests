@@ -36,6 +36,11 @@ pub fn fruit_in_standings(reply: Str) -> List<Text> {
   })
 }
 
+// The rows of a reply to `shade`, without the shoots.
+pub fn losses_in(reply: Str) -> List<Text> {
+  reply.trim_end().lines()[2..].map(row => row.words().list()[..6].join(" "))
+}
+
 pub fn pass_hours(edit garden: State, hours: Size) {
   for _ in 0..hours { garden.pass_hour() }
 }

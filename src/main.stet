@@ -25,6 +25,7 @@ claim never uses commands.run except [talk.handle_connection]
 // These trust the name that they're given, so nothing may call them but a command.
 claim never uses state.State.sow except [commands.run]
 claim never uses state.State.uproot except [commands.run]
+claim never uses state.State.give except [commands.run]
 claim never uses state.State.harvest except [commands.run]
 claim never uses state.State.save_plant except [commands.run]
 claim never uses plants.Plant.prune except [commands.run]
@@ -32,6 +33,7 @@ claim never uses plants.Plant.pick except [commands.run]
 claim never uses plants.Plant.set_stake except [commands.run]
 claim never uses plants.Plant.allow except [commands.run]
 claim never uses plants.Plant.revoke except [commands.run]
+claim never uses plants.Plant.give except [commands.run]
 
 data Options is cli.Cli {
   listen: net.Address,           // where gardeners connect

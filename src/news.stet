@@ -4,7 +4,8 @@ import ./calendar { Hour }
 import ./names { Name }
 
 // This many public lines are kept. So are this many notices about each gardener's plants, and this
-// many of their notices of permission, so that no kind can push out another.
+// many of their notices of permission, so that no kind can push out another. The notice of a gift
+// counts as one of permission.
 const max_kept = 30
 
 // No gardener has this name.

@@ -57,10 +57,11 @@ pub type Plant {
       }
   }
 
-  // Only pruning takes a shoot away or moves it, and only the owner's word adds a pruner.
+  // Only pruning takes a shoot away or moves it, and only the owner's word changes who may prune it
+  // or whose it is.
   claim every method except [prune] { keeps_shoots((old self).shoots, @shoots) }
-  claim every method except [allow, revoke] { @pruners == old @pruners }
-  claim every method { @owner == old @owner }
+  claim every method except [allow, revoke, give] { @pruners == old @pruners }
+  claim every method except [give] { @owner == old @owner }
 
 pub spec fn keeps_shoots(before: Map<ShootId, Shoot>, after: Map<ShootId, Shoot>) -> Bool {
   every id, shoot in before {
@@ -426,6 +427,29 @@ pub spec fn has_set_permission(before: Plant, after: Plant, helper: Name, is_giv
     and every other: Name {
       other == helper or after.pruners.has(other) == before.pruners.has(other)
     }
+}
+
+// ## Ownership
+
+pub fn Plant.give(edit self, by: Name, recipient: Name) {
+  claim succeeds == may_give(old self, by, recipient)
+  claim if succeeds { is_given(old self, self, recipient) } else { identical(self, old self) }
+
+  @check_owner(by)
+  if recipient == @owner { fail Refusal.already_yours }
+  if not @fruit.is_empty() { fail Refusal.has_fruit }
+  @owner = recipient
+  @pruners.clear()  // They had the old owner's permission, and not the new one's.
+}
+
+pub spec fn may_give(plant: Plant, by: Name, recipient: Name) -> Bool {
+  by == plant.owner and recipient != by and plant.fruit.is_empty()
+}
+
+// It's the recipient's, and nobody else may prune it. All else is as it was.
+pub spec fn is_given(before: Plant, after: Plant, recipient: Name) -> Bool {
+  identical(after, Plant { ..before, owner: recipient, pruners: after.pruners })
+    and after.pruners.is_empty()
 }
 
 pub fn Plant.check_owner(self, by: Name) {

@@ -22,6 +22,7 @@ table Verb  | form: Str                   | purpose: Str {
   allow     | "allow NAME PLANT"          | "let another gardener prune a plant of yours"
   revoke    | "revoke NAME PLANT"         | "take that back"
   uproot    | "uproot PLANT"              | "pull up a plant of yours"
+  give      | "give NAME PLANT"           | "give a plant of yours to another gardener, once its fruit is picked"
   harvest   | "harvest [PLANT]"           | "pick the fruit of all your plants, or of one"
   gardeners | "gardeners"                 | "who has picked the most this year, and whose plants catch the most light"
   say       | "say WORDS"                 | "talk to everyone"
@@ -53,6 +54,7 @@ pub type Command =
   | allow(Name, PlantId)
   | revoke(Name, PlantId)
   | uproot(PlantId)
+  | give(Name, PlantId)
   | harvest(PlantId?)  // With none, it's all the gardener's plants.
   | say(Text)
 
@@ -88,6 +90,7 @@ fn parse_arguments(verb: Verb, arguments: [Str]) -> Request? {
     (:allow, [name, plant]) => :command(:allow(try names.parse(name), try parse_plant(plant)))
     (:revoke, [name, plant]) => :command(:revoke(try names.parse(name), try parse_plant(plant)))
     (:uproot, [plant]) => :command(:uproot(try parse_plant(plant)))
+    (:give, [name, plant]) => :command(:give(try names.parse(name), try parse_plant(plant)))
     (:harvest, []) => :command(:harvest(none))
     (:harvest, [plant]) => :command(:harvest(try parse_plant(plant)))
     (:gardeners, []) => :query(:gardeners)

@@ -30,6 +30,9 @@ pub type Refusal =
   | not_a_pruner
   | too_many_pruners(Int)
   | no_fruit
+  | already_yours
+  | has_fruit
+  | recipient_full(Text, Int)  // This gardener has this many plants.
   | down
   | unsure  // The disk failed at a bad moment.
 
@@ -61,6 +64,9 @@ pub fn Refusal.message(self) -> Text {
     :not_a_pruner => "that gardener isn't allowed to prune it anyway."
     :too_many_pruners(most) => "only {most} gardeners can be allowed to prune one plant."
     :no_fruit => "there's no fruit to pick."
+    :already_yours => "that plant is already yours."
+    :has_fruit => "harvest its fruit first."
+    :recipient_full(recipient, most) => "{recipient} already has {most} plants."
     :down => "the garden can't do that just now. Nothing has changed."
     :unsure => "the garden can't tell whether that was saved. Look before you try again."
   }

@@ -1,5 +1,5 @@
 import ./daylight
-import ./helpers { crowded_garden, new_garden, pass_hours, play }
+import ./helpers { crowded_garden, losses_in, new_garden, pass_hours, play }
 import ./model
 import ./plants { PlantId }
 import ./shaft
@@ -117,11 +117,6 @@ test "large losses are in order too" {
     expect less < lost
     lost = less
   }
-}
-
-// The rows of a reply, without the shoots.
-fn losses_in(reply: Str) -> List<Text> {
-  reply.trim_end().lines()[2..].map(row => row.words().list()[..6].join(" "))
 }
 
 test "a tree takes no light after the night that it will die" {

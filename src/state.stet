@@ -102,13 +102,15 @@ pub State is saved_state.Stored {
 fn all_light(plant: Plant) -> Int { plant.gathered }
 fn hanging_fruit(plant: Plant) -> Int { plant.fruit.size }
 
-// Between hours no plant gains light, energy, a shoot or a fruit, or gets nearer to dying. A new
-// one is a seedling, with a number that hasn't been used.
+// Between hours no plant gains light, energy, a shoot or a fruit, or gets nearer to dying. One
+// that changes hands has no fruit, and keeps none of its pruners. A new one is a seedling, with a
+// number that hasn't been used.
 spec fn is_same_hour(before: State, after: State) -> Bool {
   after.hour == before.hour and after.plants_sown >= before.plants_sown and every id: PlantId {
     if after.plants.row(id) is some(plant) {
       if before.plants.row(id) is some(was) {
-        plant.owner == was.owner
+        (plant.owner == was.owner
+            or (was.fruit.is_empty() and plants.is_given(was, plant, plant.owner)))
           and plant.species == was.species
           and plant.root == was.root
           and plant.last_shoot == was.last_shoot
@@ -239,6 +241,10 @@ pub fn State.plants_of(self, owner: Name) -> List<(PlantId, Plant)> {
   @plants.all_with_key(it => it.owner, owner).to_list()
 }
 
+fn State.has_most_plants(self, owner: Name) -> Bool {
+  @plants.count_by(it => it.owner, owner) >= max_plants_each
+}
+
 pub fn State.sow(edit self, owner: Name, species: Species, spot: Spot) -> PlantId {
   claim succeeds == (old self).may_sow(owner, spot)
   claim if (old self).is_valid() { @is_valid() }
@@ -248,9 +254,7 @@ pub fn State.sow(edit self, owner: Name, species: Species, spot: Spot) -> PlantI
     fail Refusal.spot_taken(plant.title(id))
   }
 
-  if @plants.count_by(it => it.owner, owner) >= max_plants_each {
-    fail Refusal.too_many_plants(max_plants_each)
-  }
+  if @has_most_plants(owner) { fail Refusal.too_many_plants(max_plants_each) }
 
   @plants_sown += 1
   id = PlantId(@plants_sown)
@@ -275,6 +279,23 @@ pub fn State.uproot(edit self, by: Name, id: PlantId) {
 
   @plant(id).check_owner(by)
   @plants.remove(id)
+}
+
+pub fn State.give(edit self, by: Name, recipient: Name, id: PlantId) {
+  claim succeeds == (old self).may_give(by, recipient, id)
+
+  @check_gardener(recipient)
+  var plant = @plant(id)
+  plant.give(by, recipient)
+  if @has_most_plants(recipient) { fail Refusal.recipient_full(recipient, max_plants_each) }
+  @plants.put(id, plant)
+}
+
+pub spec fn State.may_give(self, by: Name, recipient: Name, id: PlantId) -> Bool {
+  @gardeners.has(recipient)
+    and @plants.count_by(it => it.owner, recipient) < 6
+    and @plants.row(id) is some(plant)
+    and plants.may_give(plant, by, recipient)
 }
 
 // Picks the fruit of the chosen plant, or with none, of all the gardener's. Returns how much.
