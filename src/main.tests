@@ -516,6 +516,93 @@ test "whatever fails, a harvest is counted once or its fruit is still there, and
   })
 }
 
+// ## Gifts
+
+test "a gift to a gardener who's away, and its notice, are still there after a crash" {
+  with_server(() => {
+    join("cy")
+    _ = send("cy", "quit")
+    grow_fruit(189)
+    expect send("ann", "give cy 1") == "Sorry, harvest its fruit first."
+    expect send("ann", "harvest 1") == "You pick 8 fruit."
+    expect send("ann", "give cy 1") == "You give fern 1 to cy."
+    kept = send("ann", "plants")
+
+    power_loss()
+    start([])
+    log_in("back", "cy")
+    expect send("back", "news").ends_with("8:00 on winter 1, year 1: ann gave you fern 1.")
+    expect send("back", "plants").lines()[1..]
+      == ["fern 1  j7:0  12/12   15/36   50            439        0      35"]
+    expect send("back", "plants ann") == kept and not kept.contains("fern")
+  })
+}
+
+test "whatever fails, a gift and its notice are saved together or not at all, and the reply is true" {
+  with_server(() => {
+    for name in ["ann", "bo"] { join(name) }
+    _ = send("ann", "plant fern j7")
+    reply = simulate(() => send("ann", "give bo 1"))
+
+    power_loss()
+    start([])
+    log_in("back", "bo")
+    is_given = send("back", "plants").contains("fern 1")
+    expect send("back", "plants ann").contains("fern 1") != is_given
+    expect notices("back").has("ann gave you fern 1.") == is_given
+    if reply.starts_with("You ") { expect is_given }
+    if reply.ends_with("Nothing has changed.") { expect not is_given }
+  })
+}
+
+test "when two gifts race a sowing for a gardener's sixth plant, just one gets it" {
+  with_server(() => {
+    for name in ["ann", "bo", "cy"] { join(name) }
+    _ = send("ann", "plant fern j7")
+    _ = send("bo", "plant fern j8")
+    for row in 1..=5 { _ = send("cy", "plant fern g{row}") }
+    lines = [("ann", "give cy 1"), ("bo", "give cy 2"), ("cy", "plant fern j9")]
+    replies = simulate(only: [], () => tasks.map(lines, ((name, line)) => send(name, line)))
+
+    expect replies.count(reply => reply.starts_with("You ")) == 1
+    expect replies.count(reply => reply.starts_with("Sorry") and reply.contains(" 6 plants.")) == 2
+    expect send("ann", "plants cy").count("fern") == 6
+  })
+}
+
+test "a plant that's given to two gardeners at once goes to one, and only that one hears of it" {
+  with_server(() => {
+    for name in ["ann", "bo", "cy"] { join(name) }
+    _ = send("ann", "plant fern j7")
+    log_in("other", "ann")
+    replies = simulate(only: [], () => {
+      tasks.all(() => send("ann", "give bo 1"), () => send("other", "give cy 1"))
+    })
+
+    refused = "Sorry, only that plant's owner can do that."
+    heard = "* ann gave you fern 1.\n"
+    if send("ann", "show 1").starts_with("bo's") {
+      expect replies == ("You give fern 1 to bo.", refused)
+      expect hear("bo") == heard and hear("cy") == ""
+    } else {
+      expect replies == (refused, "You give fern 1 to cy.")
+      expect hear("bo") == "" and hear("cy") == heard
+    }
+  })
+}
+
+test "gifts and speech share one pace" {
+  with_server(() => {
+    for name in ["ann", "bo"] { join(name) }
+    for spot in ["j7", "j8"] { _ = send("ann", "plant fern {spot}") }
+    expect flood("ann", "say hi\n".repeat(19) + "give bo 1\ngive bo 2\nsay hi\n")
+      == ("You say: hi\n\n".repeat(19) + "You give fern 1 to bo.\n\n" + too_fast.repeat(2), :open)
+
+    wait(3s)
+    expect send("ann", "give bo 2") == "You give fern 2 to bo."
+  })
+}
+
 // ## Floods
 
 const too_fast = "Sorry, that's too many too quickly. Try again in a while.\n\n"

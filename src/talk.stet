@@ -142,8 +142,8 @@ fn check_pace(gardener: Name, source: u64, request: protocol.Request?) {
   if not rate.spend(lines_per_gardener, gardener, 1) { fail Refusal.too_fast }
   if not rate.spend(lines_per_address, "{source}", 1) { fail Refusal.address_too_fast }
 
-  // A change of permission sends a notice, so it could be used to flood someone just as speech can.
-  is_speech = request is some(:command(:say(_) | :allow(_, _) | :revoke(_, _)))
+  // A gift or a change of permission sends a notice, so it could flood someone just as speech can.
+  is_speech = request is some(:command(:say(_) | :allow(_, _) | :revoke(_, _) | :give(_, _)))
   if is_speech and not rate.spend(speeches, gardener, 1) { fail Refusal.too_fast }
 }
 
