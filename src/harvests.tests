@@ -12,6 +12,8 @@ type Move =
   | harvest(Player, PlantNumber?)
   | prune(Player, PlantNumber, ShootNumber)
   | uproot(Player, PlantNumber)
+  | give(Player, PlantNumber)
+  | pick_and_give(Player, PlantNumber)
   | sow(Player)
   | wait(Hours)
 
@@ -50,6 +52,14 @@ fn cut(edit garden: State, by: Name, line: Str) {
   expect reply.cut_text(", and ").1 == if fallen == 0 { none } else { "{fallen} fruit fell." }
 }
 
+// No fruit changes hands, whether the owner's gift is accepted or not.
+fn give(edit garden: State, recipient: Name, id: Int) {
+  owner = garden.plants.get(PlantId(id))?.owner else return
+  before = hanging(garden)
+  _ = play(edit garden, owner, "give {recipient} {id}") catch _ { "refused" }
+  expect hanging(garden) == before
+}
+
 fn announcements_due(ledger: [Picking], this_year: Int) -> List<Text> {
   var lines = List<Text>()
   for year in 1..this_year {
@@ -74,6 +84,11 @@ test "in any game, a fruit is counted once, for its owner, in the year that it's
       :harvest(by, chosen) => harvest(edit garden, edit ledger, by.name, chosen)
       :prune(by, plant, shoot) => cut(edit garden, by.name, "prune {plant} {shoot}")
       :uproot(by, plant) => cut(edit garden, by.name, "uproot {plant}")
+      :give(recipient, plant) => give(edit garden, recipient.name, plant)
+      :pick_and_give(recipient, plant) => {
+        for player in Player.all { harvest(edit garden, edit ledger, player.name, plant) }
+        give(edit garden, recipient.name, plant)
+      }
       :sow(by) => {
         _ = play(edit garden, by.name, "plant fern {["h", "l", "n"][Int(by)]}9") catch _ { "" }
       }

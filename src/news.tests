@@ -114,9 +114,16 @@ fn Game.sow_in_the_dark(edit self, owner: Name) -> PlantId {
   @garden.plants.all().keys().last() else panic("it was just sown")
 }
 
-fn Game.wither(edit self, owner: Name) {
-  id = @sow_in_the_dark(owner)
+fn Game.wither(edit self, id: PlantId) {
   while @garden.plants.has(id) { @pass_hour() }
+}
+
+// Returns the number of the seedling that was given.
+fn Game.give(edit self, owner: Name, recipient: Name) -> PlantId {
+  id = @sow_in_the_dark(owner)
+  @send(owner, "give {recipient} {Int(id)}")
+  @note(:permission_for(recipient), "{owner} gave you fern {Int(id)}.")
+  id
 }
 
 fn Game.news_of(edit self, reader: Name) -> List<Text> {
@@ -134,7 +141,17 @@ fn Game.news_due(self, reader: Name) -> List<Text> {
   due
 }
 
-type Deed = say | allow | allow_and_revoke | cut_own | have_cut | uproot | wither
+type Deed =
+  | say
+  | allow
+  | allow_and_revoke
+  | cut_own
+  | have_cut
+  | uproot
+  | give
+  | wither
+  | give_to_wither
+
 type Times = Int where 1 <= it <= 35
 data Spree { is_by_ann: Bool, deed: Deed, times: Times }
 type Sprees = List<Spree> where it.size <= 8
@@ -161,9 +178,14 @@ test "in any game, a line leaves the news only for 30 later ones on its own topi
           game.cut(neighbor, id)
         }
         :uproot => game.send(owner, "uproot {Int(game.sow_in_the_dark(owner))}")
+        :give => game.send(neighbor, "uproot {Int(game.give(owner, neighbor))}")
         :wither => {
-          game.wither(owner)
+          game.wither(game.sow_in_the_dark(owner))
           break  // Each takes a year.
+        }
+        :give_to_wither => {
+          game.wither(game.give(owner, neighbor))
+          break
         }
       }
     }

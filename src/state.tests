@@ -51,6 +51,7 @@ type Move =
   | revoke(Player, Player, Few)
   | stake(Player, Few, Few)
   | uproot(Player, Few)
+  | give(Player, Player, Few)
   | wait_a_day
 
 type Moves = List<Move> where it.size <= 25
@@ -64,6 +65,7 @@ fn line_for(move: Move) -> (Player, Text)? {
     :revoke(by, helper, plant) => (by, "revoke {helper.name} {plant + 1}")
     :stake(by, plant, level) => (by, "stake {plant + 1} j8:{level}")
     :uproot(by, plant) => (by, "uproot {plant + 1}")
+    :give(by, recipient, plant) => (by, "give {recipient.name} {plant + 1}")
     :wait_a_day => none
   }
 }
@@ -129,6 +131,7 @@ test "in any game, light, growth and pruning follow the rules" (moves: Moves) {
     match move {
       :allow(_, helper, plant) if reply != "" => { permits.add((helper, plant)) }
       :revoke(_, helper, plant) if reply != "" => { permits.swap_remove((helper, plant)) }
+      :give(_, _, plant) if reply != "" => permits.retain(((_, number)) => number != plant)
       :prune(_, number, shoot) => if before.get(PlantId(number + 1)) is some(plant) {
         may_prune = plant.owner == player.name or permits.has((player, number))
         expect (reply != "") == (may_prune and shoot > 0 and plant.shoots.has(shoot + 1))
@@ -150,4 +153,69 @@ test "a plant that withers on its last night gets only the notice of withering" 
 
   pass_hours(edit garden, 9)
   expect play(edit garden, "ann", "news") == "8:00 on spring 2, year 1: Your fern 1 has {cause}."
+}
+
+// ## Gifts, against a garden where nobody gives
+
+type PlantNumber = Int where 1 <= it <= 12
+type Hours = Int where 0 <= it <= 60
+data Gift { hours_before: Hours, recipient: Player, plant: PlantNumber, is_picked_first: Bool }
+type Gifts = List<Gift> where it.size <= 15
+
+// Ann has six plants, bo five and cy one, close enough to fight over cells and light.
+fn twelve_plants() -> State {
+  var garden = new_garden()
+  for i in 0..12 {
+    owner: Name = if i < 6 { "ann" } else if i < 11 { "bo" } else { "cy" }
+    _ = garden.sow(owner, Species.all[i % 3], Spot { x: 8 + i % 4, y: 6 + 2 * (i / 4) })
+  }
+
+  _ = play(edit garden, "ann", "stake 2 j8:4")
+  garden
+}
+
+// All that `show` says of each plant but whose it is, with its light and its nights in the dark.
+fn lives(edit garden: State) -> List<(Text, Size, Size)> {
+  garden.plants.all().to_list().map(((id, plant)) => {
+    shown = play(edit garden, "ann", "show {Int(id)}").trim_prefix(plant.owner)
+    ("{shown}", plant.gathered, plant.nights_since_light)
+  })
+}
+
+test "in any game, only owners give, nobody gets a seventh plant, and no plant's life is changed" (
+  gifts: Gifts,
+) {
+  var garden = twelve_plants(), kept = twelve_plants()
+  var owners = garden.all_plants().map(plant => plant.owner)
+  for Gift { hours_before, recipient, plant: number, is_picked_first } in gifts {
+    pass_hours(edit garden, hours_before)
+    pass_hours(edit kept, hours_before)
+    expect lives(edit garden) == lives(edit kept)
+
+    twin = kept.plants.get(PlantId(number)) else continue
+    owner = owners[number - 1]
+    if is_picked_first and not twin.fruit.is_empty() {
+      expect play(edit garden, owner, "harvest {number}")
+        == play(edit kept, twin.owner, "harvest {number}")
+    }
+
+    line = "give {recipient.name} {number}"
+    for other in Player.all.filter(it => it.name != owner) {
+      expect play(edit garden, other.name, line) fails :not_yours
+    }
+
+    held = kept.plants.all().keys().count(id => owners[Int(id) - 1] == recipient.name)
+    is_due = recipient.name != owner and held < 6 and (is_picked_first or twin.fruit.is_empty())
+    expect (play(edit garden, owner, line) catch _ { "" }).starts_with("You give") == is_due
+    if is_due { owners[number - 1] = recipient.name }
+    expect garden.plants.all().to_list().all(((id, plant)) => plant.owner == owners[Int(id) - 1])
+    expect Player.all.all(it => garden.plants_of(it.name).size <= 6)
+  }
+
+  // Every plant dies on the same night in both.
+  while kept.plants.size() > 0 {
+    garden.pass_hour()
+    kept.pass_hour()
+    expect garden.plants.all().keys() == kept.plants.all().keys()
+  }
 }
