@@ -29,6 +29,7 @@ pub fn run(edit garden: State, gardener: Name, command: Command) -> Text {
   claim garden.hour == (old garden).hour and identical(garden.gardeners, (old garden).gardeners)
 
   claim if (old garden).is_valid() { garden.is_valid() }
+  claim if (old garden).is_within_quota() { garden.is_within_quota() }
   claim state.keeps_plant_notices(old garden, garden)
 
   // Only a harvest changes a count, and it adds all that it picked to the gardener's own.

@@ -1,5 +1,5 @@
 // The saved garden, and the rules that every change to it has to follow.
-part proofs/secrets
+part proofs/quota, proofs/secrets
 
 import error
 import server/rules
@@ -93,6 +93,7 @@ pub State is saved_state.Stored {
         is_next_hour(before, after) or is_same_hour(before, after)
       }
 
+      proved require if before.is_within_quota() { after.is_within_quota() }
       proved require keeps_plant_notices(before, after)
       proved require counts_only_picked_fruit(before, after)
     }
@@ -189,7 +190,21 @@ pub spec fn State.is_valid(self) -> Bool {
     }
 }
 
-pub proof fn new_garden_is_valid() { claim empty().is_valid() }
+// Nobody has more than six plants.
+pub spec fn State.is_within_quota(self) -> Bool {
+  every name: Name { count_owned(@plants, name) <= 6 }
+}
+
+spec fn count_owned(garden: Plants, owner: Name) -> Int {
+  garden.contents().filter((_, plant) => plant.owner == owner).size()
+}
+
+// Nobody has more plants than they had.
+spec fn adds_no_plants(before: Plants, after: Plants) -> Bool {
+  every name: Name { count_owned(after, name) <= count_owned(before, name) }
+}
+
+pub proof fn new_garden_is_valid() { claim empty().is_valid() and empty().is_within_quota() }
 
 // Runs `apply` on a draft of the State, and waits until its edits are on disk. If it fails, they're
 // discarded.
@@ -242,12 +257,17 @@ pub fn State.plants_of(self, owner: Name) -> List<(PlantId, Plant)> {
 }
 
 fn State.has_most_plants(self, owner: Name) -> Bool {
-  @plants.count_by(it => it.owner, owner) >= max_plants_each
+  claim result == (count_owned(@plants, owner) >= 6)
+
+  owned = @plants.count_by(it => it.owner, owner)
+  prove owned == min(count_owned(@plants, owner), 1 << 50)
+  owned >= max_plants_each
 }
 
 pub fn State.sow(edit self, owner: Name, species: Species, spot: Spot) -> PlantId {
   claim succeeds == (old self).may_sow(owner, spot)
   claim if (old self).is_valid() { @is_valid() }
+  claim if (old self).is_within_quota() { @is_within_quota() }
 
   root = spot.ground() else fail Refusal.no_ledge
   if @plants.find(it => it.cell, root) is some((id, plant)) {
@@ -259,23 +279,23 @@ pub fn State.sow(edit self, owner: Name, species: Species, spot: Spot) -> PlantI
   @plants_sown += 1
   id = PlantId(@plants_sown)
   @plants.insert(id, Plant(owner, species, root))
+  proof one_row_moves_one_plant(old @plants, @plants, id)
   id
 }
 
 // The spot has a ledge with no shoot on it, and the gardener has fewer than six plants.
 pub spec fn State.may_sow(self, owner: Name, spot: Spot) -> Bool {
-  @plants.count_by(it => it.owner, owner) < 6
-    and spot.ground() is some(root)
-    and every id: PlantId {
-      if @plants.row(id) is some(plant) {
-        every _, shoot in plant.shoots { shoot.cell != root }
-      }
+  count_owned(@plants, owner) < 6 and spot.ground() is some(root) and every id: PlantId {
+    if @plants.row(id) is some(plant) {
+      every _, shoot in plant.shoots { shoot.cell != root }
     }
+  }
 }
 
 pub fn State.uproot(edit self, by: Name, id: PlantId) {
   claim succeeds == ((old @plants).row(id) is some(plant) and plant.owner == by)
   claim @plants.differs_only_at(old @plants, id)
+  claim adds_no_plants(old @plants, @plants)
 
   @plant(id).check_owner(by)
   @plants.remove(id)
@@ -283,17 +303,20 @@ pub fn State.uproot(edit self, by: Name, id: PlantId) {
 
 pub fn State.give(edit self, by: Name, recipient: Name, id: PlantId) {
   claim succeeds == (old self).may_give(by, recipient, id)
+  claim if (old self).is_valid() { @is_valid() }
+  claim if (old self).is_within_quota() { @is_within_quota() }
 
   @check_gardener(recipient)
   var plant = @plant(id)
   plant.give(by, recipient)
   if @has_most_plants(recipient) { fail Refusal.recipient_full(recipient, max_plants_each) }
   @plants.put(id, plant)
+  proof one_row_moves_one_plant(old @plants, @plants, id)
 }
 
 pub spec fn State.may_give(self, by: Name, recipient: Name, id: PlantId) -> Bool {
   @gardeners.has(recipient)
-    and @plants.count_by(it => it.owner, recipient) < 6
+    and count_owned(@plants, recipient) < 6
     and @plants.row(id) is some(plant)
     and plants.may_give(plant, by, recipient)
 }
@@ -316,6 +339,7 @@ pub fn State.harvest(edit self, by: Name, chosen: PlantId?) -> Size {
   }
 
   claim if fails { identical(self, old self) }
+  claim adds_no_plants(old @plants, @plants)
 
   picked = pick_fruit(edit @plants, by, chosen)
   if picked == 0 { fail Refusal.no_fruit }
@@ -326,6 +350,7 @@ pub fn State.harvest(edit self, by: Name, chosen: PlantId?) -> Size {
 fn pick_fruit(edit garden: Plants, by: Name, chosen: PlantId?) -> Size {
   claim succeeds == if chosen is some(id) { (old garden).row(id)?.owner == by } else { true }
   claim if fails or result == 0 { identical(garden, old garden) }
+  claim adds_no_plants(old garden, garden)
   claim if succeeds {
     garden.sum_change(old garden, hanging_fruit) is some(change) and change == -result
   }
@@ -354,6 +379,7 @@ fn pick_fruit(edit garden: Plants, by: Name, chosen: PlantId?) -> Size {
   var picked: Size = 0
   for done, id in ids {
     invariant if picked == 0 { identical(garden, old garden) }
+    invariant adds_no_plants(old garden, garden)
 
     // All that has been counted so far has come off a plant.
     invariant garden.sum_change(old garden, hanging_fruit) is some(change) and change == -picked
@@ -390,7 +416,20 @@ pub spec fn is_harvested(id: PlantId, plant: Plant, by: Name, chosen: PlantId?) 
 }
 
 // Saves a plant that one of its own methods has changed.
-pub fn State.save_plant(edit self, id: PlantId, take plant: Plant) { @plants.put(id, plant) }
+pub fn State.save_plant(edit self, id: PlantId, take plant: Plant) {
+  claim if (old @plants).row(id)?.owner == (old plant).owner {
+    adds_no_plants(old @plants, @plants)
+  }
+
+  claim if (old self).is_valid()
+      and (old @plants).row(id) is some(was)
+      and plants.keeps_shoots((old plant).shoots, was.shoots) {
+    @is_valid()
+  }
+
+  @plants.put(id, plant)
+  proof one_row_moves_one_plant(old @plants, @plants, id)
+}
 
 // ## Time
 
@@ -400,6 +439,7 @@ pub fn State.pass_hour(edit self) {
   claim @light_gained(old self) is some(units) and units <= sun.rays_per_hour
   claim identical(@gardeners, old @gardeners) and @plants_sown == old @plants_sown
   claim keeps_plant_notices(old self, self) and counts_only_picked_fruit(old self, self)
+  claim adds_no_plants(old @plants, @plants)
 
   var living = @all_plants()
   prove identical(living, @rows())
@@ -448,6 +488,7 @@ fn State.save_living(edit self, living: [Plant]) {
     and @plants_sown == old @plants_sown
 
   claim keeps_plant_notices(old self, self)
+  claim adds_no_plants(old @plants, @plants)
 
   spec rows = @plants.entries()
   for position, id in @plants.all().keys() {
@@ -457,6 +498,7 @@ fn State.save_living(edit self, living: [Plant]) {
         <= living[..position].sum(plant => plant.gathered)
           - (old self).rows()[..position].sum(plant => plant.gathered)
     invariant every i in position..rows.size { identical(@plants.row(rows[i].0), some(rows[i].1)) }
+    invariant adds_no_plants(old @plants, @plants)
 
     // Only those whose plants have died are told anything.
     invariant every owner: Name {
