@@ -61,6 +61,25 @@ def fruit_on_plants(gardener):
     return sum(int(row.split()[-2]) for row in gardener.ask("plants").splitlines()[1:])
 
 
+def owners_of_plants(gardener, count):
+    names = [f"gardener-{i}" for i in range(count)]
+    rows = {name: gardener.ask(f"plants {name}").splitlines()[1:] for name in names}
+    assert all(len(owned) <= 6 for owned in rows.values()), rows
+    return {row.split()[1]: name for name, owned in rows.items() for row in owned}
+
+
+# Offers each plant to the recipient, and returns (plant, recipient) for each that was accepted.
+def give_away(gardener, plants, recipient):
+    replies = {plant: gardener.ask(f"give {recipient} {plant}") for plant in plants}
+    refusals = [
+        f"Sorry, {recipient} already has 6 plants.\n",
+        "Sorry, only that plant's owner can do that.\n",
+    ]
+    given = [plant for plant, reply in replies.items() if reply not in refusals]
+    assert all(replies[plant].endswith(f" {plant} to {recipient}.\n") for plant in given), replies
+    return [(plant, recipient) for plant in given]
+
+
 server = start("1h")
 try:
     count = fill_garden()
@@ -105,6 +124,19 @@ try:
     counted = sum(int(row.split()[-1]) for row in crowd[0].ask("gardeners").splitlines()[1:])
     assert 0 < hanging == picked == counted, (hanging, picked, counted)
     assert not any(fruit_on_plants(gardener) for gardener in crowd[:count])
+
+    # Everyone offers all their plants to two neighbors at once, and each goes to at most one.
+    owners = owners_of_plants(crowd[0], count)
+    held = [[plant for plant in owners if owners[plant] == f"gardener-{i}"] for i in range(count)]
+    neighbors = [f"gardener-{(i + step) % count}" for step in [1, 2] for i in range(count)]
+    with ThreadPoolExecutor(len(crowd)) as pool:
+        gifts = sum(pool.map(give_away, crowd, 2 * held, neighbors), [])
+    assert 0 < len(gifts) == len(dict(gifts)), gifts
+
+    server.kill()
+    server.wait()
+    server = start("1h")
+    assert owners_of_plants(Gardener("login", "gardener-0"), count) == owners | dict(gifts)
 finally:
     server.kill()
     server.wait()
