@@ -52,6 +52,8 @@ These hold of every change that the server can save, in a garden that began empt
 - **Fruit.** In an hour a plant keeps all its fruit. It adds one, for a whole store, just when it has its most shoots, a full store and a shoot without one. Between hours no plant gains any.
 - **Counting fruit.** A gardener's counts go up only by the amount of fruit that the same change takes from that gardener's own plants, which keep all their shoots. Nothing else changes a count, except that the year's goes back to 0 as the year ends.
 - **Withering and old age.** Each night, and nothing else, makes a plant a night older. An hour removes a plant just when it has had 29 nights without light, or has reached its 56th night as a fern, its 84th as a vine or its 112th as a tree. It changes no plant's owner, stake or pruners.
+- **Six plants.** Nobody ever has more than six.
+- **Changing hands.** A plant that changes owner has no fruit on it, and loses all its pruners. Nothing else in it changes.
 - **Room.** No shoot is ever in rock, or in the same cell as another.
 - **Notices.** The saved notices about a gardener's plants stay just as they are, unless one of those plants loses a shoot or goes. So no permission, speech or pruning of someone else's plant can push one out. That a notice is sent, which one it pushes out and what `news` shows are only tested.
 - **Names and numbers.** A gardener's name is never taken over, and a plant's number is never used again.
@@ -59,11 +61,12 @@ These hold of every change that the server can save, in a garden that began empt
 These hold of every command, from when it's been read and has passed the limits on pace until its reply has been worded. A disk that fails can still refuse it.
 - **Pruning.** It removes exactly the chosen shoot, what grows from it and the fruit on those, and changes nothing else in the plant. It's accepted just when the shoot exists and isn't the base, and the gardener is the owner or on the plant's list of pruners.
 - **Harvesting.** It takes all the fruit from the chosen plant, or from all the gardener's, changes nothing else in them, and adds just that much to both of the gardener's counts. It's accepted just when that's some fruit, on a plant of their own. No other command changes a count.
+- **Giving.** It makes the chosen plant the other gardener's, ends every permission to prune it, and changes nothing else in it. It's accepted just when the plant is the giver's and has no fruit, and the other is a different gardener with fewer than six plants. Which refusal is given, and the notice, are only tested. So is that where a plant grows doesn't depend on whose it is.
 - **The other commands.** `stake`, `unstake`, `allow`, `revoke` and `uproot` work only for the plant's owner, and do only what they say. `plant` adds one seedling. Each is accepted just when its rules allow it, as `plant` is on a free ledge for a gardener with fewer than six plants. No command touches any other plant, even the gardener's own, and one that's refused touches none.
 - **Who's asking.** A command is the one that was read from the line, and runs under the name that `join` or `login` accepted on that connection. `join` saves the hash of the password that it was given, and `login` checks its password against that same gardener's hash. Getting the password from the bytes that were sent is only tested.
 - **Passwords.** No reply or refusal, to a command or to a question such as `show`, depends on anyone's password hash.
 
-Nothing but a command calls the code that sows, prunes, stakes, picks, uproots or changes a permission. The store doesn't know who made a change, though, so no proof would stop new code in state.stet from removing a plant by itself.
+Nothing but a command calls the code that sows, prunes, stakes, picks, uproots, gives or changes a permission. The store doesn't know who made a change, though, so no proof would stop new code in state.stet from removing a plant, or giving one away, by itself.
 
 These hold of one function each. That the hour or the reply uses it correctly is only tested:
 - **Where a plant grows.** The plants take turns, oldest first. Each that has the energy, the room and an aim takes the open cell nearest to that aim. For a vine, an open cell has to touch rock, a tree or its own stake.
@@ -84,6 +87,7 @@ The store also checks every change, and saves nothing that replaces a gardener, 
 ## What's only tested
 - In sample gardens, every figure in an `almanac` or `shade` reply is compared with a slow, plain model of the light, and each new shoot with a plain list of the cells that were open to it.
 - In generated games, the counts, the best harvests and the replies about picked and fallen fruit are compared with a ledger that follows each fruit.
+- In generated games, a garden where plants are given is compared with one where they're kept. Each plant has to grow, bear and die alike in both.
 - The built server opens a garden that was saved before there was fruit, and its replies are compared with the old server's.
 - Each kind of command, a sign-up and an hour are run through simulated crashes, power failures and disk faults. What was confirmed has to stay done.
 - With generated passwords, whoever is welcomed can log in again, and a password that differs by a byte lets nobody in.
