@@ -55,20 +55,20 @@ These hold of every change that the server can save, in a garden that began empt
 - **Six plants.** Nobody ever has more than six.
 - **Changing hands.** A plant that changes owner has no fruit on it, and loses all its pruners. Nothing else in it changes.
 - **Room.** No shoot is ever in rock, or in the same cell as another.
-- **Notices.** The saved notices about a gardener's plants stay just as they are, unless one of those plants loses a shoot or goes. So no permission, speech or pruning of someone else's plant can push one out. That a notice is sent, which one it pushes out and what `news` shows are only tested.
+- **Notices.** The saved notices about a gardener's plants stay just as they are, unless one of those plants loses a shoot or goes. So no permission, speech or pruning of someone else's plant can push one out, though the death of an unwanted gift can. Sending a notice, choosing which one to push out and showing them in `news` are only tested.
 - **Names and numbers.** A gardener's name is never taken over, and a plant's number is never used again.
 
-These hold of every command, from when it's been read and has passed the limits on pace until its reply has been worded. A disk that fails can still refuse it.
+These hold of the code that carries out a command. It's only tested that the server reads your line correctly, passes it to that code, saves the result and gives a true reply. The limits on pace, or a disk that fails, can still refuse a command.
 - **Pruning.** It removes exactly the chosen shoot, what grows from it and the fruit on those, and changes nothing else in the plant. It's accepted just when the shoot exists and isn't the base, and the gardener is the owner or on the plant's list of pruners.
 - **Harvesting.** It takes all the fruit from the chosen plant, or from all the gardener's, changes nothing else in them, and adds just that much to both of the gardener's counts. It's accepted just when that's some fruit, on a plant of their own. No other command changes a count.
-- **Giving.** It makes the chosen plant the other gardener's, ends every permission to prune it, and changes nothing else in it. It's accepted just when the plant is the giver's and has no fruit, and the other is a different gardener with fewer than six plants. Which refusal is given, and the notice, are only tested. So is that where a plant grows doesn't depend on whose it is.
+- **Giving.** It makes the chosen plant the other gardener's, ends every permission to prune it, and changes nothing else in it. It's accepted just when the plant is the giver's and has no fruit, and the other is a different gardener with fewer than six plants. It's only tested that the plant then grows into the same places as it would have, and that the refusals and the notice are right.
 - **The other commands.** `stake`, `unstake`, `allow`, `revoke` and `uproot` work only for the plant's owner, and do only what they say. `plant` adds one seedling. Each is accepted just when its rules allow it, as `plant` is on a free ledge for a gardener with fewer than six plants. No command touches any other plant, even the gardener's own, and one that's refused touches none.
-- **Who's asking.** A command is the one that was read from the line, and runs under the name that `join` or `login` accepted on that connection. `join` saves the hash of the password that it was given, and `login` checks its password against that same gardener's hash. Getting the password from the bytes that were sent is only tested.
+- **Who's asking.** A command runs only under the name that `join` or `login` accepted on that connection. `join` saves the hash of the password that it was given, and `login` lets nobody in without a password check. It's only tested that this check compares what you typed with that gardener's own hash.
 - **Passwords.** No reply or refusal, to a command or to a question such as `show`, depends on anyone's password hash.
 
-Nothing but a command calls the code that sows, prunes, stakes, picks, uproots, gives or changes a permission. The store doesn't know who made a change, though, so no proof would stop new code in state.stet from removing a plant, or giving one away, by itself.
+Nothing but a command calls the code that sows, prunes, stakes, picks, uproots, gives or changes a permission. The need for the owner's permission is proved only of commands, though. No proof would stop new code elsewhere in the server from removing a plant or giving one away.
 
-These hold of one function each. That the hour or the reply uses it correctly is only tested:
+These hold of one function each. It's only tested that the server uses that function correctly:
 - **Where a plant grows.** The plants take turns, oldest first. Each that has the energy, the room and an aim takes the open cell nearest to that aim. For a vine, an open cell has to touch rock, a tree or its own stake.
 - **What it aims for.** Its aim is its stake, or else is worked out from the leaf with the most recent light. With neither, it has none. That this point is up the beam from that leaf is only tested.
 - **Where a fruit sets.** It's on the shoot with the most recent light among those that have none, the newest of equals.
@@ -76,8 +76,8 @@ These hold of one function each. That the hour or the reply uses it correctly is
 - **Recent light.** A leaf's goes up by one for each ray that lands on it, and a night halves it.
 - **Signing up.** A gardener is added just when the name is free and there are fewer than 100,000.
 - **Floods.** No line after a connection's 20th is tried as a `join` or `login`, and at most 21 are read before sign-in. After it, every line that isn't read as `quit` is put to the gardener's limit on pace. Refusing it, the address's limit and closing the connection are only tested.
-- **The almanac's figures.** A place's light is the number of rays that get to it with no leaf or rock in the way. Picking the leaves and the hours, and printing the figures, are only tested.
-- **Shade.** A ray counts as lost just when another's leaf absorbs it and it would otherwise have reached yours, and it's blamed on that leaf. The report blames only others' plants, and only for shading yours, and its losses are in order with the largest first. That it leaves out none of your leaves, that it drops a plant on the night of its death, and its sums, are only tested.
+- **The almanac's figures.** A place's light is the number of rays that get to it with no leaf or rock in the way. Picking the leaves and the hours, printing the figures and the week's forecast of the beam are only tested.
+- **Shade.** A ray counts as lost just when another's leaf absorbs it, and it would have reached yours if nobody else's plants were there. It's blamed on the leaf that absorbs it. The report blames only others' plants, only for shading yours, and lists the largest loss first. It's only tested that it finds every loss, adds them up correctly and drops a plant on the night of its death.
 
 The proofs take as given the shape of the rock, the rays and their paths, the table of species, and that the store and the password check work as their authors say. They're about calls that return, so they don't rule out a panic.
 
