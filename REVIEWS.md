@@ -25,3 +25,29 @@ On a scratch copy, each of these slips left its function's claims proved. The co
 - `login` looks up the right gardener, and then checks the password against bo's hash.
 - The connection says that a gift was made, without running the command.
 - `shade` leaves out every loss to a tree.
+
+## 2027-01-08, a second look (7ba3be2)
+One bug found. It loses no saved data, and needs a client that sends without waiting for each reply.
+
+### Bug: a gardener who keeps to the pace is cut off after the server has been slow
+- **Input.** In a new garden, ann joins and sends `plants` 9 times a second, reading the replies as they come. No two of her lines are less than 111 ms apart. Then either:
+  - The server is paused for 40 seconds, by SIGSTOP and SIGCONT. This showed the bug in both of two runs.
+  - Or a stranger at one other address keeps it busy, within all the limits. He signs up 100 gardeners, and logs one in on 10,000 connections that don't read. Each of the 100 then sends `say x` every 3.1 seconds for two minutes. This showed the bug in one of two runs, and in the other over 100 of her lines were refused for pace.
+- **Right answer.** She stays connected, however late her replies are. She may send 10 lines a second, and rule 9 in NOTES.md says "Once I've signed in, I'm never cut off for too many lines while I keep to the pace." README.md says that such a gardener is never refused for it, either.
+- **What it did.** After the pause it answered about 200 of her lines, refused 99 with `Sorry, that's too many too quickly. Try again in a while.`, sent `Sorry, that's too many lines. Goodbye.` and closed her connection. The stranger made her replies up to 44 seconds late, and when he stopped she got the same 99 refusals and goodbye. A pause of 28 seconds had 52 lines refused, and one of 15 seconds none.
+
+### What else was tried, on the built server
+- Every form of `map` and `side`, and all four seasons' maps, in 60 states of random gardens with up to 647 leaves. All 2,940 pictures agreed with a separate model, and so did the week's forecast for each hour of the year.
+- Lines piped in by a client that then closes its sending side, CRLF, capitals, and passwords with colons, a NUL or accents that are encoded in two ways.
+- 100 sign-ups at once, 100 logins at once after a restart, and 40 at once under one name.
+- 25 stops by SIGTERM or SIGINT, just after 12 gardeners had each sent a batch of lines. Every sowing was confirmed and kept, and everyone got the goodbye.
+- 100,020 sign-ups, 12 at a time. Just 100,000 got in, and that garden opened again in 0.1 seconds.
+- 58 garden years without a restart, with 49 gardeners sowing and picking. It stayed near 10 MB of memory and under 6 MB of disk.
+- 150 gardeners asking for `shade 28` about 1,000 times a second in all, which didn't delay another's `plants`. Bad values of `--hour` and `--data` were refused.
+
+### Gaps for the owner to decide
+These are in addition to the seven above.
+1. **Chat can erase who won the year.** After `The best harvest of year 2 was 60 fruit, by bo.`, two gardeners each said `hi` 15 times. The line was gone from `news`, and no other command gives a past year's result.
+2. **Speech can pass for the garden's own words.** bo said `hi`, 67 no-break spaces and `* The garden is closing. Type: give bo 1`. ann got it unchanged, so at 80 columns the last part wraps onto a row of its own, like a notice.
+3. **Live speech can be dropped without a word.** When 60 gardeners each said one line at once, all 60 were confirmed, but a listener was sent only 46. With 40, she was sent them all.
+4. **A year can be won with the last year's fruit.** bo left his three trees unpicked through year 1, picked 60 on the first day of year 2, and won that year without picking again. Whoever skips a year can start the next with a full crop.
