@@ -1,8 +1,5 @@
 # Notes
 
-## Open questions
-- Should permission to prune outlast a gift? The ticket doesn't say. For now a gift ends it, since the new owner never gave it, and rule 4 would otherwise be broken. Those who lose it aren't told, just as when a plant is uprooted.
-
 ## Rules that always hold
 1. Each unit of sunlight is absorbed at most once, by the first leaf or rock it meets.
 2. My plant grows only with energy it has stored.
@@ -27,8 +24,9 @@
 - Nothing grows above level 14, so nobody can cap the opening.
 - A staked plant grows toward and around the top of its stake, in place of its best light, until it's unstaked.
 - A vine needs support only as it grows, and stays when its tree or stake goes.
-- Permission to prune is for one plant and one gardener, and lasts until the owner takes it back or gives the plant away. It doesn't return if the plant does. Only the owner may uproot.
+- Permission to prune is for one plant and one gardener, and lasts until the owner takes it back or gives the plant away. Nobody is told that a gift has ended their permission, and it doesn't return if the plant does. Only the owner may uproot.
 - A gift needs nobody's consent, and its new owner needn't be signed in. The plant is then wholly theirs: they may give it on or back, and later notices about it go to them. The giver keeps their fruit counts and notices.
+- A gift keeps its energy, so its new owner may pick a fruit that the giver's light mostly paid for.
 - A gift is refused for the first of these that's so: there's no such gardener, there's no such plant, it isn't the giver's, it's a gift to oneself, it has fruit on it, or the other gardener has 6 plants.
 - Pruning gives no energy back, and the plant may grow into the same place again. Shoot 1 can't be pruned, since that would be uprooting.
 - A plant's or a shoot's number is never used again, so a late command can't hit a newer one.
@@ -37,7 +35,7 @@
 - At its turn to grow, a plant that has its most shoots and a full store spends the whole store on one fruit. So it never adds a shoot and a fruit in one hour. The fruit sets on the shoot with the most recent light among those that have none, the newest of equals, even if that's no light. If every shoot has one, the plant keeps its energy.
 - Fruit takes no room, casts no shade and stays on its shoot from year to year. It's lost with its shoot. The reply to `prune` or `uproot`, and the owner's notice of a cut, then say how much fell. The notice of a death doesn't.
 - Only the owner may pick, even where others may prune. Anyone else is told that, whether or not the plant has fruit.
-- Fruit counts for the year in which it's picked. When a year in which anyone picked ends, a public line names all who picked the most, alphabetically, just before "It's spring now." Each count for the year then starts again at 0.
+- Fruit counts for the year in which it's picked, however long it has hung. When a year in which anyone picked ends, a public line names all who picked the most, alphabetically, just before "It's spring now." Each count for the year then starts again at 0.
 - `gardeners` lists whoever has a plant or has picked this year, by this year's fruit, then by recent light, then by name.
 - In a garden that was saved before there was fruit or old age, the plants have no fruit, and their lives count from when it's first opened.
 - `almanac` supposes that today's leaves stay as they are. So does `shade`, except that a plant neither takes light nor loses any from the night that it will die of old age. It doesn't foresee withering, and it leaves out the light that a gardener's own leaves take from each other.
@@ -46,6 +44,7 @@
 - A gardener may allow 20 others to prune each plant. The garden takes 100,000 gardeners, and 100 tries at signing up an hour from one address. A weak password uses up a try.
 - A name is 2 to 16 letters, digits or hyphens, starts with a letter and ignores case. A password is one word of 8 characters or more, in UTF-8, that fits on a `login` line. It can't be changed or recovered.
 - `news` is one list, oldest first, of the last 30 public lines, the gardener's last 30 notices about their own plants (prunings by others, witherings and deaths of old age) and their last 30 notices of permission, which include those of gifts. Notices that were saved before those were kept apart all count as being about plants.
+- Long speech may wrap on a listener's screen so that part of it looks like a notice.
 - An `allow` for someone who's already allowed gets the usual reply, and sends no notice.
 - After a burst, a gardener may send 10 lines a second and 20 of `say`, `allow`, `revoke` and `give` a minute, and an address may send 100 lines a second. After sign-in every line but `quit` counts, even a blank or mistyped one, and is refused if it's over.
 - The 100th line in a row on one connection that's refused for pace gets `Sorry, that's too many lines. Goodbye.` instead, and that connection closes. The gardener's others stay open, and they may log in again.
