@@ -1,4 +1,5 @@
 // Signing up and signing in.
+import unicode
 import server/account
 import server/credentials
 import server/listener
@@ -42,6 +43,11 @@ pub fn log_in(connection: listener.Connection, typed_name: Str, password: Str) -
   claim if succeeds { names.parse(typed_name) == result }
   claim before find_credentials(_, name) { names.parse(typed_name) == name }
   claim before credentials.wrap_password(_, tried) { tried == password.bytes }
+
+  // Nobody gets in on a password that has lost some bytes, unless 8 characters are left to check.
+  claim if succeeds and password.contains("\u{fffd}") {
+    unicode.nfc(password).char_list().count(c => c != '\u{fffd}') >= 8
+  }
 
   name = names.parse(typed_name) else fail Refusal.bad_name
   attempt = credentials.wrap_password(name, password)

@@ -421,7 +421,12 @@ test "a name can't be entered without its own password, or with no gardener behi
     connect("bo")
     expect send("bo", "join bo fern-and-flint").starts_with("Welcome, bo.")
     connect("thief")
-    line = each("login ann fern-and-flint", "login ann MOSS-AND-STONE", "login cy moss-and-stone")
+    line = each(
+      "login ann fern-and-flint",
+      "login ann MOSS-AND-STONE",
+      "login cy moss-and-stone",
+      "login ann moss",
+    )
     refused = write_bytes("thief", "{line}\nplant fern j7\n", 2s)
     expect refused.bytes() == "Sorry, that name and password don't match.\n\n"
     expect refused.is_closed() and send("ann", "gardeners") == "Nothing is growing here yet."
@@ -826,5 +831,56 @@ test "whoever is welcomed can log in with the same name and password" (
   with_server(() => {
     has_joined = is_welcomed("new", concat(["join", typed]))
     expect is_welcomed("back", concat(["login", typed])) == has_joined
+  })
+}
+
+const too_garbled = "Sorry, too little of that password arrived as UTF-8.\n\n"
+
+// Saves ann as an early build's `join` did, whatever bytes her password has, and then serves.
+fn with_early_account(password: [u8], scene: fn()) {
+  scenarios.run(
+    () => {
+      with saved_state.Store = database.open_in("data") {
+        hash = account.hash(password.utf8_lossy())
+        database.upkeep().run(() => state.change(garden => garden.add_gardener("ann", hash)))
+      }
+
+      main()
+    },
+    settings: ["--listen", "127.0.0.1:8090"],
+    scene,
+  )
+}
+
+// Each is one character of a password, or stands for one that was lost.
+table Piece  | bytes: [u8]        | is_readable: Bool {
+  plain      | "m"                | true
+  cyrillic   | "п"                | true
+  accented   | "e\u{301}"         | true
+  emoji      | "🌿"               | true
+  latin_1    | [0xe9]             | false
+  never_utf8 | [0xff]             | false
+  cut_short  | [0xf0, 0x9f, 0x8c] | false
+  replaced   | "\u{fffd}"         | false
+}
+
+type Pieces = List<Piece> where 8 <= it.size <= 20
+
+test "an early build's password logs in just when 8 of its characters can be checked" (
+  pieces: Pieces,
+) {
+  password = pieces.flat_map(piece => copy piece.bytes)
+  with_early_account(password, () => {
+    if pieces.count(piece => piece.is_readable) >= 8 {
+      expect not is_welcomed("guesser", concat(["login ann x", password]))
+      expect is_welcomed("ann", concat(["login ann ", password]))
+      return
+    }
+
+    for name in ["ann", "zed", "b*"] {
+      connect(name)
+      refused = write_bytes(name, concat(["login {name} ", password, "\nplants\n"]), 2s)
+      expect refused.bytes() == too_garbled and refused.is_closed()
+    }
   })
 }
