@@ -52,7 +52,7 @@
 - Before sign-in a connection may send 20 lines, counting blank and refused ones. A 21st, whatever it says and however long, isn't carried out. It gets that same goodbye, and the connection closes.
 - After a goodbye, what a client still sends is discarded for at most a second, so that the goodbye reaches it. Nothing limits how often it may connect again.
 - The connection closes after a wrong password, a line of over 400 bytes, or before sign-in any line that isn't `join`, `login`, `help` or blank. It also closes after 5 silent minutes before sign-in, or 4 silent hours after.
-- Passwords that weren't UTF-8, and were saved before `join` refused them, still log in. Any other bytes that aren't UTF-8 match in their places.
+- A `login` whose password has too little UTF-8 is refused for that whatever the name, even one that no gardener could have. Its characters are counted in NFC, as they are for `join`.
 - Accounts are free and nothing removes one, so 49 of them can plant every ledge.
 - The server speaks plain TCP, and one gardener may hold any number of connections.
 - Behind a tunnel everyone has one address, and shares its limits on sign-ups, lines, connections and wrong passwords.

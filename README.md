@@ -9,6 +9,8 @@ The garden is saved in `data`, or the folder that `--data` names. Its hour lasts
 
 A garden that was saved before there was fruit still opens. Back it up first, since the older server won't open it afterward.
 
+Early builds took passwords that weren't UTF-8. If a `login` password has any U+FFFD or bytes that aren't UTF-8, it needs 8 other characters, or it's refused and the connection closes. A gardener whose old password has fewer is locked out. In one that has enough, any bytes that aren't UTF-8 match in the same places.
+
 ## Playing
 In a new garden, try these, and then look again in a few minutes:
 
@@ -63,7 +65,7 @@ These hold of the code that carries out a command. It's only tested that the ser
 - **Harvesting.** It takes all the fruit from the chosen plant, or from all the gardener's, changes nothing else in them, and adds just that much to both of the gardener's counts. It's accepted just when that's some fruit, on a plant of their own. No other command changes a count.
 - **Giving.** It makes the chosen plant the other gardener's, ends every permission to prune it, and changes nothing else in it. It's accepted just when the plant is the giver's and has no fruit, and the other is a different gardener with fewer than six plants. It's only tested that the plant then grows into the same places as it would have, and that the refusals and the notice are right.
 - **The other commands.** `stake`, `unstake`, `allow`, `revoke` and `uproot` work only for the plant's owner, and do only what they say. `plant` adds one seedling. Each is accepted just when its rules allow it, as `plant` is on a free ledge for a gardener with fewer than six plants. No command touches any other plant, even the gardener's own, and one that's refused touches none.
-- **Who's asking.** A command runs only under the name that `join` or `login` accepted on that connection. `join` saves the hash of the password that it was given, and `login` lets nobody in without a password check. It's only tested that this check compares what you typed with that gardener's own hash.
+- **Who's asking.** A command runs only under the name that `join` or `login` accepted on that connection. `join` saves the hash of the password that it was given, and `login` lets nobody in without a password check. A garbled password gets in only with 8 readable characters. It's only tested that this check compares what you typed with that gardener's own hash.
 - **Passwords.** No reply or refusal, to a command or to a question such as `show`, depends on anyone's password hash.
 
 Nothing but a command calls the code that sows, prunes, stakes, picks, uproots, gives or changes a permission. The need for the owner's permission is proved only of commands, though. No proof would stop new code elsewhere in the server from removing a plant or giving one away.
@@ -90,7 +92,7 @@ The store also checks every change, and saves nothing that replaces a gardener, 
 - In generated games, a garden where plants are given is compared with one where they're kept. Each plant has to grow, bear and die alike in both.
 - The built server opens a garden that was saved before there was fruit, and its replies are compared with the old server's.
 - Each kind of command, a sign-up and an hour are run through simulated crashes, power failures and disk faults. What was confirmed has to stay done.
-- With generated passwords, whoever is welcomed can log in again, and a password that differs by a byte lets nobody in.
+- With generated passwords, whoever is welcomed can log in again, and a password that differs by a byte lets nobody in. One from an early build logs in just when 8 of its characters can be checked.
 - In generated games, each gardener's `news` is compared with a diary of all that happened.
 - With generated mixes of lines, a flood is cut off at just the right line, and a gardener who keeps to the pace is never refused for it. The built server is flooded too, by clients that ignore its goodbye.
 - The rest has example tests: reading a line, the wording of replies, the pictures and the limits on pace.

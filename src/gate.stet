@@ -10,6 +10,10 @@ import ./state { State, database }
 
 const sign_ups = rate.Rate { name: "sign-ups", n: 100, per: 1h }
 
+// All bytes that aren't UTF-8 are read as this one character, so any others would match them.
+const garbled: Char = '\u{fffd}'
+const min_readable_chars = 8
+
 pub fn join(connection: listener.Connection, typed_name: Str, password: Str) -> Name {
   claim if succeeds {
     any State.add_gardener(_, added, _) returned _ { added == result }
@@ -21,9 +25,7 @@ pub fn join(connection: listener.Connection, typed_name: Str, password: Str) -> 
   }
 
   name = names.parse(typed_name) else fail Refusal.bad_name
-
-  // All bytes that aren't UTF-8 are read as this one character, so any others would match them.
-  if password.contains("\u{fffd}") { fail Refusal.garbled_password }
+  if password.char_list().has(garbled) { fail Refusal.garbled_password }
 
   // This only saves the work of a hash. The change below decides who gets the name.
   if database.state().gardeners.has(name) { fail Refusal.name_taken }
@@ -45,10 +47,11 @@ pub fn log_in(connection: listener.Connection, typed_name: Str, password: Str) -
   claim before credentials.wrap_password(_, tried) { tried == password.bytes }
 
   // Nobody gets in on a password that has lost some bytes, unless 8 characters are left to check.
-  claim if succeeds and password.contains("\u{fffd}") {
+  claim if succeeds and password.char_list().has('\u{fffd}') {
     unicode.nfc(password).char_list().count(c => c != '\u{fffd}') >= 8
   }
 
+  if is_too_garbled(password) { fail Refusal.too_garbled_to_check }
   name = names.parse(typed_name) else fail Refusal.bad_name
   attempt = credentials.wrap_password(name, password)
   match account.authenticate_conn(
@@ -61,6 +64,13 @@ pub fn log_in(connection: listener.Connection, typed_name: Str, password: Str) -
     :down => fail Refusal.too_fast
     :failed(failure) => fail refusal.for_trouble(failure)
   }
+}
+
+// An old garden may have passwords that `join` would now refuse. They're checked in NFC, so they're
+// counted in it too, or spelling an accent apart from its letter would make one seem longer.
+fn is_too_garbled(password: Str) -> Bool {
+  password.char_list().has(garbled)
+    and unicode.nfc(password).char_list().count(c => c != garbled) < min_readable_chars
 }
 
 // Returns the name, the password's hash and the role, which is the same for everyone.

@@ -11,6 +11,7 @@ pub type Refusal =
   | garbled_password
   | long_password
   | wrong_password
+  | too_garbled_to_check
   | too_many_gardeners
   | too_fast
   | address_too_fast  // The line is within the gardener's pace, but over their address's.
@@ -46,6 +47,7 @@ pub fn Refusal.message(self) -> Text {
     :garbled_password => "that password didn't arrive as UTF-8. Try plain letters and digits."
     :long_password => "that password is too long to log in with."
     :wrong_password => "that name and password don't match."
+    :too_garbled_to_check => "too little of that password arrived as UTF-8."
     :too_many_gardeners => "the garden has no room for another gardener."
     :too_fast | :address_too_fast => "that's too many too quickly. Try again in a while."
     :unprintable => "that has a character which can't be shown to others."

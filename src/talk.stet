@@ -173,7 +173,7 @@ fn admit(edit connection: listener.Connection) -> Name? {
 
     return sign_in(connection, verb, words[1..]) catch e {
       reply(edit connection, apology(e))
-      if e is :wrong_password { return none }
+      if e is :wrong_password | :too_garbled_to_check { return none }
       continue
     }
   }
