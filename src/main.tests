@@ -2,8 +2,8 @@
 import tasks
 import unicode
 import server/scenarios {
-  checkpoint, count_writes_containing, power_loss, send_sigterm, set_disk_fault, start, wait,
-  write_bytes, write_bytes_until,
+  checkpoint, count_writes_containing, main_host, power_loss, send_sigterm, set_disk_fault, start,
+  wait, write_bytes, write_bytes_until,
 }
 import ./helpers
 
@@ -759,6 +759,36 @@ test "others at a gardener's address can have her lines refused, but can't have 
     })
 
     expect replies[10] == due
+  })
+}
+
+// Sends the lines that many times, evenly spaced, whether or not the replies keep up. Returns all
+// that comes back.
+fn send_steadily(connection: Str, lines: Str, times: Size, gap: Duration) -> Text {
+  var received = ""
+  for _ in 0..times {
+    next = Clock.monotonic() + gap
+    received += write_bytes(connection, lines, 1ms).bytes().utf8_lossy()
+    _ = tasks.sleep(next - Clock.monotonic())
+  }
+
+  received
+}
+
+test "a gardener who keeps to the pace stays connected through a pause of the server" {
+  burst = each(0, 150)
+  with_server(() => {
+    join("ann")
+    answer = Line.query.answer
+    expect flood("ann", "plants\n".repeat(burst)) == (answer.repeat(burst), :open)
+
+    main_host().pause(40s)
+    replies = send_steadily("ann", "plants\n", 9 * 45, 1s / 9)
+    expect not replies.contains(too_many_lines)
+    expect replies.count(answer) + replies.count(too_fast) == 9 * 45
+
+    wait(1s)
+    expect flood("ann", "plants\n") == (answer, :open)
   })
 }
 
