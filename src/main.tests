@@ -792,6 +792,68 @@ test "a gardener who keeps to the pace stays connected through a pause of the se
   })
 }
 
+type Seconds = Int where 1 <= it <= 60
+type Burst = Int where 0 <= it <= 200
+
+// For that many seconds the server is paused, or takes a fifth of them over each save.
+data Lag { is_paused: Bool, seconds: Seconds, line: Line }
+
+test "however the server lags, a gardener who keeps to the pace isn't cut off" (
+  burst: Burst,
+  lags: [Lag; 2],
+) {
+  with_server(() => {
+    join("ann")
+    _ = send("ann", "plant fern j7")
+    var replies = ""
+    for i, Lag { is_paused, seconds, line } in lags {
+      if is_paused {
+        main_host().pause(1s * seconds)
+      } else {
+        set_disk_fault(:slow(200ms * seconds))
+      }
+
+      if i == 0 {
+        replies += send_steadily("ann", "{line.line}\n".repeat(burst), 1, 1s)
+      }
+
+      replies += send_steadily("ann", "unstake 1\n" + "{line.line}\n".repeat(9), seconds, 1s)
+      set_disk_fault(:ok)
+    }
+
+    wait(1m)
+    replies += hear("ann")
+    expect not replies.contains(too_many_lines)
+    expect send("ann", "uproot 1") == "You pull up fern 1."
+  })
+}
+
+// Checks that the connection was closed, and counts its lines that were answered and refused.
+fn count_until_goodbye(connection: Str, lines: Str) -> (Int, Int) {
+  (replies, ending) = flood(connection, lines)
+  expect replies.ends_with(too_fast + too_many_lines) and ending == :closed
+  (replies.count("Nothing of"), replies.count(too_fast))
+}
+
+test "a gardener who floods and logs straight back in is cut off at her 201st line" {
+  lines = "plants\n".repeat(1000)
+  with_server(() => {
+    expect count_until_goodbye("ann", "join ann moss-and-stone\n{lines}") == (200, 99)
+    expect count_until_goodbye("back", "login ann moss-and-stone\n{lines}") == (0, 200)
+  })
+}
+
+test "a flood's goodbye comes a line later for each tenth of a second since the welcome" {
+  (quiet, refused) = each((5s, 99), (10s, 100), (10.55s, 105), (60s, 600))
+  with_server(() => {
+    connect("bo")
+    wait(30s)  // The time and the lines before the welcome don't count.
+    _ = send("bo", "help\njoin bo moss-and-stone")
+    wait(quiet - 100ms)  // `send` returns that long after the reply.
+    expect count_until_goodbye("bo", "plants\n".repeat(1000)) == (200, refused)
+  })
+}
+
 // ## Passwords
 
 // Says whether a line signs its sender in, on a new connection.
