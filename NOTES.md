@@ -9,7 +9,7 @@
 6. The almanac tells the truth, about where the beam will go and about whose leaves take my light.
 7. What the garden has told me is done stays done, even if the server crashes.
 8. Only a later notice about my own plants can push such a notice out of my news.
-9. Once I've signed in, I'm never cut off for too many lines while I keep to the pace.
+9. Once I've signed in, I'm never cut off for too many lines while I keep to the pace, however slow the server is.
 10. A plant's shoots and fruit together never cost more than its seed and the light that it has caught.
 11. Each fruit is counted at most once, only when it's picked, and only for the gardener who owned the plant when it bore that fruit.
 12. Nobody gives my plant away but me.
@@ -48,6 +48,7 @@
 - An `allow` for someone who's already allowed gets the usual reply, and sends no notice.
 - After a burst, a gardener may send 10 lines a second and 20 of `say`, `allow`, `revoke` and `give` a minute, and an address may send 100 lines a second. After sign-in every line but `quit` counts, even a blank or mistyped one, and is refused if it's over.
 - The 100th line in a row on one connection that's refused for pace gets `Sorry, that's too many lines. Goodbye.` instead, and that connection closes. The gardener's others stay open, and they may log in again.
+- That goodbye also waits until the connection has sent, since its welcome, more than 200 lines plus one for each tenth of a second. Lines that were sent ahead of the welcome count too, and earn no time.
 - A line that's over only the address's pace counts among those 100, but the goodbye waits for one that's over the gardener's own.
 - Before sign-in a connection may send 20 lines, counting blank and refused ones. A 21st, whatever it says and however long, isn't carried out. It gets that same goodbye, and the connection closes.
 - After a goodbye, what a client still sends is discarded for at most a second, so that the goodbye reaches it. Nothing limits how often it may connect again.

@@ -725,11 +725,22 @@ test "any line that's within the pace starts the count of refusals again" {
 
 test "speech that's refused for pace counts too, and a gardener who's over the pace can still quit" {
   (last, goodbye) = each(("say hi", too_many_lines), ("quit", "Goodbye.\n\n"))
-  blanks = each(0, 180)  // With 180, her 20 speeches use up her burst of lines as well.
+
+  // With 82 the last line is the first that's ahead of the pace, 100ms after her welcome. With 180,
+  // her 20 speeches use up her burst of lines as well.
+  blanks = each(82, 180)
   with_server(() => {
     join("ann")
     expect flood("ann", "\n".repeat(blanks) + "say hi\n".repeat(119) + "{last}\n")
       == ("You say: hi\n\n".repeat(20) + too_fast.repeat(99) + goodbye, :closed)
+  })
+}
+
+test "a connection's first 200 lines never get the goodbye, however many are refused" {
+  with_server(() => {
+    join("ann")
+    expect flood("ann", "say hi\n".repeat(200))
+      == ("You say: hi\n\n".repeat(20) + too_fast.repeat(180), :open)
   })
 }
 
@@ -748,7 +759,7 @@ test "a gardener's connections share one pace, but each has its own count of ref
 test "others at a gardener's address can have her lines refused, but can't have her cut off" {
   (size, due) = each(
     (200, (too_fast.repeat(200), Ending.open)),
-    (2000, (too_fast.repeat(200) + too_many_lines, Ending.closed)),
+    (2000, (too_fast.repeat(201) + too_many_lines, Ending.closed)),
   )
   with_server(() => {
     for i in 0..=10 { join("gardener-{i}") }
@@ -762,8 +773,8 @@ test "others at a gardener's address can have her lines refused, but can't have 
   })
 }
 
-// Sends the lines that many times, evenly spaced, whether or not the replies keep up. Returns all
-// that comes back.
+// Sends the lines that many times, evenly spaced, whether or not the replies keep up. Returns what
+// has come back so far.
 fn send_steadily(connection: Str, lines: Str, times: Size, gap: Duration) -> Text {
   var received = ""
   for _ in 0..times {
@@ -783,7 +794,7 @@ test "a gardener who keeps to the pace stays connected through a pause of the se
     expect flood("ann", "plants\n".repeat(burst)) == (answer.repeat(burst), :open)
 
     main_host().pause(40s)
-    replies = send_steadily("ann", "plants\n", 9 * 45, 1s / 9)
+    replies = send_steadily("ann", "plants\n", 9 * 45, 1s / 9) + hear("ann")
     expect not replies.contains(too_many_lines)
     expect replies.count(answer) + replies.count(too_fast) == 9 * 45
 

@@ -20,7 +20,9 @@ const max_lines_to_sign_in = 20
 const max_refused_in_a_row = 100  // This counts only refusals for pace.
 
 // These are far above what anyone types, and keep one script from crowding out the other gardeners.
-const lines_per_gardener = rate.Rate { name: "lines", n: 10, burst: 200 }
+const lines_a_second = 10
+const lines_in_a_burst = 200
+const lines_per_gardener = rate.Rate { name: "lines", n: lines_a_second, burst: lines_in_a_burst }
 const lines_per_address = rate.Rate { name: "lines from one address", n: 100, burst: 2000 }
 const speeches = rate.Rate { name: "speeches", n: 20, per: 1m, burst: 20 }
 
@@ -56,19 +58,23 @@ pub fn handle_connection(edit connection: listener.Connection) {
   name = admit(edit connection) else return
   connection.idle_timeout = 4h  // Gardeners spend most of their time waiting for things to grow.
   var seen = database.state().news.latest
+  welcomed_at = Clock.monotonic()
   reply(
     edit connection,
     "Welcome, {name}. Type help for the commands, or news for what you missed.",
   )
-  var refused_in_a_row = 0
+  var lines_read = 0, refused_in_a_row = 0
   loop {
     seen = send_news(edit connection, name, seen)
     line = read_line_or_news(edit connection, seen) else continue
+    lines_read += 1
     response = respond(name, connection.source(), line) catch e {
       refused_in_a_row = if e is :too_fast | :address_too_fast { refused_in_a_row + 1 } else { 0 }
 
       // Others can use up an address's pace, so only the gardener's own can end the connection.
-      if e is :too_fast and refused_in_a_row >= max_refused_in_a_row {
+      if e is :too_fast
+          and refused_in_a_row >= max_refused_in_a_row
+          and is_ahead_of_pace(lines_read, Clock.monotonic() - welcomed_at) {
         return reply(edit connection, too_many_lines)
       }
 
@@ -80,6 +86,12 @@ pub fn handle_connection(edit connection: listener.Connection) {
     text = response else return reply(edit connection, "Goodbye.")
     if not text.is_empty() { reply(edit connection, text) }
   }
+}
+
+// Lines pile up while the server is slow, and are then read all at once. So refusals alone don't
+// show a flood. It takes more lines than the pace would have let anyone send in that time.
+fn is_ahead_of_pace(lines: Int, time: Duration) -> Bool {
+  lines > lines_in_a_burst + time * lines_a_second / 1s
 }
 
 // Sends the news since `seen`, and returns how far it got. A client that falls behind skips ahead.
