@@ -608,6 +608,29 @@ test "gifts and speech share one pace" {
   })
 }
 
+test "a gardener who turns gifts off gets none, even after a crash, until she turns them on" {
+  with_server(() => {
+    for name in ["ann", "bo"] { join(name) }
+    _ = send("ann", "plant fern j7")
+    _ = send("bo", "plant fern g1")
+    for _ in 0..2 {
+      expect send("ann", "gifts off") == "You no longer accept gifts."
+    }
+
+    expect hear("bo") == ""
+    expect send("bo", "give ann 2") == "Sorry, ann doesn't accept gifts."
+
+    power_loss()
+    start([])
+    for name in ["ann", "bo"] { log_in("{name} again", name) }
+    expect send("bo again", "give ann 2") == "Sorry, ann doesn't accept gifts."
+    expect send("ann again", "news") == "There's no news."
+    expect send("ann again", "give bo 1") == "You give fern 1 to bo."
+    expect send("ann again", "gifts on") == "You accept gifts."
+    expect send("bo again", "give ann 2") == "You give fern 2 to ann."
+  })
+}
+
 // ## Floods
 
 const too_fast = "Sorry, that's too many too quickly. Try again in a while.\n\n"
