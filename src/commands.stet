@@ -26,7 +26,16 @@ pub fn run(edit garden: State, gardener: Name, command: Command) -> Text {
   }
 
   claim if fails { identical(garden.plants, (old garden).plants) }
-  claim garden.hour == (old garden).hour and identical(garden.gardeners, (old garden).gardeners)
+  claim garden.hour == (old garden).hour
+
+  // Only `gifts` changes a gardener, and it changes just the sender's own choice.
+  claim if succeeds and command is :accept_gifts(accepts_gifts) {
+    garden.gardeners.differs_only_at((old garden).gardeners, gardener)
+      and (old garden).gardeners.row(gardener) is some(was)
+      and garden.gardeners.row(gardener) == state.Gardener { ..was, accepts_gifts }
+  } else {
+    identical(garden.gardeners, (old garden).gardeners)
+  }
 
   claim if (old garden).is_valid() { garden.is_valid() }
   claim if (old garden).is_within_quota() { garden.is_within_quota() }
@@ -102,6 +111,10 @@ pub fn run(edit garden: State, gardener: Name, command: Command) -> Text {
       garden.tell_of_permission(recipient, "{gardener} gave you {gift}.")
       "You give {gift} to {recipient}."
     }
+    :accept_gifts(accepts) => {
+      garden.set_accepts_gifts(gardener, accepts)
+      if accepts { "You accept gifts." } else { "You no longer accept gifts." }
+    }
   }
 }
 
@@ -127,6 +140,7 @@ spec fn is_fair(command: Command, by: Name, garden: State) -> Bool {
     :uproot(id) => garden.plants.row(id) is some(plant) and plant.owner == by
     :give(recipient, id) => garden.may_give(by, recipient, id)
     :harvest(chosen) => garden.may_harvest(by, chosen)
+    :accept_gifts(_) => garden.gardeners.has(by)
     :say(_) => true
   }
 }

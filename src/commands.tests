@@ -499,3 +499,23 @@ test "a staked vine that's given away grows just as if it had been kept" {
   ]
   expect shown == play(edit kept, "cy", "show 1").replace("ann's", "bo's")
 }
+
+test "gifts are on until a gardener turns her own off, and she keeps what she has" {
+  var garden = garden_after_gift("cy")
+  before = (garden.all_plants(), garden.news.latest)
+  for (line, reply, accepts) in [
+    ("gifts on", "You accept gifts.", true),
+    ("GIFTS Off", "You no longer accept gifts.", false),
+    ("gifts off", "You no longer accept gifts.", false),
+    ("gifts on", "You accept gifts.", true),
+  ] {
+    expect play(edit garden, "cy", line) == reply
+    expect garden.gardeners.all().values().map(it => it.accepts_gifts) == [true, true, accepts]
+    expect (garden.all_plants(), garden.news.latest) == before
+  }
+
+  expect play(edit garden, "cy", each("gifts", "gifts maybe", "gifts off bo")) fails :usage(
+    "gifts on|off"
+  )
+  expect play(edit garden, "cy", "help").contains("gifts on|off")
+}

@@ -26,6 +26,7 @@ claim never uses commands.run except [talk.handle_connection]
 claim never uses state.State.sow except [commands.run]
 claim never uses state.State.uproot except [commands.run]
 claim never uses state.State.give except [commands.run]
+claim never uses state.State.set_accepts_gifts except [commands.run]
 claim never uses state.State.harvest except [commands.run]
 claim never uses state.State.save_plant except [commands.run]
 claim never uses plants.Plant.prune except [commands.run]

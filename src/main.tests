@@ -631,6 +631,15 @@ test "a gardener who turns gifts off gets none, even after a crash, until she tu
   })
 }
 
+test "turning gifts off has the ordinary pace, and not that of speech" {
+  (before, reply) =
+    each(("say hi\n".repeat(20), "You no longer accept gifts.\n\n"), ("\n".repeat(200), too_fast))
+  with_server(() => {
+    join("ann")
+    expect flood("ann", "{before}gifts off\n").0.ends_with(reply)
+  })
+}
+
 // ## Floods
 
 const too_fast = "Sorry, that's too many too quickly. Try again in a while.\n\n"

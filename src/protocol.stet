@@ -23,6 +23,7 @@ table Verb  | form: Str                   | purpose: Str {
   revoke    | "revoke NAME PLANT"         | "take that back"
   uproot    | "uproot PLANT"              | "pull up a plant of yours"
   give      | "give NAME PLANT"           | "give a plant of yours to another gardener, once its fruit is picked"
+  gifts     | "gifts on|off"              | "accept plants from other gardeners, or refuse them"
   harvest   | "harvest [PLANT]"           | "pick the fruit of all your plants, or of one"
   gardeners | "gardeners"                 | "who has picked the most this year, and whose plants catch the most light"
   say       | "say WORDS"                 | "talk to everyone"
@@ -55,6 +56,7 @@ pub type Command =
   | revoke(Name, PlantId)
   | uproot(PlantId)
   | give(Name, PlantId)
+  | accept_gifts(Bool)
   | harvest(PlantId?)  // With none, it's all the gardener's plants.
   | say(Text)
 
@@ -91,6 +93,8 @@ fn parse_arguments(verb: Verb, arguments: [Str]) -> Request? {
     (:revoke, [name, plant]) => :command(:revoke(try names.parse(name), try parse_plant(plant)))
     (:uproot, [plant]) => :command(:uproot(try parse_plant(plant)))
     (:give, [name, plant]) => :command(:give(try names.parse(name), try parse_plant(plant)))
+    (:gifts, ["on"]) => :command(:accept_gifts(true))
+    (:gifts, ["off"]) => :command(:accept_gifts(false))
     (:harvest, []) => :command(:harvest(none))
     (:harvest, [plant]) => :command(:harvest(try parse_plant(plant)))
     (:gardeners, []) => :query(:gardeners)

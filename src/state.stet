@@ -21,7 +21,7 @@ import ./sun
 const max_gardeners = 100_000
 const max_plants_each = 6
 
-pub data Gardener { password_hash: Text }
+pub data Gardener { password_hash: Text, accepts_gifts: Bool = true }
 
 data PlantIndexes { owner: store.Index<Name>, cell: store.Index<Cell> }
 
@@ -70,7 +70,10 @@ pub fn empty() -> State { State {} }
 
 pub State is saved_state.Stored {
   fn rules(before: State, after: State, edit tx: saved_state.Tx) {
-    gardeners_stay = after.gardeners.all_old_rows(before.gardeners, _ => false)
+    gardeners_stay = after.gardeners.all_changes(before.gardeners, (_, was, now) => {
+      was is none or was?.password_hash == now?.password_hash
+    })
+
     kept_gardeners = tx.keeps_rule("nobody takes over a gardener's name", gardeners_stay)
     proved require kept_gardeners
 
@@ -229,6 +232,11 @@ pub fn State.add_gardener(edit self, name: Name, password_hash: Str) {
 
 pub fn State.check_gardener(self, name: Name) {
   if not @gardeners.has(name) { fail Refusal.no_such_gardener }
+}
+
+pub fn State.set_accepts_gifts(edit self, name: Name, accepts_gifts: Bool) {
+  gardener = @gardeners.get(name) else fail Refusal.no_such_gardener
+  @gardeners.put(name, Gardener { ..gardener, accepts_gifts })
 }
 
 // ## News

@@ -29,6 +29,8 @@ test "a change can't put a shoot in rock, or replace a gardener" {
   seedling = Plant("bo", :fern, Cell { x: 9, y: 7, level })
   expect is_allowed(garden => garden.save_plant(PlantId(2), seedling)) == (level == 0)
   expect not is_allowed(garden => garden.gardeners.put("ann", Gardener { password_hash: "mine" }))
+  expect not is_allowed(garden => garden.gardeners.remove("ann"))
+  expect is_allowed(garden => garden.set_accepts_gifts("ann", false))
 }
 
 test "the store sees two plants in one cell as a conflict" {

@@ -20,9 +20,9 @@ pub fn queries_hide_passwords(
 ) -> Bool fails nothing {
   claim result
 
-  if not garden.gardeners.has(victim) { return true }
+  gardener = garden.gardeners.get(victim) else return true
   before = outcome(() => queries.answer(garden, asker, query))
-  garden.gardeners.put(victim, Gardener { password_hash: other_hash })
+  garden.gardeners.put(victim, Gardener { ..gardener, password_hash: other_hash })
   before == outcome(() => queries.answer(garden, asker, query))
 }
 
@@ -36,11 +36,11 @@ pub fn commands_hide_passwords(
 ) -> ProofOnly<Bool> fails nothing {
   claim result
 
-  if not garden.gardeners.has(victim) { return proof_only(true) }
+  gardener = garden.gardeners.get(victim) else return proof_only(true)
   var other = copy garden
 
   // allow(lost-edit): the copy is only for comparing.
-  other.gardeners.put(victim, Gardener { password_hash: other_hash })
+  other.gardeners.put(victim, Gardener { ..gardener, password_hash: other_hash })
   reply = outcome(() => commands.run(edit garden, asker, command))
   other_reply = outcome(() => commands.run(edit other, asker, command))
   proof_only(
