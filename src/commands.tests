@@ -519,3 +519,17 @@ test "gifts are on until a gardener turns her own off, and she keeps what she ha
   )
   expect play(edit garden, "cy", "help").contains("gifts on|off")
 }
+
+test "an unwanted gift is refused just after a gift to oneself would be" {
+  var garden = fruiting_garden()
+  _ = play(edit garden, "cy", "plant fern h1")
+  for row in 1..=4 { _ = play(edit garden, "ann", "plant fern g{row}") }
+  _ = play(edit garden, "ann", "gifts off")
+  (gardener, line, reason) = each(
+    ("bo", "give ann 99", "there's no plant with that number."),
+    ("bo", "give ann 4", "only that plant's owner can do that."),
+    ("ann", "give ann 1", "that plant is already yours."),
+    ("bo", "give ann 2", "ann doesn't accept gifts."),  // It has fruit, and she has six plants.
+  )
+  expect (play(edit garden, gardener, line) catch refusal { refusal.message() }) == reason
+}

@@ -631,6 +631,36 @@ test "a gardener who turns gifts off gets none, even after a crash, until she tu
   })
 }
 
+test "when a gift races `gifts off`, it has either come by her reply or is refused" {
+  with_server(() => {
+    for name in ["ann", "bo"] { join(name) }
+    _ = send("bo", "plant fern g1")
+    (gift, seen) = simulate(only: [], () => {
+      tasks.all(() => send("bo", "give ann 1"), () => send("ann", "gifts off\nplants"))
+    })
+
+    is_given = seen.contains("fern 1")
+    expect gift
+      == if is_given { "You give fern 1 to ann." } else { "Sorry, ann doesn't accept gifts." }
+    expect send("ann", "plants").contains("fern 1") == is_given
+  })
+}
+
+test "whatever fails, a gardener who was told that gifts are off gets none" {
+  with_server(() => {
+    for name in ["ann", "bo"] { join(name) }
+    _ = send("bo", "plant fern g1")
+    reply = simulate(() => send("ann", "gifts off"))
+
+    power_loss()
+    start([])
+    log_in("back", "bo")
+    gift = send("back", "give ann 1")
+    if reply.starts_with("You ") { expect gift == "Sorry, ann doesn't accept gifts." }
+    if reply.ends_with("Nothing has changed.") { expect gift == "You give fern 1 to ann." }
+  })
+}
+
 test "turning gifts off has the ordinary pace, and not that of speech" {
   (before, reply) =
     each(("say hi\n".repeat(20), "You no longer accept gifts.\n\n"), ("\n".repeat(200), too_fast))

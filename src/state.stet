@@ -107,14 +107,16 @@ fn all_light(plant: Plant) -> Int { plant.gathered }
 fn hanging_fruit(plant: Plant) -> Int { plant.fruit.size }
 
 // Between hours no plant gains light, energy, a shoot or a fruit, or gets nearer to dying. One
-// that changes hands has no fruit, and keeps none of its pruners. A new one is a seedling, with a
-// number that hasn't been used.
+// that changes hands has no fruit, keeps none of its pruners, and goes to a gardener who accepts
+// gifts. A new one is a seedling, with a number that hasn't been used.
 spec fn is_same_hour(before: State, after: State) -> Bool {
   after.hour == before.hour and after.plants_sown >= before.plants_sown and every id: PlantId {
     if after.plants.row(id) is some(plant) {
       if before.plants.row(id) is some(was) {
         (plant.owner == was.owner
-            or (was.fruit.is_empty() and plants.is_given(was, plant, plant.owner)))
+            or (was.fruit.is_empty()
+              and plants.is_given(was, plant, plant.owner)
+              and before.gardeners.row(plant.owner)?.accepts_gifts == true))
           and plant.species == was.species
           and plant.root == was.root
           and plant.last_shoot == was.last_shoot

@@ -161,7 +161,15 @@ test "a plant that withers on its last night gets only the notice of withering" 
 
 type PlantNumber = Int where 1 <= it <= 12
 type Hours = Int where 0 <= it <= 60
-data Gift { hours_before: Hours, recipient: Player, plant: PlantNumber, is_picked_first: Bool }
+
+data Gift {
+  hours_before: Hours,
+  choice_before: (Player, Bool)?,  // This gardener first turns gifts on or off.
+  recipient: Player,
+  plant: PlantNumber,
+  is_picked_first: Bool,
+}
+
 type Gifts = List<Gift> where it.size <= 15
 
 // Ann has six plants, bo five and cy one, close enough to fight over cells and light.
@@ -184,12 +192,18 @@ fn lives(edit garden: State) -> List<(Text, Size, Size)> {
   })
 }
 
-test "in any game, only owners give, nobody gets a seventh plant, and no plant's life is changed" (
+test "in any game, only owners give, no gift is unwanted or a seventh plant, and no life is changed" (
   gifts: Gifts,
 ) {
   var garden = twelve_plants(), kept = twelve_plants()
   var owners = garden.all_plants().map(plant => plant.owner)
-  for Gift { hours_before, recipient, plant: number, is_picked_first } in gifts {
+  var accepts = [true; 3]
+  for Gift { hours_before, choice_before, recipient, plant: number, is_picked_first } in gifts {
+    if choice_before is some((chooser, is_on)) {
+      _ = play(edit garden, chooser.name, if is_on { "gifts on" } else { "gifts off" })
+      accepts[Int(chooser)] = is_on
+    }
+
     pass_hours(edit garden, hours_before)
     pass_hours(edit kept, hours_before)
     expect lives(edit garden) == lives(edit kept)
@@ -207,7 +221,10 @@ test "in any game, only owners give, nobody gets a seventh plant, and no plant's
     }
 
     held = kept.plants.all().keys().count(id => owners[Int(id) - 1] == recipient.name)
-    is_due = recipient.name != owner and held < 6 and (is_picked_first or twin.fruit.is_empty())
+    is_due = recipient.name != owner
+      and accepts[Int(recipient)]
+      and held < 6
+      and (is_picked_first or twin.fruit.is_empty())
     expect (play(edit garden, owner, line) catch _ { "" }).starts_with("You give") == is_due
     if is_due { owners[number - 1] = recipient.name }
     expect garden.plants.all().to_list().all(((id, plant)) => plant.owner == owners[Int(id) - 1])
