@@ -15,6 +15,7 @@
 12. Nobody gives my plant away but me.
 13. A gift changes nothing about how a plant grows, or when it dies.
 14. Nobody ever has more than six plants.
+15. Nobody gives me a plant while I don't accept gifts.
 
 ## Other rules
 - A ray meets one cell on each level, and a leaf fills its cell. Stakes cast no shade and take no room.
@@ -25,9 +26,10 @@
 - A staked plant grows toward and around the top of its stake, in place of its best light, until it's unstaked.
 - A vine needs support only as it grows, and stays when its tree or stake goes.
 - Permission to prune is for one plant and one gardener, and lasts until the owner takes it back or gives the plant away. Nobody is told that a gift has ended their permission, and it doesn't return if the plant does. Only the owner may uproot.
-- A gift needs nobody's consent, and its new owner needn't be signed in. The plant is then wholly theirs: they may give it on or back, and later notices about it go to them. The giver keeps their fruit counts and notices.
+- Everyone accepts gifts until they send `gifts off`, in old gardens too. `gifts off` and `gifts on` get the same reply even if that was already so, tell nobody, and don't count as speech.
+- A gardener who accepts gifts isn't asked about each, and needn't be signed in. The plant is then wholly theirs: they may give it on or back, and later notices about it go to them. The giver keeps their fruit counts and notices.
 - A gift keeps its energy, so its new owner may pick a fruit that the giver's light mostly paid for.
-- A gift is refused for the first of these that's so: there's no such gardener, there's no such plant, it isn't the giver's, it's a gift to oneself, it has fruit on it, or the other gardener has 6 plants.
+- A gift is refused for the first of these that's so: there's no such gardener, there's no such plant, it isn't the giver's, it's a gift to oneself, the other gardener doesn't accept gifts, it has fruit on it, or they have 6 plants.
 - Pruning gives no energy back, and the plant may grow into the same place again. Shoot 1 can't be pruned, since that would be uprooting.
 - A plant's or a shoot's number is never used again, so a late command can't hit a newer one.
 - A plant withers on its 29th night since it last caught light, or since it was sown.

@@ -7,7 +7,7 @@ A shared garden at the bottom of a deep shaft, played a line at a time over TCP.
 
 The garden is saved in `data`, or the folder that `--data` names. Its hour lasts 10 seconds, or what `--hour` says. A day has 9 hours and a season 7 days, so a year takes 42 minutes. Passwords cross the network unencrypted, so put a tunnel in front of a public server. Have the tunnel limit each client, since the server then sees them all as one address.
 
-A garden that was saved before there was fruit still opens. Back it up first, since the older server won't open it afterward.
+A garden that an older server saved still opens. Back it up first, since the older server won't open it afterward.
 
 Early builds took passwords that weren't UTF-8. If a `login` password has any U+FFFD or bytes that aren't UTF-8, it needs 8 other characters, or it's refused and the connection closes. A gardener whose old password has fewer is locked out. In one that has enough, any bytes that aren't UTF-8 match in the same places.
 
@@ -32,6 +32,7 @@ In a new garden, try these, and then look again in a few minutes:
 | `prune PLANT SHOOT` | Cuts off that shoot and all that grows from it |
 | `allow NAME PLANT`, `revoke NAME PLANT` | Gives or takes back permission to prune |
 | `give NAME PLANT` | Gives a plant of yours to another gardener |
+| `gifts off`, `gifts on` | Refuses plants from other gardeners, or accepts them again |
 | `stake PLANT SPOT:LEVEL`, `unstake PLANT` | Trains a plant to a place, or lets it follow the light |
 | `harvest [PLANT]` | Picks the fruit of all your plants, or of one |
 | `gardeners`, `say WORDS`, `news` | Ranks the gardeners by this year's fruit, talks to them, and shows what you missed |
@@ -41,7 +42,7 @@ A plant is made of shoots, each with one leaf. Each hour 84 rays come through th
 
 It spends each full store of energy on a fruit instead, until every shoot has one. Fruit counts for the year in which you pick it, and each year ends by naming the best harvest. What you haven't picked is lost with its shoot. A fern dies of old age after two years, a vine after three and a tree after four, and `plants` says how many nights each has left.
 
-A plant that you give away goes on growing as it was, and becomes one of the other gardener's six. Harvest it first, since it can't be given with fruit on it. A gift ends every permission to prune it, until its new owner allows someone.
+A plant that you give away goes on growing as it was, and becomes one of the other gardener's six. Harvest it first, since it can't be given with fruit on it. A gift ends every permission to prune it, until its new owner allows someone. After `gifts off` nobody can give you a plant, though you keep those that you have and may still give.
 
 `shade` names only the leaf that absorbs a ray. Another may lie beneath it, so pruning all that it names may just uncover a second neighbor. It allows for the plants that will die of old age, and `almanac` doesn't.
 
@@ -55,20 +56,21 @@ These hold of every change that the server can save, in a garden that began empt
 - **Counting fruit.** A gardener's counts go up only by the amount of fruit that the same change takes from that gardener's own plants, which keep all their shoots. Nothing else changes a count, except that the year's goes back to 0 as the year ends.
 - **Withering and old age.** Each night, and nothing else, makes a plant a night older. An hour removes a plant just when it has had 29 nights without light, or has reached its 56th night as a fern, its 84th as a vine or its 112th as a tree. It changes no plant's owner, stake or pruners.
 - **Six plants.** Nobody ever has more than six.
-- **Changing hands.** A plant that changes owner has no fruit on it, and loses all its pruners. Nothing else in it changes.
+- **Changing hands.** A plant that changes owner goes to a gardener who accepts gifts, has no fruit on it, and loses all its pruners. Nothing else in it changes.
 - **Room.** No shoot is ever in rock, or in the same cell as another.
-- **Notices.** The saved notices about a gardener's plants stay just as they are, unless one of those plants loses a shoot or goes. So no permission, speech or pruning of someone else's plant can push one out, though the death of an unwanted gift can. Sending a notice, choosing which one to push out and showing them in `news` are only tested.
+- **Notices.** The saved notices about a gardener's plants stay just as they are, unless one of those plants loses a shoot or goes. So no permission, speech or pruning of someone else's plant can push one out, though the death of a plant that they were given can. Sending a notice, choosing which one to push out and showing them in `news` are only tested.
 - **Names and numbers.** A gardener's name is never taken over, and a plant's number is never used again.
 
 These hold of the code that carries out a command. It's only tested that the server reads your line correctly, passes it to that code, saves the result and gives a true reply. The limits on pace, or a disk that fails, can still refuse a command.
 - **Pruning.** It removes exactly the chosen shoot, what grows from it and the fruit on those, and changes nothing else in the plant. It's accepted just when the shoot exists and isn't the base, and the gardener is the owner or on the plant's list of pruners.
 - **Harvesting.** It takes all the fruit from the chosen plant, or from all the gardener's, changes nothing else in them, and adds just that much to both of the gardener's counts. It's accepted just when that's some fruit, on a plant of their own. No other command changes a count.
-- **Giving.** It makes the chosen plant the other gardener's, ends every permission to prune it, and changes nothing else in it. It's accepted just when the plant is the giver's and has no fruit, and the other is a different gardener with fewer than six plants. It's only tested that the plant then grows into the same places as it would have, and that the refusals and the notice are right.
+- **Giving.** It makes the chosen plant the other gardener's, ends every permission to prune it, and changes nothing else in it. It's accepted just when the plant is the giver's and has no fruit, and the other is a different gardener who accepts gifts and has fewer than six plants. It's only tested that the plant then grows into the same places as it would have, and that the refusals and the notice are right.
+- **Refusing gifts.** `gifts` sets the gardener's own choice and nobody else's, and no other command changes one.
 - **The other commands.** `stake`, `unstake`, `allow`, `revoke` and `uproot` work only for the plant's owner, and do only what they say. `plant` adds one seedling. Each is accepted just when its rules allow it, as `plant` is on a free ledge for a gardener with fewer than six plants. No command touches any other plant, even the gardener's own, and one that's refused touches none.
 - **Who's asking.** A command runs only under the name that `join` or `login` accepted on that connection. `join` saves the hash of the password that it was given, and `login` lets nobody in without a password check. A garbled password gets in only with 8 readable characters. It's only tested that this check compares what you typed with that gardener's own hash.
 - **Passwords.** No reply or refusal, to a command or to a question such as `show`, depends on anyone's password hash.
 
-Nothing but a command calls the code that sows, prunes, stakes, picks, uproots, gives or changes a permission. The need for the owner's permission is proved only of commands, though. No proof would stop new code elsewhere in the server from removing a plant or giving one away.
+Nothing but a command calls the code that sows, prunes, stakes, picks, uproots, gives, turns gifts on or off or changes a permission. The need for the owner's permission is proved only of commands, though. No proof would stop new code elsewhere in the server from removing a plant or giving one away.
 
 These hold of one function each. It's only tested that the server uses that function correctly:
 - **Where a plant grows.** The plants take turns, oldest first. Each that has the energy, the room and an aim takes the open cell nearest to that aim. For a vine, an open cell has to touch rock, a tree or its own stake.
@@ -84,7 +86,7 @@ These hold of one function each. It's only tested that the server uses that func
 The proofs take as given the shape of the rock, the rays and their paths, the table of species, and that the store and the password check work as their authors say. They're about calls that return, so they don't rule out a panic.
 
 ## What's checked as it runs
-The store also checks every change, and saves nothing that replaces a gardener, gathers more light than has shone, or leaves a shoot in rock or two plants in one cell.
+The store also checks every change, and saves nothing that removes a gardener, changes a password, gathers more light than has shone, or leaves a shoot in rock or two plants in one cell.
 
 ## What's only tested
 - In sample gardens, every figure in an `almanac` or `shade` reply is compared with a slow, plain model of the light, and each new shoot with a plain list of the cells that were open to it.

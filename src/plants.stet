@@ -431,12 +431,13 @@ pub spec fn has_set_permission(before: Plant, after: Plant, helper: Name, is_giv
 
 // ## Ownership
 
-pub fn Plant.give(edit self, by: Name, recipient: Name) {
-  claim succeeds == may_give(old self, by, recipient)
+pub fn Plant.give(edit self, by: Name, recipient: Name, accepts_gifts: Bool) {
+  claim succeeds == (accepts_gifts and may_give(old self, by, recipient))
   claim if succeeds { is_given(old self, self, recipient) } else { identical(self, old self) }
 
   @check_owner(by)
   if recipient == @owner { fail Refusal.already_yours }
+  if not accepts_gifts { fail Refusal.unwanted_gift(recipient) }
   if not @fruit.is_empty() { fail Refusal.has_fruit }
   @owner = recipient
   @pruners.clear()  // They had the old owner's permission, and not the new one's.

@@ -32,6 +32,7 @@ pub type Refusal =
   | too_many_pruners(Int)
   | no_fruit
   | already_yours
+  | unwanted_gift(Text)  // This gardener has turned gifts off.
   | has_fruit
   | recipient_full(Text, Int)  // This gardener has this many plants.
   | down
@@ -67,6 +68,7 @@ pub fn Refusal.message(self) -> Text {
     :too_many_pruners(most) => "only {most} gardeners can be allowed to prune one plant."
     :no_fruit => "there's no fruit to pick."
     :already_yours => "that plant is already yours."
+    :unwanted_gift(recipient) => "{recipient} doesn't accept gifts."
     :has_fruit => "harvest its fruit first."
     :recipient_full(recipient, most) => "{recipient} already has {most} plants."
     :down => "the garden can't do that just now. Nothing has changed."

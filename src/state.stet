@@ -236,9 +236,12 @@ pub fn State.check_gardener(self, name: Name) {
   if not @gardeners.has(name) { fail Refusal.no_such_gardener }
 }
 
+fn State.gardener(self, name: Name) -> Gardener {
+  @gardeners.get(name) else fail Refusal.no_such_gardener
+}
+
 pub fn State.set_accepts_gifts(edit self, name: Name, accepts_gifts: Bool) {
-  gardener = @gardeners.get(name) else fail Refusal.no_such_gardener
-  @gardeners.put(name, Gardener { ..gardener, accepts_gifts })
+  @gardeners.put(name, Gardener { ..@gardener(name), accepts_gifts })
 }
 
 // ## News
@@ -316,16 +319,16 @@ pub fn State.give(edit self, by: Name, recipient: Name, id: PlantId) {
   claim if (old self).is_valid() { @is_valid() }
   claim if (old self).is_within_quota() { @is_within_quota() }
 
-  @check_gardener(recipient)
+  accepts_gifts = @gardener(recipient).accepts_gifts
   var plant = @plant(id)
-  plant.give(by, recipient)
+  plant.give(by, recipient, accepts_gifts)
   if @has_most_plants(recipient) { fail Refusal.recipient_full(recipient, max_plants_each) }
   @plants.put(id, plant)
   proof one_row_moves_one_plant(old @plants, @plants, id)
 }
 
 pub spec fn State.may_give(self, by: Name, recipient: Name, id: PlantId) -> Bool {
-  @gardeners.has(recipient)
+  @gardeners.row(recipient)?.accepts_gifts == true
     and count_owned(@plants, recipient) < 6
     and @plants.row(id) is some(plant)
     and plants.may_give(plant, by, recipient)
