@@ -466,6 +466,33 @@ test "a harvest is still counted after a crash, and everyone hears of the year's
   })
 }
 
+test "chat can't push the year's best harvest out of the news, and nor can a crash" {
+  with_server(() => {
+    join("bo")
+    _ = send("bo", "plant tree j12")
+    _ = send("bo", "quit")
+    wait(251m, jumps: 502)
+    log_in("picker", "bo")
+    expect send("picker", "harvest") == "You pick 28 fruit."
+    wait(1m)
+
+    for name in ["ann", "cy"] { join(name) }
+    for _ in 0..16 {
+      for speaker in ["ann", "picker"] { _ = send(speaker, "say hi") }
+    }
+
+    date = "8:00 on spring 1, year 2"
+    due = "{date}: The best harvest of year 1 was 28 fruit, by bo."
+      + "\n{date}: ann says: hi\n{date}: bo says: hi".repeat(15)
+    expect send("cy", "news") == due
+
+    power_loss()
+    start([])
+    log_in("back", "cy")
+    expect send("back", "news") == due
+  })
+}
+
 test "when two harvests race a pruning, each fruit is picked once or falls" {
   set_time_limit(120s)
   with_server(() => {
