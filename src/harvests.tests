@@ -102,10 +102,7 @@ test "in any game, a fruit is counted once, for its owner, in the year that it's
         == ledger.filter(it => it.by == player.name).sum(it => it.fruit)
     }
 
-    // Only the last 30 public lines are kept, and a year has up to five.
     heard = garden.news.since(0, "cy").filter(it => it.text.starts_with("The best"))
-    first_year = max(year - 5, 1)
-    expect heard.filter(it => it.hour >= 252 * first_year).map(it => it.text)
-      == announcements_due(ledger.filter(it => it.year >= first_year), year)
+    expect heard.map(it => it.text) == announcements_due(ledger, year)
   }
 }

@@ -22,7 +22,7 @@ test "a gardener gets their own notices and everyone's, in order, and chat doesn
 
 // ## Whole games, against a diary that forgets nothing
 
-type Topic = public | plants_of(Name) | permission_for(Name)
+type Topic = public | best_harvest | plants_of(Name) | permission_for(Name)
 
 data Game { garden: State, diary: List<(Topic, Text)> = [] }
 
@@ -43,7 +43,16 @@ fn Game.note(edit self, take topic: Topic, text: Str) {
 
 fn Game.pass_hour(edit self) {
   before = @garden.plants.all().to_list()
+  best = @garden.harvests.best()
   @garden.pass_hour()
+  if @garden.hour % 252 == 0 and best is some((fruit, winners)) {
+    year = @garden.hour / 252
+    @note(
+      :best_harvest,
+      "The best harvest of year {year} was {fruit} fruit, by {winners.join(", ")}.",
+    )
+  }
+
   if @garden.hour % 63 == 0 {
     @note(:public, "It's {calendar.season(@garden.hour).name} now.")
   }
@@ -126,13 +135,20 @@ fn Game.give(edit self, owner: Name, recipient: Name) -> PlantId {
   id
 }
 
+// Picks whatever the gardener has in the year's last hour, and sees the year out.
+fn Game.finish_year(edit self, picker: Name) {
+  while @garden.hour % 252 != 251 { @pass_hour() }
+  @send(picker, "harvest") catch :no_fruit {}
+  @pass_hour()
+}
+
 fn Game.news_of(edit self, reader: Name) -> List<Text> {
   play(edit @garden, reader, "news").trim_prefix("There's no news.").lines().map(line => "{line}")
 }
 
-// The last 30 lines on each of the reader's three topics, oldest first.
+// The last 30 lines on each of the reader's four topics, oldest first.
 fn Game.news_due(self, reader: Name) -> List<Text> {
-  topics: List<Topic> = [:public, :plants_of(reader), :permission_for(reader)]
+  topics: List<Topic> = [:public, :best_harvest, :plants_of(reader), :permission_for(reader)]
   var due = List<Text>()
   for i, (topic, line) in @diary {
     if topics.has(topic) and @diary[i..].count(entry => entry.0 == topic) <= 30 { due.push(line) }
@@ -151,6 +167,7 @@ type Deed =
   | give
   | wither
   | give_to_wither
+  | finish_year
 
 type Times = Int where 1 <= it <= 35
 data Spree { is_by_ann: Bool, deed: Deed, times: Times }
@@ -160,7 +177,8 @@ test "in any game, a line leaves the news only for 30 later ones on its own topi
   sprees: Sprees,
 ) {
   var game = new_game()
-  for Spree { is_by_ann, deed, times } in sprees {
+  chatter = Spree { is_by_ann: true, deed: :say, times: 30 }
+  for Spree { is_by_ann, deed, times } in sprees + [chatter] {
     owner: Name = if is_by_ann { "ann" } else { "bo" }
     neighbor: Name = if is_by_ann { "bo" } else { "ann" }
     for _ in 0..times {
@@ -187,6 +205,10 @@ test "in any game, a line leaves the news only for 30 later ones on its own topi
           game.wither(game.give(owner, neighbor))
           break
         }
+        :finish_year => {
+          game.finish_year(owner)
+          break
+        }
       }
     }
 
@@ -203,4 +225,20 @@ test "prunings push out only older prunings, and not a notice of permission" {
   lines = game.news_of("ann").filter(line => not line.contains(": It's "))
   expect lines.size == 31 and lines[0].ends_with("Now you may prune bo's tree 2.")
   expect lines[1..].all(line => line.ends_with("bo cut 1 shoot from ann's fern 1."))
+}
+
+test "the 31st best harvest pushes out the first, and no change of season" {
+  var game = Game { garden: new_garden() }
+  for _ in 0..31 {
+    _ = game.plant_of("ann")
+    game.finish_year("ann")
+  }
+
+  expect game.news_of("cy") == game.news_due("cy")
+  lines = helpers.without_dates(play(edit game.garden, "cy", "news"))
+  years = lines.filter_map(
+    line => (try line.strip_prefix("The best harvest of year ")).cut(' ').0.to_int()
+  )
+  expect years == List.filled_by(30, i => 2 + i) and lines.size == 60
+  expect lines[58].starts_with("The best harvest of year 31") and lines[59] == "It's spring now."
 }
