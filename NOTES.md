@@ -16,6 +16,7 @@
 13. A gift changes nothing about how a plant grows, or when it dies.
 14. Nobody ever has more than six plants.
 15. Nobody gives me a plant while I don't accept gifts.
+16. Only a later best harvest can push a best harvest out of the news.
 
 ## Other rules
 - A ray meets one cell on each level, and a leaf fills its cell. Stakes cast no shade and take no room.
@@ -45,7 +46,7 @@
 - Time stands still while the server is stopped, or can't save.
 - A gardener may allow 20 others to prune each plant. The garden takes 100,000 gardeners, and 100 tries at signing up an hour from one address. A weak password uses up a try.
 - A name is 2 to 16 letters, digits or hyphens, starts with a letter and ignores case. A password is one word of 8 characters or more, in UTF-8, that fits on a `login` line. It can't be changed or recovered.
-- `news` is one list, oldest first, of the last 30 public lines, the gardener's last 30 notices about their own plants (prunings by others, witherings and deaths of old age) and their last 30 notices of permission, which include those of gifts. Notices that were saved before those were kept apart all count as being about plants.
+- `news` is one list, oldest first, of the last 30 best harvests, the last 30 other public lines, the gardener's last 30 notices about their own plants (prunings by others, witherings and deaths of old age) and their last 30 notices of permission, which include those of gifts. Notices that were saved before those were kept apart all count as being about plants, and best harvests that were saved before they were kept apart count as other public lines.
 - Long speech may wrap on a listener's screen so that part of it looks like a notice.
 - An `allow` for someone who's already allowed gets the usual reply, and sends no notice.
 - After a burst, a gardener may send 10 lines a second and 20 of `say`, `allow`, `revoke` and `give` a minute, and an address may send 100 lines a second. After sign-in every line but `quit` counts, even a blank or mistyped one, and is refused if it's over.

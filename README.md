@@ -40,7 +40,7 @@ In a new garden, try these, and then look again in a few minutes:
 
 A plant is made of shoots, each with one leaf. Each hour 84 rays come through the opening, and a leaf earns one energy for each that lands on it. A plant that can afford to then grows one shoot, just up the beam from the leaf that has lately caught the most. Ferns are cheap and low, vines creep along rock and up trees and stakes, and trees are dear but spread a crown over everything. A full-grown plant adds no more shoots, so prune its dark ones to let it follow the season.
 
-It spends each full store of energy on a fruit instead, until every shoot has one. Fruit counts for the year in which you pick it, and each year ends by naming the best harvest. What you haven't picked is lost with its shoot. A fern dies of old age after two years, a vine after three and a tree after four, and `plants` says how many nights each has left.
+It spends each full store of energy on a fruit instead, until every shoot has one. Fruit counts for the year in which you pick it, and each year ends by naming the best harvest. `news` keeps the last 30 of those, however much is said. What you haven't picked is lost with its shoot. A fern dies of old age after two years, a vine after three and a tree after four, and `plants` says how many nights each has left.
 
 A plant that you give away goes on growing as it was, and becomes one of the other gardener's six. Harvest it first, since it can't be given with fruit on it. A gift ends every permission to prune it, until its new owner allows someone. After `gifts off` nobody can give you a plant, though you keep those that you have and may still give.
 
@@ -59,6 +59,7 @@ These hold of every change that the server can save, in a garden that began empt
 - **Changing hands.** A plant that changes owner goes to a gardener who accepts gifts, has no fruit on it, and loses all its pruners. Nothing else in it changes.
 - **Room.** No shoot is ever in rock, or in the same cell as another.
 - **Notices.** The saved notices about a gardener's plants stay just as they are, unless one of those plants loses a shoot or goes. So no permission, speech or pruning of someone else's plant can push one out, though the death of a plant that they were given can. Sending a notice, choosing which one to push out and showing them in `news` are only tested.
+- **Best harvests.** Those in the news stay just as they are, until a year ends in which someone has picked. So no speech or change of season can push one out, unless an older server saved it among the other public lines. Announcing one, keeping the last 30 and showing them in `news` are only tested.
 - **Names and numbers.** A gardener's name is never taken over, and a plant's number is never used again.
 
 These hold of the code that carries out a command. It's only tested that the server reads your line correctly, passes it to that code, saves the result and gives a true reply. The limits on pace, or a disk that fails, can still refuse a command.

@@ -3,9 +3,9 @@ import server/store
 import ./calendar { Hour }
 import ./names { Name }
 
-// This many public lines are kept. So are this many notices about each gardener's plants, and this
-// many of their notices of permission, so that no kind can push out another. The notice of a gift
-// counts as one of permission.
+// This many of each kind are kept, so that no kind can push out another: best harvests, other
+// public lines, notices about one gardener's plants, and their notices of permission. The notice of
+// a gift counts as one of permission.
 const max_kept = 30
 
 // No gardener has this name.
@@ -20,8 +20,9 @@ pub data Notice { hour: Hour, speaker: Name? = none, text: Text }
 type Notices = store.Table<(Text, NoticeNumber), Notice>
 
 pub type News {
-  notices: Notices = store.Table(),  // The public lines, and the notices about plants.
+  notices: Notices = store.Table(),  // Speech, changes of season, and the notices about plants.
   permissions: Notices = store.Table(),
+  pub readonly best_harvests: Notices = store.Table(),
   pub readonly latest: NoticeNumber = 0,
 }
 
@@ -41,6 +42,10 @@ pub fn News.announce(edit self, notice: Notice) {
   post(edit @notices, edit @latest, everyone, notice)
 }
 
+pub fn News.announce_best_harvest(edit self, notice: Notice) {
+  post(edit @best_harvests, edit @latest, everyone, notice)
+}
+
 fn post(edit notices: Notices, edit latest: NoticeNumber, audience: Str, notice: Notice) {
   claim every other: Text, number: NoticeNumber {
     other == audience or identical(notices.row((other, number)), (old notices).row((other, number)))
@@ -58,7 +63,8 @@ pub fn News.since(self, seen: NoticeNumber, gardener: Name) -> List<Notice> {
   of_plants = @notices.all().under(gardener).after((gardener, seen)).to_list()
   of_permission = @permissions.all().under(gardener).after((gardener, seen)).to_list()
   public = @notices.all().under(everyone).after((everyone, seen)).to_list()
-  unseen = of_plants + of_permission + public
+  of_harvests = @best_harvests.all().after((everyone, seen)).to_list()
+  unseen = of_plants + of_permission + public + of_harvests
   unseen.sorted_by((((_, number), _)) => number).map(((_, notice)) => notice)
 }
 

@@ -98,6 +98,7 @@ pub State is saved_state.Stored {
 
       proved require if before.is_within_quota() { after.is_within_quota() }
       proved require keeps_plant_notices(before, after)
+      proved require keeps_best_harvests(before, after)
       proved require counts_only_picked_fruit(before, after)
     }
   }
@@ -151,15 +152,29 @@ spec fn has_lost_a_shoot(was: Plant, row: Plant?) -> Bool {
   any number, _ in was.shoots { not plant.shoots.has(number) }
 }
 
+// The best harvests in the news stay as they are, until a year ends in which someone has picked.
+spec fn keeps_best_harvests(before: State, after: State) -> Bool {
+  identical(after.news.best_harvests, before.news.best_harvests)
+    or (is_new_year(before, after)
+      and any name: Name { before.harvests.this_year.row(name) is not none })
+}
+
+spec fn is_new_year(before: State, after: State) -> Bool {
+  after.hour != before.hour and after.hour % 252 == 0
+}
+
 // A gardener's counts change only by what they pick, except that each year's starts at 0.
 pub spec fn counts_only_picked_fruit(before: State, after: State) -> Bool {
-  is_new_year = after.hour != before.hour and after.hour % 252 == 0
   every name: Name {
     gained =
       (after.harvests.all_years.row(name) else 0) - (before.harvests.all_years.row(name) else 0)
     (gained == 0 or has_picked(before, after, name, gained))
       and (after.harvests.this_year.row(name) else 0)
-        == if is_new_year { 0 } else { (before.harvests.this_year.row(name) else 0) + gained }
+        == if is_new_year(before, after) {
+          0
+        } else {
+          (before.harvests.this_year.row(name) else 0) + gained
+        }
   }
 }
 
@@ -452,6 +467,7 @@ pub fn State.pass_hour(edit self) {
   claim @light_gained(old self) is some(units) and units <= sun.rays_per_hour
   claim identical(@gardeners, old @gardeners) and @plants_sown == old @plants_sown
   claim keeps_plant_notices(old self, self) and counts_only_picked_fruit(old self, self)
+  claim keeps_best_harvests(old self, self)
   claim adds_no_plants(old @plants, @plants)
 
   var living = @all_plants()
@@ -474,7 +490,8 @@ pub fn State.pass_hour(edit self) {
 fn State.end_year(edit self) {
   (fruit, gardeners) = @harvests.best() else return
   year = @hour / calendar.hours_per_year
-  @announce("The best harvest of year {year} was {fruit} fruit, by {gardeners.join(", ")}.")
+  text = "The best harvest of year {year} was {fruit} fruit, by {gardeners.join(", ")}."
+  @news.announce_best_harvest(Notice { hour: @hour, text })
   @harvests.start_year()
 }
 
