@@ -433,6 +433,27 @@ test "a name can't be entered without its own password, or with no gardener behi
   })
 }
 
+// ## Falling behind the news
+
+const missed_news = "* You missed some news."
+
+test "when a crowd speaks at once, a listener hears it all or is told that she missed some" {
+  crowd = List.filled_by(each(30, 60), i => "gardener-{i}")
+  with_server(() => {
+    for name in crowd + ["ann"] { join(name) }
+    expect tasks.map(crowd, name => send(name, "say hi")).all(reply => reply == "You say: hi")
+
+    heard = hear("ann").lines()
+    greetings = heard.count(line => line.ends_with(" says: hi"))
+    expect greetings >= 30 and heard.has(missed_news) == (greetings < crowd.size)
+    expect not send("ann", "news").contains("missed")
+
+    connect("late")
+    expect flood("late", "login ann moss-and-stone\n").0
+      == "Welcome, ann. Type help for the commands, or news for what you missed.\n\n"
+  })
+}
+
 // ## Fruit
 
 // Sows the fruiting garden, and returns after that many of its hours, with ann and bo connected.
