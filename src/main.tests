@@ -6,6 +6,7 @@ import server/scenarios {
   wait, write_bytes, write_bytes_until,
 }
 import ./helpers
+import ./shaft
 
 with scenarios
 
@@ -451,6 +452,45 @@ test "when a crowd speaks at once, a listener hears it all or is told that she m
     connect("late")
     expect flood("late", "login ann moss-and-stone\n").0
       == "Welcome, ann. Type help for the commands, or news for what you missed.\n\n"
+  })
+}
+
+type Stir = speech | permission_for_ann | permission_for_bo
+type Split = Int where 0 <= it <= 60
+
+// 60 connections each send a line at once. Those before the split send the first kind.
+test "in any rush of news, a listener is warned just when a line for them was skipped" (
+  first: Stir,
+  second: Stir,
+  split: Split,
+) {
+  stirs = List.filled_by(60, i => if i < split { first } else { second })
+  with_server(() => {
+    for name in ["ann", "bo"] { join(name) }
+    for i in 0..60 {
+      verb = if i % 6 == 0 { "join" } else { "login" }
+      spot = "{shaft.column_letter(4 + i / 6)}{7 + i % 6}"
+      _ = flood("{i}", "{verb} gardener-{i / 6} moss-and-stone\nplant fern {spot}\n")
+    }
+
+    replies = tasks.map_index(60, i => send("{i}", match stirs[i] {
+      :speech => "say {i}"
+      :permission_for_ann => "allow ann {i + 1}"
+      :permission_for_bo => "allow bo {i + 1}"
+    }))
+
+    expect replies.all(reply => reply.starts_with("You say") or reply.starts_with("Now "))
+
+    for (listener, own) in [("ann", Stir.permission_for_ann), ("bo", Stir.permission_for_bo)] {
+      due = stirs.count(stir => stir == :speech or stir == own)
+      match hear(listener).cut_text("{missed_news}\n") {
+        (all, none) => { expect all.lines().size == due }
+        (before, some(after)) => {
+          expect after.lines().size >= 30 and (before + after).lines().size < due
+          expect not after.contains(missed_news)
+        }
+      }
+    }
   })
 }
 
