@@ -47,6 +47,7 @@
 - A gardener may allow 20 others to prune each plant. The garden takes 100,000 gardeners, and 100 tries at signing up an hour from one address. A weak password uses up a try.
 - A name is 2 to 16 letters, digits or hyphens, starts with a letter and ignores case. A password is one word of 8 characters or more, in UTF-8, that fits on a `login` line. It can't be changed or recovered.
 - `news` is one list, oldest first, of the last 30 best harvests, the last 30 other public lines, the gardener's last 30 notices about their own plants (prunings by others, witherings and deaths of old age) and their last 30 notices of permission, which include those of gifts. Notices that were saved before those were kept apart all count as being about plants, and best harvests that were saved before they were kept apart count as other public lines.
+- `* You missed some news.` is sent just when a line for that gardener came after the connection's welcome, and was pushed out before it could be sent. Their own speech counts. The warning isn't in `news`.
 - Long speech may wrap on a listener's screen so that part of it looks like a notice.
 - An `allow` for someone who's already allowed gets the usual reply, and sends no notice.
 - After a burst, a gardener may send 10 lines a second and 20 of `say`, `allow`, `revoke` and `give` a minute, and an address may send 100 lines a second. After sign-in every line but `quit` counts, even a blank or mistyped one, and is refused if it's over.

@@ -46,7 +46,9 @@ A plant that you give away goes on growing as it was, and becomes one of the oth
 
 `shade` names only the leaf that absorbs a ray. Another may lie beneath it, so pruning all that it names may just uncover a second neighbor. It allows for the plants that will die of old age, and `almanac` doesn't.
 
-A reply ends with an empty line, and a refusal begins with `Sorry, `. News can arrive between replies, in lines that begin with `* `. The server closes a connection that sends more than 20 lines before signing in, or that goes on sending faster than the pace in NOTES.md. Lines that pile up while the server is slow may be refused for pace, even if you kept to it, but they won't close your connection.
+A reply ends with an empty line, and a refusal begins with `Sorry, `. News can arrive between replies, in lines that begin with `* `. Only the last 30 lines of each kind of news are kept, so a connection that falls further behind skips some, as it may when a crowd speaks at once. It's then sent `* You missed some news.` before those that are left.
+
+The server closes a connection that sends more than 20 lines before signing in, or that goes on sending faster than the pace in NOTES.md. Lines that pile up while the server is slow may be refused for pace, even if you kept to it, but they won't close your connection.
 
 ## What's proved
 These hold of every change that the server can save, in a garden that began empty:
@@ -96,6 +98,6 @@ The store also checks every change, and saves nothing that removes a gardener, c
 - The built server opens a garden that was saved before there was fruit, and its replies are compared with the old server's.
 - Each kind of command, a sign-up and an hour are run through simulated crashes, power failures and disk faults. What was confirmed has to stay done.
 - With generated passwords, whoever is welcomed can log in again, and a password that differs by a byte lets nobody in. One from an early build logs in just when 8 of its characters can be checked.
-- In generated games, each gardener's `news` is compared with a diary of all that happened.
+- In generated games, each gardener's `news` is compared with a diary of all that happened. In those, and in generated rushes of speech and notices, a listener is warned just when a line for them was skipped.
 - With generated mixes of lines, a flood is cut off at just the right line, and a gardener who keeps to the pace is never refused for it while the server keeps up. With generated pauses and slow disks, such a gardener is never cut off. The built server is flooded too, by clients that ignore its goodbye.
 - The rest has example tests: reading a line, the wording of replies, the pictures and the limits on pace.

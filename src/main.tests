@@ -494,6 +494,27 @@ test "in any rush of news, a listener is warned just when a line for them was sk
   })
 }
 
+test "a gardener who stops reading is warned once, just where the gap is" {
+  with_server(() => {
+    join("ann")
+
+    // One speaker would take so long that she'd be dropped for not reading.
+    speeches = List.filled_by(250, i => "{i}".pad_end(390, '.'))
+    for i, speech in speeches {
+      if i % 20 == 0 { join("bo-{i / 20}") }
+      _ = send("bo-{i / 20}", "say {speech}")
+    }
+
+    heard = hear("ann")
+    lines = List.filled_by(250, i => "* bo-{i / 20} says: {speeches[i]}\n")
+    sent_first = heard.lines().size - 31
+    expect sent_first < 220
+    expect heard == "{lines[..sent_first].join("")}{missed_news}\n{lines[220..].join("")}"
+    _ = send("bo-12", "say hi")
+    expect hear("ann") == "* bo-12 says: hi\n"
+  })
+}
+
 // ## Fruit
 
 // Sows the fruiting garden, and returns after that many of its hours, with ann and bo connected.

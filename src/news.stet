@@ -19,11 +19,15 @@ pub data Notice { hour: Hour, speaker: Name? = none, text: Text }
 // The keys begin with the audience: a gardener's name, or `everyone`.
 type Notices = store.Table<(Text, NoticeNumber), Notice>
 
+// For each audience, the newest of its notices that has been pushed out, of whatever kind.
+type Dropped = store.Table<Text, NoticeNumber>
+
 pub type News {
   notices: Notices = store.Table(),  // Speech, changes of season, and the notices about plants.
   permissions: Notices = store.Table(),
   pub readonly best_harvests: Notices = store.Table(),
   pub readonly latest: NoticeNumber = 0,
+  dropped: Dropped = store.Table(),
 }
 
 pub News is store.Tables
@@ -31,22 +35,28 @@ pub News is store.Tables
 pub fn News.new() -> News { News {} }
 
 pub fn News.tell_of_plant(edit self, owner: Name, notice: Notice) {
-  post(edit @notices, edit @latest, owner, notice)
+  post(edit @notices, edit @latest, edit @dropped, owner, notice)
 }
 
 pub fn News.tell_of_permission(edit self, helper: Name, notice: Notice) {
-  post(edit @permissions, edit @latest, helper, notice)
+  post(edit @permissions, edit @latest, edit @dropped, helper, notice)
 }
 
 pub fn News.announce(edit self, notice: Notice) {
-  post(edit @notices, edit @latest, everyone, notice)
+  post(edit @notices, edit @latest, edit @dropped, everyone, notice)
 }
 
 pub fn News.announce_best_harvest(edit self, notice: Notice) {
-  post(edit @best_harvests, edit @latest, everyone, notice)
+  post(edit @best_harvests, edit @latest, edit @dropped, everyone, notice)
 }
 
-fn post(edit notices: Notices, edit latest: NoticeNumber, audience: Str, notice: Notice) {
+fn post(
+  edit notices: Notices,
+  edit latest: NoticeNumber,
+  edit dropped: Dropped,
+  audience: Str,
+  notice: Notice,
+) {
   claim every other: Text, number: NoticeNumber {
     other == audience or identical(notices.row((other, number)), (old notices).row((other, number)))
   }
@@ -54,7 +64,10 @@ fn post(edit notices: Notices, edit latest: NoticeNumber, audience: Str, notice:
   latest += 1
   notices.insert((audience, latest), notice)
   if notices.count_under(audience) > max_kept {
-    for oldest in notices.all().under(audience).limit(1).keys() { notices.remove(oldest) }
+    for oldest in notices.all().under(audience).limit(1).keys() {
+      notices.remove(oldest)
+      dropped.put(audience, max(oldest.1, dropped.get(audience) else 0))
+    }
   }
 }
 
@@ -66,6 +79,11 @@ pub fn News.since(self, seen: NoticeNumber, gardener: Name) -> List<Notice> {
   of_harvests = @best_harvests.all().after((everyone, seen)).to_list()
   unseen = of_plants + of_permission + public + of_harvests
   unseen.sorted_by((((_, number), _)) => number).map(((_, notice)) => notice)
+}
+
+// Says whether a notice for this gardener came after `seen`, and is no longer kept.
+pub fn News.has_dropped_since(self, seen: NoticeNumber, gardener: Name) -> Bool {
+  (@dropped.get(everyone) else 0) > seen or (@dropped.get(gardener) else 0) > seen
 }
 
 // No notice about this gardener's plants has been added, changed or dropped.

@@ -20,6 +20,21 @@ test "a gardener gets their own notices and everyone's, in order, and chat doesn
   expect news.since(news.latest, "ann").is_empty()
 }
 
+test "pushing out an old best harvest doesn't hide that newer speech has gone" {
+  var news = News()
+  for _ in 0..30 {
+    news.announce_best_harvest(Notice { hour: 0, text: "a harvest" })
+  }
+
+  expect not news.has_dropped_since(0, "ann")
+  news.announce_best_harvest(Notice { hour: 0, text: "the 31st" })
+  expect news.has_dropped_since(0, "ann") and not news.has_dropped_since(1, "ann")
+
+  for _ in 0..31 { news.announce(Notice { hour: 0, speaker: "bo", text: "hi" }) }
+  news.announce_best_harvest(Notice { hour: 0, text: "the 32nd" })
+  expect news.has_dropped_since(31, "ann") and not news.has_dropped_since(32, "ann")
+}
+
 // ## Whole games, against a diary that forgets nothing
 
 type Topic = public | best_harvest | plants_of(Name) | permission_for(Name)
@@ -146,15 +161,29 @@ fn Game.news_of(edit self, reader: Name) -> List<Text> {
   play(edit @garden, reader, "news").trim_prefix("There's no news.").lines().map(line => "{line}")
 }
 
+fn topics_of(reader: Name) -> List<Topic> {
+  [:public, :best_harvest, :plants_of(reader), :permission_for(reader)]
+}
+
 // The last 30 lines on each of the reader's four topics, oldest first.
 fn Game.news_due(self, reader: Name) -> List<Text> {
-  topics: List<Topic> = [:public, :best_harvest, :plants_of(reader), :permission_for(reader)]
+  topics = topics_of(reader)
   var due = List<Text>()
   for i, (topic, line) in @diary {
     if topics.has(topic) and @diary[i..].count(entry => entry.0 == topic) <= 30 { due.push(line) }
   }
 
   due
+}
+
+// Wherever the reader has got to, they're warned just when a later line for them has gone.
+fn Game.expect_true_warnings(self, reader: Name) {
+  topics = topics_of(reader)
+  for seen in 0..=@diary.size {
+    due = @diary[seen..].count(entry => topics.has(entry.0))
+    kept = @garden.news.since(seen, reader).size
+    expect @garden.news.has_dropped_since(seen, reader) == (kept < due)
+  }
 }
 
 type Deed =
@@ -214,6 +243,8 @@ test "in any game, a line leaves the news only for 30 later ones on its own topi
 
     for reader in ["ann", "bo", "cy"] { expect game.news_of(reader) == game.news_due(reader) }
   }
+
+  for reader in ["ann", "bo", "cy"] { game.expect_true_warnings(reader) }
 }
 
 test "prunings push out only older prunings, and not a notice of permission" {

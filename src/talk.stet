@@ -94,9 +94,11 @@ fn is_ahead_of_pace(lines: Int, time: Duration) -> Bool {
   lines > lines_in_a_burst + time * lines_a_second / 1s
 }
 
-// Sends the news since `seen`, and returns how far it got. A client that falls behind skips ahead.
+// Sends the news since `seen`, and returns how far it got. A client that has fallen behind what's
+// kept is told so, and skips ahead.
 fn send_news(edit connection: listener.Connection, name: Name, seen: NoticeNumber) -> NoticeNumber {
-  (notices, latest) = unseen_news(name, seen)
+  (has_missed, notices, latest) = unseen_news(name, seen)
+  if has_missed { connection.send("* You missed some news.\n") }
   for notice in notices {
     if notice.speaker != name { connection.send("* {notice.line()}\n") }
   }
@@ -104,9 +106,9 @@ fn send_news(edit connection: listener.Connection, name: Name, seen: NoticeNumbe
   latest
 }
 
-fn unseen_news(name: Name, seen: NoticeNumber) -> (List<Notice>, NoticeNumber) {
+fn unseen_news(name: Name, seen: NoticeNumber) -> (Bool, List<Notice>, NoticeNumber) {
   garden = database.state()
-  (garden.news.since(seen, name), garden.news.latest)
+  (garden.news.has_dropped_since(seen, name), garden.news.since(seen, name), garden.news.latest)
 }
 
 // Returns none if there may be news before a line has arrived.
