@@ -70,7 +70,7 @@ These hold of the code that carries out a command. It's only tested that the ser
 - **Giving.** It makes the chosen plant the other gardener's, ends every permission to prune it, and changes nothing else in it. It's accepted just when the plant is the giver's and has no fruit, and the other is a different gardener who accepts gifts and has fewer than six plants. It's only tested that the plant then grows into the same places as it would have, and that the refusals and the notice are right.
 - **Refusing gifts.** `gifts` sets the gardener's own choice and nobody else's, and no other command changes one.
 - **The other commands.** `stake`, `unstake`, `allow`, `revoke` and `uproot` work only for the plant's owner, and do only what they say. `plant` adds one seedling. Each is accepted just when its rules allow it, as `plant` is on a free ledge for a gardener with fewer than six plants. No command touches any other plant, even the gardener's own, and one that's refused touches none.
-- **Who's asking.** A command runs only under the name that `join` or `login` accepted on that connection. `join` saves the hash of the password that it was given, and `login` lets nobody in without a password check. A garbled password gets in only with 8 readable characters. It's only tested that this check compares what you typed with that gardener's own hash.
+- **Who's asking.** A command runs only under the name that `join` or `login` accepted on that connection. `join` saves the hash of the password that it was given, and `login` lets nobody in without a password check. A password with any U+FFFD gets in only if it has 8 other characters. It's only tested that bytes which aren't UTF-8 are read as U+FFFD, and that the check compares what you typed with that gardener's own hash.
 - **Passwords.** No reply or refusal, to a command or to a question such as `show`, depends on anyone's password hash.
 
 Nothing but a command calls the code that sows, prunes, stakes, picks, uproots, gives, turns gifts on or off or changes a permission. The need for the owner's permission is proved only of commands, though. No proof would stop new code elsewhere in the server from removing a plant or giving one away.
@@ -95,7 +95,7 @@ The store also checks every change, and saves nothing that removes a gardener, c
 - In sample gardens, every figure in an `almanac` or `shade` reply is compared with a slow, plain model of the light, and each new shoot with a plain list of the cells that were open to it.
 - In generated games, the counts, the best harvests and the replies about picked and fallen fruit are compared with a ledger that follows each fruit.
 - In generated games, a garden where plants are given is compared with one where they're kept. Each plant has to grow, bear and die alike in both.
-- The built server opens a garden that was saved before there was fruit, and its replies are compared with the old server's.
+- The built server opens gardens that were saved before there was fruit and before there was a `gifts` command, and its replies are compared with the old servers'.
 - Each kind of command, a sign-up and an hour are run through simulated crashes, power failures and disk faults. What was confirmed has to stay done.
 - With generated passwords, whoever is welcomed can log in again, and a password that differs by a byte lets nobody in. One from an early build logs in just when 8 of its characters can be checked.
 - In generated games, each gardener's `news` is compared with a diary of all that happened. In those, and in generated rushes of speech and notices, a listener is warned just when a line for them was skipped.
