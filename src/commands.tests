@@ -1,4 +1,4 @@
-import ./helpers { fruiting_garden, losses_in, new_garden, pass_hours, play }
+import ./helpers { fruiting_garden, losses_in, new_garden, news_of, pass_hours, play }
 
 test "a seed goes on a free ledge" {
   var garden = new_garden()
@@ -149,6 +149,8 @@ test "a plant withers after a whole year in the dark, but not if it's lit for pa
 
   pass_hours(edit garden, 1)
   expect play(edit garden, "ann", "show 1") fails :no_such_plant
+
+  // This reads the reply itself, since the dates matter here.
   expect play(edit garden, "ann", "news").lines().last_items(2) == [
     "8:00 on spring 1, year 2: It's spring now.",
     "8:00 on spring 2, year 2: Your fern 1 has withered, after a year in the dark.",
@@ -157,7 +159,7 @@ test "a plant withers after a whole year in the dark, but not if it's lit for pa
   pass_hours(edit garden, 27 * 9 - 1)
   expect play(edit garden, "ann", "show 2") succeeds
   pass_hours(edit garden, 1)
-  expect play(edit garden, "ann", "news").ends_with("Your fern 2 has died of old age.")
+  expect news_of(edit garden, "ann").last() == "Your fern 2 has died of old age."
 }
 
 test "gardeners with no fruit are ranked by their plants' recent light" {
@@ -208,7 +210,7 @@ test "fruit falls with its shoot, and the reply and the notice say how much" {
   expect play(edit garden, "bo", "prune 1 7") == "You cut 1 shoot from ann's fern 1."
   expect play(edit garden, "bo", "prune 1 4")
     == "You cut 2 shoots from ann's fern 1, and 2 fruit fell."
-  expect helpers.without_dates(play(edit garden, "ann", "news")).last_items(2)
+  expect news_of(edit garden, "ann").last_items(2)
     == ["bo cut 1 shoot from ann's fern 1.", "bo cut 2 shoots from ann's fern 1, and 2 fruit fell."]
 
   expect crop(garden, 1).0 == [3, 5, 6, 8, 9, 12]
@@ -298,21 +300,17 @@ test "a gardener who has picked this year is listed, even when nothing is growin
 
 // ## The year's harvest
 
-fn last_news(edit garden: State, lines: Size) -> List<Text> {
-  helpers.without_dates(play(edit garden, "cy", "news")).last_items(lines).map(line => line)
-}
-
 test "a year ends with its best harvest, if anyone picked, and the counts start again" {
   var garden = fruiting_garden()
   for gardener in ["ann", "bo"] { _ = play(edit garden, gardener, "harvest") }
   pass_hours(edit garden, 63)
-  expect last_news(edit garden, 2)
+  expect news_of(edit garden, "cy").last_items(2)
     == ["The best harvest of year 1 was 25 fruit, by bo.", "It's spring now."]
   expect standings(edit garden) == ["ann 0 19", "bo 0 25"]
   expect [1, 2, 3].map(id => crop(garden, id).0.size) == [5, 3, 7]
 
   pass_hours(edit garden, 252)
-  expect last_news(edit garden, 2) == ["It's winter now.", "It's spring now."]
+  expect news_of(edit garden, "cy").last_items(2) == ["It's winter now.", "It's spring now."]
 }
 
 test "equal harvests are all named, and a picker with no plants is listed until the year ends" {
@@ -327,7 +325,8 @@ test "equal harvests are all named, and a picker with no plants is listed until 
   expect play(edit garden, "cy", "gardeners").lines()[2].words().list()[..2] == ["bo", "0"]
 
   pass_hours(edit garden, 63)
-  expect last_news(edit garden, 2)[0] == "The best harvest of year 1 was 19 fruit, by ann, bo."
+  expect news_of(edit garden, "cy").last_items(2)[0]
+    == "The best harvest of year 1 was 19 fruit, by ann, bo."
   expect standings(edit garden) == ["ann 0 19"]
 }
 
@@ -336,12 +335,14 @@ test "fruit counts for the year in which it's picked, however long it has hung" 
   pass_hours(edit garden, 62)
   expect play(edit garden, "ann", "harvest 1") == "You pick 12 fruit."
   pass_hours(edit garden, 1)
-  expect last_news(edit garden, 2)[0] == "The best harvest of year 1 was 12 fruit, by ann."
+  expect news_of(edit garden, "cy").last_items(2)[0]
+    == "The best harvest of year 1 was 12 fruit, by ann."
 
   expect play(edit garden, "ann", "harvest 3") == "You pick 18 fruit."
   expect counts(garden, "ann") == (18, 30)
   pass_hours(edit garden, 252)
-  expect last_news(edit garden, 2)[0] == "The best harvest of year 2 was 18 fruit, by ann."
+  expect news_of(edit garden, "cy").last_items(2)[0]
+    == "The best harvest of year 2 was 18 fruit, by ann."
 }
 
 // ## Old age
@@ -355,7 +356,7 @@ test "each kind dies on its last night, with its fruit uncounted, and leaves its
 
   pass_hours(edit garden, 1)
   expect play(edit garden, "cy", "show {id}") fails :no_such_plant
-  expect helpers.without_dates(play(edit garden, owner, "news")).last_items(2)
+  expect news_of(edit garden, owner).last_items(2)
     == ["It's spring now.", "Your {kind} {id} has died of old age."]
   expect play(edit garden, "cy", "plant fern {spot}") succeeds
   expect ["ann", "bo"].all(name => counts(garden, name) == (0, 0))
@@ -383,10 +384,6 @@ fn garden_after_gift(recipient: Name) -> State {
   expect play(edit garden, "ann", "harvest 1") == "You pick 8 fruit."
   expect play(edit garden, "ann", "give {recipient} 1") == "You give fern 1 to {recipient}."
   garden
-}
-
-fn news_of(edit garden: State, gardener: Name) -> List<Text> {
-  helpers.without_dates(play(edit garden, gardener, "news"))
 }
 
 test "a plant that's given goes on as it was, among its new owner's, who is told" {
@@ -420,11 +417,12 @@ test "a gift's later fruit, and the notice of its death, are its new owner's" {
   pass_hours(edit garden, 62)
   expect play(edit garden, "cy", "harvest") == "You pick 5 fruit."
   pass_hours(edit garden, 1)
-  expect last_news(edit garden, 2)[0] == "The best harvest of year 1 was 8 fruit, by ann."
+  expect news_of(edit garden, "cy").last_items(2)[0]
+    == "The best harvest of year 1 was 8 fruit, by ann."
 
   pass_hours(edit garden, 252)
   expect news_of(edit garden, "cy").last() == "Your fern 1 has died of old age."
-  expect not play(edit garden, "ann", "news").contains("fern 1")
+  expect not news_of(edit garden, "ann").any(line => line.contains("fern 1"))
 }
 
 test "a plant can be given back, and shade is between whoever owns the plants now" {

@@ -1,4 +1,4 @@
-import ./model
+import ./model { cells_of }
 import ./species { Species }
 
 // A seedling at the edge of the open floor, whose leaf has caught this much.
@@ -7,8 +7,6 @@ fn seedling(species: Species, light: Size, root: Cell = Cell { x: 12, y: 9, leve
   for _ in 0..light { plant.catch_light(plants.base) }
   plant
 }
-
-fn cells(plant: Plant) -> List<Cell> { plant.shoots.values().map(shoot => shoot.cell) }
 
 // Makes the newest leaf of each plant its brightest, with plenty to spend, every hour.
 fn flourish(edit garden: List<Plant>, hours: Size) {
@@ -37,7 +35,7 @@ test "a plant grows a shoot an hour, until its energy runs out" {
   }
 
   expect garden[0].energy == 1
-  expect cells(garden[0]).map(cell => cell.label())[..3] == ["m10:0", "m10:1", "m10:2"]
+  expect cells_of(garden[0]).map(cell => cell.label())[..3] == ["m10:0", "m10:1", "m10:2"]
 }
 
 test "a plant turns toward whichever leaf has caught the most" {
@@ -48,14 +46,14 @@ test "a plant turns toward whichever leaf has caught the most" {
   for shoot in [bright, bright, dim] { tree.catch_light(shoot) }
   var garden: List<Plant> = [tree]
   grow(edit garden)
-  expect cells(garden[0]).last() == Cell { ..garden[0].shoots[bright].cell, level: 1 }
+  expect cells_of(garden[0]).last() == Cell { ..garden[0].shoots[bright].cell, level: 1 }
 }
 
 test "a tree leans toward the opening" {
   var garden: List<Plant> = [seedling(:tree, 1, Cell { x: 17, y: 6, level: 8 })]
   flourish(edit garden, 60)
-  expect cells(garden[0]).sum(cell => cell.x - 17) < 0
-  expect cells(garden[0]).map(cell => cell.level).max() == shaft.top_growing_level
+  expect cells_of(garden[0]).sum(cell => cell.x - 17) < 0
+  expect cells_of(garden[0]).map(cell => cell.level).max() == shaft.top_growing_level
 }
 
 test "each kind stops at its size, and a fern stays low" {
@@ -63,18 +61,18 @@ test "each kind stops at its size, and a fern stays low" {
   var garden: List<Plant> = [seedling(species, 1)]
   flourish(edit garden, 60)
   expect garden[0].shoots.size == species.max_shoots
-  if species is :fern { expect cells(garden[0]).all(cell => cell.level <= 2) }
+  if species is :fern { expect cells_of(garden[0]).all(cell => cell.level <= 2) }
 }
 
 test "a vine hugs the rock, unless it has a tree to climb" {
   var alone: List<Plant> = [seedling(:vine, 1)]
   flourish(edit alone, 30)
-  expect cells(alone[0]).all(cell => cell.neighbors().any(near => near.is_rock()))
+  expect cells_of(alone[0]).all(cell => cell.neighbors().any(near => near.is_rock()))
 
   var pair: List<Plant> = [seedling(:tree, 1, Cell { x: 13, y: 9, level: 0 }), seedling(:vine, 1)]
   flourish(edit pair, 30)
-  expect cells(pair[1]).any(cell => cell.level == 8)
-  expect cells(pair[0]).all(cell => not cells(pair[1]).has(cell))
+  expect cells_of(pair[1]).any(cell => cell.level == 8)
+  expect cells_of(pair[0]).all(cell => not cells_of(pair[1]).has(cell))
 }
 
 test "a stake leads a plant away from its light, and lets a vine leave the rock" {
@@ -82,7 +80,7 @@ test "a stake leads a plant away from its light, and lets a vine leave the rock"
   top = Cell { x: 12, y: 12, level: 7 }
   garden[0].set_stake("ann", top)
   flourish(edit garden, 10)
-  expect cells(garden[0]).has(top)
+  expect cells_of(garden[0]).has(top)
 }
 
 test "in the dark, a stake gets only the three shoots that the seed pays for" {
@@ -98,8 +96,8 @@ test "the older plant gets a cell that two want" {
   var garden = [first, second].map(y => seedling(:fern, 0, Cell { x: 12, y, level: 0 }))
   for edit plant in garden { plant.set_stake("ann", wanted) }
   grow(edit garden)
-  expect cells(garden[0]).last() == wanted
-  expect garden[1].shoots.size == 2 and not cells(garden[1]).has(wanted)
+  expect cells_of(garden[0]).last() == wanted
+  expect garden[1].shoots.size == 2 and not cells_of(garden[1]).has(wanted)
 }
 
 test "a vine can hang from a tree, but not from a fern, another vine or another plant's stake" {
@@ -118,7 +116,7 @@ test "a plant that's drawn down off its ledge stops where its droop ends" {
   var garden: List<Plant> = [seedling(species, 0, Cell { x: 15, y: 4, level: 8 })]
   garden[0].set_stake("ann", Cell { x: 14, y: 5, level: lowest })
   flourish(edit garden, 40)
-  expect cells(garden[0]).map(cell => cell.level).min() == lowest
+  expect cells_of(garden[0]).map(cell => cell.level).min() == lowest
 }
 
 // ## Every shoot of every hour, against the rules as a gardener is told them

@@ -1,9 +1,8 @@
 // Plays whole games, against a ledger that follows each fruit from its shoot.
-import ./helpers { fruiting_garden, play }
+import ./helpers { Player, fruiting_garden, play }
 import ./plants { PlantId }
 import ./state { State }
 
-type Player = ann | bo | cy
 type PlantNumber = Int where 1 <= it <= 5
 type ShootNumber = Int where 2 <= it <= 20
 type Hours = Int where 1 <= it <= 130

@@ -5,10 +5,13 @@ import ./protocol
 import ./queries
 import ./state { State }
 
+pub type Player = ann | bo | cy
+
+// Each player has joined, and nothing has been sown.
 pub fn new_garden() -> State {
   var garden = state.empty()
-  for name in ["ann", "bo", "cy"] {
-    garden.add_gardener(name, "hash") catch _ { panic("the names differ") }
+  for player in Player.all {
+    garden.add_gardener(player.name, "hash") catch _ { panic("the names differ") }
   }
 
   garden
@@ -26,6 +29,11 @@ pub fn play(edit garden: State, gardener: Name, line: Str) -> Text {
 // The lines of a reply to `news`.
 pub fn without_dates(news: Str) -> List<Text> {
   news.lines().filter_map(line => "{try line.cut_text(": ").1}")
+}
+
+// What `news` tells that gardener, without the dates.
+pub fn news_of(edit garden: State, gardener: Name) -> List<Text> {
+  without_dates(play(edit garden, gardener, "news"))
 }
 
 // Each row of a reply to `gardeners`, as the name, this year's fruit and all fruit.

@@ -157,7 +157,7 @@ fn Game.finish_year(edit self, picker: Name) {
   @pass_hour()
 }
 
-fn Game.news_of(edit self, reader: Name) -> List<Text> {
+fn Game.dated_news(edit self, reader: Name) -> List<Text> {
   play(edit @garden, reader, "news").trim_prefix("There's no news.").lines().map(line => "{line}")
 }
 
@@ -241,7 +241,7 @@ test "in any game, a line leaves the news only for 30 later ones on its own topi
       }
     }
 
-    for reader in ["ann", "bo", "cy"] { expect game.news_of(reader) == game.news_due(reader) }
+    for reader in ["ann", "bo", "cy"] { expect game.dated_news(reader) == game.news_due(reader) }
   }
 
   for reader in ["ann", "bo", "cy"] { game.expect_true_warnings(reader) }
@@ -251,9 +251,9 @@ test "prunings push out only older prunings, and not a notice of permission" {
   var game = new_game()
   game.allow("bo", "ann", 2)
   for _ in 0..31 { game.cut("bo", 1) }
-  expect game.news_of("ann") == game.news_due("ann")
+  expect game.dated_news("ann") == game.news_due("ann")
 
-  lines = game.news_of("ann").filter(line => not line.contains(": It's "))
+  lines = game.dated_news("ann").filter(line => not line.contains(": It's "))
   expect lines.size == 31 and lines[0].ends_with("Now you may prune bo's tree 2.")
   expect lines[1..].all(line => line.ends_with("bo cut 1 shoot from ann's fern 1."))
 }
@@ -265,8 +265,8 @@ test "the 31st best harvest pushes out the first, and no change of season" {
     game.finish_year("ann")
   }
 
-  expect game.news_of("cy") == game.news_due("cy")
-  lines = helpers.without_dates(play(edit game.garden, "cy", "news"))
+  expect game.dated_news("cy") == game.news_due("cy")
+  lines = helpers.news_of(edit game.garden, "cy")
   years = lines.filter_map(
     line => (try line.strip_prefix("The best harvest of year ")).cut(' ').0.to_int()
   )

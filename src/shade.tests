@@ -1,11 +1,9 @@
 import ./daylight
-import ./helpers { crowded_garden, losses_in, new_garden, pass_hours, play }
+import ./helpers { Player, crowded_garden, losses_in, new_garden, pass_hours, play }
 import ./model
 import ./plants { PlantId }
 import ./shaft
 import ./species
-
-type Owner = ann | bo | cy
 
 // A leaf near the middle of the shaft, where leaves often line up along a ray.
 data Place { east: Bool, south: Bool, level: shaft.Level }
@@ -16,7 +14,7 @@ fn gathered_by_ann(take garden: List<Plant>, from: Hour) -> Int {
 }
 
 test "the light reported lost is just what a gardener gains if the neighbors go" (
-  leaves: List<(Place, Owner)>,
+  leaves: List<(Place, Player)>,
   day: u8,
 ) {
   var garden = List<Plant>()
@@ -191,7 +189,7 @@ fn expect_true_report(edit garden: State, gardener: Name, days: Days) {
 test "at each hour of a day, each gardener's report is the model's" {
   var garden = crowded_garden()
   for _ in 0..hours_per_day {
-    for gardener in Owner.all { expect_true_report(edit garden, gardener.name, 1) }
+    for gardener in Player.all { expect_true_report(edit garden, gardener.name, 1) }
     pass_hours(edit garden, 1)
   }
 
@@ -199,10 +197,10 @@ test "at each hour of a day, each gardener's report is the model's" {
 }
 
 type Few = Int where 0 <= it <= 4
-data Seed { owner: Owner, species: species.Species, east: Few, south: Few, is_uprooted: Bool }
+data Seed { owner: Player, species: species.Species, east: Few, south: Few, is_uprooted: Bool }
 type Seeds = List<Seed> where it.size <= 8
 
-test "in any garden, the report is the model's" (seeds: Seeds, hours: Few, gardener: Owner) {
+test "in any garden, the report is the model's" (seeds: Seeds, hours: Few, gardener: Player) {
   var garden = new_garden()
   for seed in seeds {
     spot = shaft.Spot { x: 7 + seed.east, y: 6 + seed.south }
@@ -217,7 +215,7 @@ test "in any garden, the report is the model's" (seeds: Seeds, hours: Few, garde
 test "whichever plants are about to die, and at whatever hour it's asked, the report is the model's" (
   spare_nights: [Few; 5],
   hours: (Few, Few),
-  gardener: Owner,
+  gardener: Player,
 ) {
   var garden = crowded_garden()
   pass_hours(edit garden, hours.0 + hours.1)

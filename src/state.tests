@@ -1,4 +1,5 @@
-import ./helpers { new_garden, pass_hours, play }
+import ./helpers { Player, new_garden, pass_hours, play }
+import ./model { cells_of }
 
 // ## The rules on every change, broken on purpose
 
@@ -43,7 +44,6 @@ test "the store sees two plants in one cell as a conflict" {
 
 // ## Whole games
 
-type Player = ann | bo | cy
 type Few = Int where 0 <= it <= 3
 
 type Move =
@@ -71,8 +71,6 @@ fn line_for(move: Move) -> (Player, Text)? {
     :wait_a_day => none
   }
 }
-
-fn cells_of(plant: Plant) -> List<Cell> { plant.shoots.values().map(shoot => shoot.cell) }
 
 // Follows each ray down, and asks every plant in turn.
 fn light_due(garden: [Plant], hour: Hour) -> List<Int> {
