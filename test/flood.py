@@ -1,13 +1,9 @@
 #!/usr/bin/env python3
 # Floods the built server from clients that ignore its goodbye and go on sending.
-# The test runner sets PROGRAM and PORT.
-import os
-import socket
-import subprocess
 import time
 from concurrent.futures import ThreadPoolExecutor
 
-PORT = int(os.environ["PORT"])
+from harness import connect, running_server
 
 
 def send_until_closed(client, line):
@@ -20,8 +16,7 @@ def send_until_closed(client, line):
 
 
 def flood(first_line, line, refusals):
-    client = socket.create_connection(("127.0.0.1", PORT), timeout=30)
-    with client, ThreadPoolExecutor() as pool:
+    with connect() as client, ThreadPoolExecutor() as pool:
         client.sendall(first_line)
         sending = pool.submit(send_until_closed, client, line)
         replies = client.makefile().read(1 << 20)
@@ -36,12 +31,6 @@ def flood(first_line, line, refusals):
         assert lingered < 4, f"the server read on for {lingered:.1f} s after its goodbye"
 
 
-command = [os.environ["PROGRAM"], "--listen", f"127.0.0.1:{PORT}"]
-server = subprocess.Popen(command, stdout=subprocess.PIPE)
-try:
-    assert server.stdout.readline().startswith(b"listening"), "the server didn't start"
+with running_server(hour="10s"):
     flood(b"\n", b"help\n", refusals=0)
     flood(b"join ann moss-and-stone\n", b"xyzzy\n", refusals=99)
-finally:
-    server.kill()
-    server.wait()

@@ -1,41 +1,11 @@
 #!/usr/bin/env python3
 # Runs the built server with a plant on every spot and a crowd connected, and then kills it.
-# The test runner sets PROGRAM and PORT.
-import os
-import socket
-import subprocess
 import time
 from concurrent.futures import ThreadPoolExecutor
 
-PORT = int(os.environ["PORT"])
+from harness import Gardener, running_server, stop_cleanly
+
 SPOTS = [f"{column}{row}" for column in "abcdefghijklmnopqrs" for row in range(1, 20)]
-
-
-def start(hour):
-    command = [os.environ["PROGRAM"], "--listen", f"127.0.0.1:{PORT}", "--hour", hour]
-    server = subprocess.Popen(command, stdout=subprocess.PIPE)
-    assert server.stdout.readline().startswith(b"listening"), "the server didn't start"
-    return server
-
-
-class Gardener:
-    def __init__(self, verb, name):
-        self.socket = socket.create_connection(("127.0.0.1", PORT), timeout=60)
-        self.lines = self.socket.makefile()
-        self.reply()
-        assert self.ask(f"{verb} {name} moss-and-stone").startswith("Welcome")
-
-    def reply(self):
-        text = ""
-        while (line := self.lines.readline()) != "\n":
-            assert line, "the connection closed"
-            if not line.startswith("* "):
-                text += line
-        return text
-
-    def ask(self, line):
-        self.socket.sendall(f"{line}\n".encode())
-        return self.reply()
 
 
 def fill_garden():
@@ -80,13 +50,11 @@ def give_away(gardener, plants, recipient):
     return [(plant, recipient) for plant in given]
 
 
-server = start("1h")
-try:
+with running_server(hour="1h") as server:
     count = fill_garden()
-    server.terminate()
-    assert server.wait(20) == 0, "the server didn't stop cleanly"
+    stop_cleanly(server)
 
-    server = start("10ms")
+with running_server(hour="10ms") as server:
     watcher = Gardener("login", "gardener-0")
     deadline = time.monotonic() + 120
     while ", year 1." in watcher.ask("almanac"):
@@ -94,9 +62,9 @@ try:
         time.sleep(0.2)
 
     # At that speed, every plant could die of old age while the crowd was signing in.
-    server.terminate()
-    assert server.wait(20) == 0, "the server didn't stop cleanly"
-    server = start("250ms")
+    stop_cleanly(server)
+
+with running_server(hour="250ms") as server:
     watcher = Gardener("login", "gardener-0")
     crowd = [Gardener("login", f"gardener-{i % count}") for i in range(4 * count)]
     began = time.monotonic()
@@ -111,8 +79,8 @@ try:
 
     assert watcher.ask("say remember me").startswith("You say")
     server.kill()
-    server.wait()
-    server = start("1h")
+
+with running_server(hour="1h") as server:
     assert "gardener-0 says: remember me" in Gardener("login", "gardener-1").ask("news")
 
     # Everyone picks on two connections at once, and each fruit is counted just once.
@@ -134,9 +102,6 @@ try:
     assert 0 < len(gifts) == len(dict(gifts)), gifts
 
     server.kill()
-    server.wait()
-    server = start("1h")
+
+with running_server(hour="1h"):
     assert owners_of_plants(Gardener("login", "gardener-0"), count) == owners | dict(gifts)
-finally:
-    server.kill()
-    server.wait()
