@@ -1,11 +1,12 @@
 #!/usr/bin/env python3
-# Opens a garden that was saved before there was fruit or old age. old_garden/ has its data, and the
-# replies that the old server gave. Ann's tree is ten years old and staked, and bo may prune it.
+# Opens a garden that was saved before there was fruit or old age. The folder of this name has its
+# data, and the replies that the old server gave. Ann's tree is ten years old and staked, and bo may
+# prune it.
 from pathlib import Path
 
 from harness import Gardener, running_server, unpack_garden
 
-SAVED = Path(__file__).parent / "old_garden"
+SAVED = Path(__file__).parent / "saved_before_fruit"
 
 
 def words(reply):

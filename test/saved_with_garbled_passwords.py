@@ -1,12 +1,12 @@
 #!/usr/bin/env python3
 # Opens a garden where ann and bo joined on an early build, with passwords that aren't UTF-8.
-# It was last saved before there was a `gifts` command. early_garden/ has its data, and the news that
-# cy and di had then. Cy has tree 1 and fern 2.
+# It was last saved before there was a `gifts` command. The folder of this name has its data, and the
+# news that cy and di had then. Cy has tree 1 and fern 2.
 from pathlib import Path
 
 from harness import Gardener, connect, running_server, unpack_garden
 
-SAVED = Path(__file__).parent / "early_garden"
+SAVED = Path(__file__).parent / "saved_with_garbled_passwords"
 
 
 # Returns the replies that come after the greeting, until the connection closes.
