@@ -1,46 +1,26 @@
 // These tests run the real main on a simulated network, disk and clock.
 import tasks
 import unicode
+import server/account
+import server/saved_state
 import server/scenarios {
   checkpoint, count_writes_containing, main_host, power_loss, send_sigterm, set_disk_fault, start,
-  wait, write_bytes, write_bytes_until,
+  wait, write_bytes,
 }
 import ./helpers
 import ./shaft
+import ./state { database }
+import ./scenes/stage {
+  Ending, connect, cut_power_and_restart, exchange, grow_fern, grow_fruit, hear, join, log_in,
+  notices, send, shoots_of_fern, standings, too_fast, with_server,
+}
 
 with scenarios
-
-fn with_server(scene: fn()) {
-  scenarios.run(main, settings: ["--listen", "127.0.0.1:8090", "--hour", "1m"], scene)
-}
-
-// Sends a line on the named connection, which stays open, and returns the reply without any news.
-fn send(connection: Str, line: Str) -> Text {
-  received = write_bytes_until(connection, "{line}\n", 2s, it => it.bytes().ends_with("\n\n"))
-  received.bytes().utf8_lossy().lines().filter(it => not it.starts_with("* ")).join("\n").trim_end()
-}
-
-// Returns the news that has come without being asked for.
-fn hear(connection: Str) -> Text { write_bytes(connection, "", 1s).bytes().utf8_lossy() }
-
-fn connect(connection: Str) { expect hear(connection).starts_with("The Sinkhole Garden") }
-
-// Signs up a gardener on a connection of the same name.
-fn join(name: Str) {
-  connect(name)
-  expect send(name, "join {name} moss-and-stone").starts_with("Welcome, {name}.")
-}
-
-fn log_in(connection: Str, name: Str) {
-  connect(connection)
-  expect send(connection, "login {name} moss-and-stone").starts_with("Welcome, {name}.")
-}
 
 test "a gardener can come back after a power failure, and only with the right password" {
   with_server(() => {
     join("ann")
-    power_loss()
-    start([])
+    cut_power_and_restart()
     log_in("back", "ann")
     expect count_writes_containing("moss-and-stone") == 0
 
@@ -132,16 +112,6 @@ test "of two gardeners who plant one spot at once, just one gets it" {
   })
 }
 
-// Ann's fern 1 has seven shoots when this returns. Shoots 3 to 6 grow from shoot 2.
-fn grow_fern() {
-  join("ann")
-  expect send("ann", "plant fern j7") == "You plant fern 1 at j7:0."
-  wait(9m)
-  expect shoots_of_fern("ann") == 7
-}
-
-fn shoots_of_fern(connection: Str) -> Int? { send(connection, "show 1").words().get(4)?.to_int() }
-
 test "when a pruning races the end of its permission, the reply says which won" {
   with_server(() => {
     grow_fern()
@@ -191,8 +161,7 @@ test "whatever fails, each other command's reply is still true after a power fai
     expect not send("ann", question).contains(words)
     reply = simulate(() => send("ann", command))
 
-    power_loss()
-    start([])
+    cut_power_and_restart()
     log_in("back", "ann")
     is_done = send("back", question).contains(words)
     if reply.starts_with("You ") or reply.starts_with("Now ") { expect is_done }
@@ -205,8 +174,7 @@ test "whatever fails, a gardener who was welcomed can come back" {
     connect("ann")
     reply = simulate(() => send("ann", "join ann moss-and-stone"))
 
-    power_loss()
-    start([])
+    cut_power_and_restart()
     if reply.starts_with("Welcome") { log_in("back", "ann") }
     if reply.ends_with("Nothing has changed.") {
       connect("again")
@@ -229,8 +197,7 @@ test "whatever fails, an hour passes whole or not at all" {
     simulate(() => wait(10s))
 
     // The fern is as it would be at this hour in a garden where nothing had failed.
-    power_loss()
-    start([])
+    cut_power_and_restart()
     log_in("back", "ann")
     hours = hours_passed("back") else panic("the map has a clock")
     var plain = helpers.new_garden()
@@ -292,11 +259,6 @@ test "gardeners hear each other, and those concerned hear of a permission and a 
   })
 }
 
-// The news without its dates, or the changes of season.
-fn notices(connection: Str) -> List<Text> {
-  helpers.without_dates(send(connection, "news")).filter(line => not line.starts_with("It's "))
-}
-
 test "a neighbor can't bury the news of his pruning under notices of permission" {
   with_server(() => {
     grow_fern()
@@ -316,8 +278,7 @@ test "a neighbor can't bury the news of his pruning under notices of permission"
     }
 
     expect notices("ann") == due
-    power_loss()
-    start([])
+    cut_power_and_restart()
     log_in("back", "ann")
     expect notices("back") == due
   })
@@ -388,8 +349,8 @@ test "one address can't get past its limit by sending as several gardeners" {
 test "a line that's too long closes the connection" {
   with_server(() => {
     join("ann")
-    refused = write_bytes("ann", "say {"a".repeat(400)}\n", 1s)
-    expect refused.bytes() == "Sorry, that line is too long. Goodbye.\n\n" and refused.is_closed()
+    expect exchange("ann", "say {"a".repeat(400)}\n")
+      == ("Sorry, that line is too long. Goodbye.\n\n", :closed)
   })
 }
 
@@ -450,7 +411,7 @@ test "when a crowd speaks at once, a listener hears it all or is told that she m
     expect not send("ann", "news").contains("missed")
 
     connect("late")
-    expect flood("late", "login ann moss-and-stone\n").0
+    expect exchange("late", "login ann moss-and-stone\n").0
       == "Welcome, ann. Type help for the commands, or news for what you missed.\n\n"
   })
 }
@@ -470,7 +431,7 @@ test "in any rush of news, a listener is warned just when a line for them was sk
     for i in 0..60 {
       verb = if i % 6 == 0 { "join" } else { "login" }
       spot = "{shaft.column_letter(4 + i / 6)}{7 + i % 6}"
-      _ = flood("{i}", "{verb} gardener-{i / 6} moss-and-stone\nplant fern {spot}\n")
+      _ = exchange("{i}", "{verb} gardener-{i / 6} moss-and-stone\nplant fern {spot}\n")
     }
 
     replies = tasks.map_index(60, i => send("{i}", match stirs[i] {
@@ -517,17 +478,6 @@ test "a gardener who stops reading is warned once, just where the gap is" {
 
 // ## Fruit
 
-// Sows the fruiting garden, and returns after that many of its hours, with ann and bo connected.
-fn grow_fruit(hours: Size) {
-  for name in ["ann", "bo"] { join(name) }
-  for (gardener, line) in helpers.fruiting_lines { _ = send(gardener, line) }
-  wait(1m * hours, jumps: 2 * hours)
-}
-
-fn standings(connection: Str) -> List<Text> {
-  helpers.fruit_in_standings(send(connection, "gardeners"))
-}
-
 test "a harvest is still counted after a crash, and everyone hears of the year's best" {
   with_server(() => {
     grow_fruit(189)
@@ -538,8 +488,7 @@ test "a harvest is still counted after a crash, and everyone hears of the year's
     expect send("bo", "harvest") == "You pick 25 fruit."
     expect standings("ann") == ["bo 25 25", "ann 19 19"]
 
-    power_loss()
-    start([])
+    cut_power_and_restart()
     log_in("back", "ann")
     expect standings("back") == ["bo 25 25", "ann 19 19"]
     wait(63m + 30s)
@@ -568,8 +517,7 @@ test "chat can't push the year's best harvest out of the news, and nor can a cra
       + "\n{date}: ann says: hi\n{date}: bo says: hi".repeat(15)
     expect send("cy", "news") == due
 
-    power_loss()
-    start([])
+    cut_power_and_restart()
     log_in("back", "cy")
     expect send("back", "news") == due
   })
@@ -619,8 +567,7 @@ test "whatever fails, a harvest is counted once or its fruit is still there, and
     grow_fruit(189)
     reply = simulate(() => send("ann", "harvest"))
 
-    power_loss()
-    start([])
+    cut_power_and_restart()
     log_in("back", "ann")
     again = send("back", "harvest")
     expect again == "You pick 19 fruit." or again == "Sorry, there's no fruit to pick."
@@ -642,8 +589,7 @@ test "a gift to a gardener who's away, and its notice, are still there after a c
     expect send("ann", "give cy 1") == "You give fern 1 to cy."
     kept = send("ann", "plants")
 
-    power_loss()
-    start([])
+    cut_power_and_restart()
     log_in("back", "cy")
     expect send("back", "news").ends_with("8:00 on winter 1, year 1: ann gave you fern 1.")
     expect send("back", "plants").lines()[1..]
@@ -658,8 +604,7 @@ test "whatever fails, a gift and its notice are saved together or not at all, an
     _ = send("ann", "plant fern j7")
     reply = simulate(() => send("ann", "give bo 1"))
 
-    power_loss()
-    start([])
+    cut_power_and_restart()
     log_in("back", "bo")
     is_given = send("back", "plants").contains("fern 1")
     expect send("back", "plants ann").contains("fern 1") != is_given
@@ -709,7 +654,7 @@ test "gifts and speech share one pace" {
   with_server(() => {
     for name in ["ann", "bo"] { join(name) }
     for spot in ["j7", "j8"] { _ = send("ann", "plant fern {spot}") }
-    expect flood("ann", "say hi\n".repeat(19) + "give bo 1\ngive bo 2\nsay hi\n")
+    expect exchange("ann", "say hi\n".repeat(19) + "give bo 1\ngive bo 2\nsay hi\n")
       == ("You say: hi\n\n".repeat(19) + "You give fern 1 to bo.\n\n" + too_fast.repeat(2), :open)
 
     wait(3s)
@@ -729,8 +674,7 @@ test "a gardener who turns gifts off gets none, even after a crash, until she tu
     expect hear("bo") == ""
     expect send("bo", "give ann 2") == "Sorry, ann doesn't accept gifts."
 
-    power_loss()
-    start([])
+    cut_power_and_restart()
     for name in ["ann", "bo"] { log_in("{name} again", name) }
     expect send("bo again", "give ann 2") == "Sorry, ann doesn't accept gifts."
     expect send("ann again", "news") == "There's no news."
@@ -761,8 +705,7 @@ test "whatever fails, a gardener who was told that gifts are off gets none" {
     _ = send("bo", "plant fern g1")
     reply = simulate(() => send("ann", "gifts off"))
 
-    power_loss()
-    start([])
+    cut_power_and_restart()
     log_in("back", "bo")
     gift = send("back", "give ann 1")
     if reply.starts_with("You ") { expect gift == "Sorry, ann doesn't accept gifts." }
@@ -775,33 +718,24 @@ test "turning gifts off has the ordinary pace, and not that of speech" {
     each(("say hi\n".repeat(20), "You no longer accept gifts.\n\n"), ("\n".repeat(200), too_fast))
   with_server(() => {
     join("ann")
-    expect flood("ann", "{before}gifts off\n").0.ends_with(reply)
+    expect exchange("ann", "{before}gifts off\n").0.ends_with(reply)
   })
 }
 
 // ## Floods
 
-const too_fast = "Sorry, that's too many too quickly. Try again in a while.\n\n"
 const too_many_lines = "Sorry, that's too many lines. Goodbye.\n\n"
 const no_such_command = "Sorry, there's no such command. Try: help\n\n"
 const how_to_enter = "New here?     join NAME PASSWORD\nBeen before?  login NAME PASSWORD\n\n"
 
-type Ending = open | closed
-
-// Sends the lines all at once, and returns all that comes back.
-fn flood(connection: Str, lines: Str) -> (Text, Ending) {
-  received = write_bytes(connection, lines, 1s)
-  (received.bytes().utf8_lossy(), if received.is_closed() { :closed } else { :open })
-}
-
 test "a stranger can join on the 20th line, but not on the 21st" {
   with_server(() => {
     connect("cy")
-    expect flood("cy", "\n".repeat(10) + "help\n".repeat(9)) == (how_to_enter.repeat(9), :open)
+    expect exchange("cy", "\n".repeat(10) + "help\n".repeat(9)) == (how_to_enter.repeat(9), :open)
     expect send("cy", "join cy moss-and-stone").starts_with("Welcome, cy.")
 
     connect("stranger")
-    expect flood("stranger", "\n".repeat(10) + "help\n".repeat(10) + "join di moss-and-stone\n")
+    expect exchange("stranger", "\n".repeat(10) + "help\n".repeat(10) + "join di moss-and-stone\n")
       == (how_to_enter.repeat(10) + too_many_lines, :closed)
     join("di")
   })
@@ -812,7 +746,7 @@ test "a flood of mistyped or blank lines closes that connection, and not the gar
   with_server(() => {
     join("ann")
     log_in("other", "ann")
-    expect flood("ann", line.repeat(2000))
+    expect exchange("ann", line.repeat(2000))
       == (answer.repeat(200) + too_fast.repeat(99) + too_many_lines, :closed)
 
     wait(1s)
@@ -840,7 +774,8 @@ test "whatever a stranger's 20 lines say they're answered, and whatever the 21st
     join("ann")
     for i, last in ["", "help", "quit", "EHLO", "login ann moss-and-stone", too_long] {
       connect("stranger-{i}")
-      expect flood("stranger-{i}", "{lines}{last}\nhelp\n") == (answers + too_many_lines, :closed)
+      expect exchange("stranger-{i}", "{lines}{last}\nhelp\n")
+        == (answers + too_many_lines, :closed)
     }
   })
 }
@@ -863,7 +798,7 @@ test "whatever a gardener's lines say, a burst is answered and the 100th after i
   answers = mix.map(it => it.answer).join("")
   with_server(() => {
     join("ann")
-    expect flood("ann", lines.repeat(31))
+    expect exchange("ann", lines.repeat(31))
       == (answers.repeat(20) + too_fast.repeat(99) + too_many_lines, :closed)
   })
 }
@@ -873,10 +808,10 @@ test "whatever a gardener's lines say, ten a second are never refused for pace" 
   answers = mix.map(it => it.answer).join("")
   with_server(() => {
     join("ann")
-    expect flood("ann", lines.repeat(20)) == (answers.repeat(20), :open)
+    expect exchange("ann", lines.repeat(20)) == (answers.repeat(20), :open)
     for _ in 0..11 {
       wait(1s)
-      expect flood("ann", lines) == (answers, :open)
+      expect exchange("ann", lines) == (answers, :open)
     }
   })
 }
@@ -885,11 +820,11 @@ test "any line that's within the pace starts the count of refusals again" {
   between = each(Line.all)
   with_server(() => {
     join("ann")
-    expect flood("ann", "plants\n".repeat(260))
+    expect exchange("ann", "plants\n".repeat(260))
       == (Line.query.answer.repeat(200) + too_fast.repeat(60), :open)
 
     wait(1s)
-    expect flood("ann", "{between.line}\n".repeat(71))
+    expect exchange("ann", "{between.line}\n".repeat(71))
       == (between.answer.repeat(11) + too_fast.repeat(60), :open)
   })
 }
@@ -902,7 +837,7 @@ test "speech that's refused for pace counts too, and a gardener who's over the p
   blanks = each(82, 180)
   with_server(() => {
     join("ann")
-    expect flood("ann", "\n".repeat(blanks) + "say hi\n".repeat(119) + "{last}\n")
+    expect exchange("ann", "\n".repeat(blanks) + "say hi\n".repeat(119) + "{last}\n")
       == ("You say: hi\n\n".repeat(20) + too_fast.repeat(99) + goodbye, :closed)
   })
 }
@@ -910,7 +845,7 @@ test "speech that's refused for pace counts too, and a gardener who's over the p
 test "a connection's first 200 lines never get the goodbye, however many are refused" {
   with_server(() => {
     join("ann")
-    expect flood("ann", "say hi\n".repeat(200))
+    expect exchange("ann", "say hi\n".repeat(200))
       == ("You say: hi\n\n".repeat(20) + too_fast.repeat(180), :open)
   })
 }
@@ -919,7 +854,7 @@ test "a gardener's connections share one pace, but each has its own count of ref
   with_server(() => {
     join("ann")
     for i in 0..3 { log_in("client-{i}", "ann") }
-    replies = tasks.map_index(3, i => flood("client-{i}", "plants\n".repeat(300)))
+    replies = tasks.map_index(3, i => exchange("client-{i}", "plants\n".repeat(300)))
     expect replies.sum(reply => reply.0.count("Nothing of")) == 200
     for (answers, ending) in replies {
       expect answers.ends_with(too_fast.repeat(99) + too_many_lines) and ending == :closed
@@ -935,9 +870,9 @@ test "others at a gardener's address can have her lines refused, but can't have 
   with_server(() => {
     for i in 0..=10 { join("gardener-{i}") }
     replies = tasks.map_index(11, i => {
-      if i < 10 { return flood("gardener-{i}", "\n".repeat(200)) }
+      if i < 10 { return exchange("gardener-{i}", "\n".repeat(200)) }
       _ = tasks.sleep(5ms)  // The others have used up the address's burst. It gains a line at 10ms.
-      flood("gardener-{i}", "plants\n".repeat(size))
+      exchange("gardener-{i}", "plants\n".repeat(size))
     })
 
     expect replies[10] == due
@@ -962,7 +897,7 @@ test "a gardener who keeps to the pace stays connected through a pause of the se
   with_server(() => {
     join("ann")
     answer = Line.query.answer
-    expect flood("ann", "plants\n".repeat(burst)) == (answer.repeat(burst), :open)
+    expect exchange("ann", "plants\n".repeat(burst)) == (answer.repeat(burst), :open)
 
     main_host().pause(40s)
     replies = send_steadily("ann", "plants\n", 9 * 45, 1s / 9) + hear("ann")
@@ -970,7 +905,7 @@ test "a gardener who keeps to the pace stays connected through a pause of the se
     expect replies.count(answer) + replies.count(too_fast) == 9 * 45
 
     wait(1s)
-    expect flood("ann", "plants\n") == (answer, :open)
+    expect exchange("ann", "plants\n") == (answer, :open)
   })
 }
 
@@ -1012,7 +947,7 @@ test "however the server lags, a gardener who keeps to the pace isn't cut off" (
 
 // Checks that the connection was closed, and counts its lines that were answered and refused.
 fn count_until_goodbye(connection: Str, lines: Str) -> (Int, Int) {
-  (replies, ending) = flood(connection, lines)
+  (replies, ending) = exchange(connection, lines)
   expect replies.ends_with(too_fast + too_many_lines) and ending == :closed
   (replies.count("Nothing of"), replies.count(too_fast))
 }
