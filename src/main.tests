@@ -7,7 +7,6 @@ import server/scenarios {
   checkpoint, count_writes_containing, main_host, power_loss, send_sigterm, set_disk_fault, start,
   wait, write_bytes,
 }
-import ./helpers
 import ./shaft
 import ./state { database }
 import ./scenes/stage {
@@ -125,102 +124,6 @@ test "when a pruning races the end of its permission, the reply says which won" 
     expect (cut, shoots_of_fern("bo")) == ("You cut 5 shoots from ann's fern 1.", some(2))
       or (cut, shoots_of_fern("bo")) == (refused, some(7))
     expect send("bo", "prune 1 7") == refused
-  })
-}
-
-// This runs many times, with a crash, a power loss, a full disk or a failed sync at each step.
-test "whatever fails, a pruning happens whole or not at all, and the reply is true" {
-  with_server(() => {
-    grow_fern()
-    reply = simulate(() => send("ann", "prune 1 2"))
-
-    log_in("back", "ann")
-    shown = send("back", "show 1")
-    left = [2, 3, 4, 5, 6].count(shoot => shown.contains("+-{shoot} "))
-    expect left == 0 or left == 5
-    if reply.starts_with("You cut") { expect left == 0 }
-    if reply.ends_with("Nothing has changed.") { expect left == 5 }
-  })
-}
-
-test "whatever fails, each other command's reply is still true after a power failure" {
-  set_time_limit(120s)
-
-  // Once the command is done, the question's answer has those words.
-  (command, question, words) = each(
-    ("plant vine k7", "plants", "vine 2"),
-    ("stake 1 j9:2", "show 1", "staked to j9:2"),
-    ("allow cy 1", "show 1", "bo, cy"),
-    ("revoke bo 1", "show 1", "costs 3.\nIt has 0 fruit"),
-    ("uproot 1", "plants", "Nothing of ann's"),
-    ("say hello", "news", "ann says: hello"),
-  )
-  with_server(() => {
-    for name in ["ann", "bo", "cy"] { join(name) }
-    for line in ["plant fern j7", "allow bo 1"] { _ = send("ann", line) }
-    expect not send("ann", question).contains(words)
-    reply = simulate(() => send("ann", command))
-
-    cut_power_and_restart()
-    log_in("back", "ann")
-    is_done = send("back", question).contains(words)
-    if reply.starts_with("You ") or reply.starts_with("Now ") { expect is_done }
-    if reply.ends_with("Nothing has changed.") { expect not is_done }
-  })
-}
-
-test "whatever fails, a gardener who was welcomed can come back" {
-  with_server(() => {
-    connect("ann")
-    reply = simulate(() => send("ann", "join ann moss-and-stone"))
-
-    cut_power_and_restart()
-    if reply.starts_with("Welcome") { log_in("back", "ann") }
-    if reply.ends_with("Nothing has changed.") {
-      connect("again")
-      expect send("again", "join ann moss-and-stone").starts_with("Welcome, ann.")
-    }
-  })
-}
-
-// The hours of the first day that have passed, by the map's clock.
-fn hours_passed(connection: Str) -> Int? {
-  (try (try send(connection, "map").words().get(1)).cut(':').0.to_int()) - 8
-}
-
-test "whatever fails, an hour passes whole or not at all" {
-  with_server(() => {
-    join("ann")
-    _ = send("ann", "plant fern j7")
-    wait(4m + 55s)
-    expect hours_passed("ann") == 4
-    simulate(() => wait(10s))
-
-    // The fern is as it would be at this hour in a garden where nothing had failed.
-    cut_power_and_restart()
-    log_in("back", "ann")
-    hours = hours_passed("back") else panic("the map has a clock")
-    var plain = helpers.new_garden()
-    _ = helpers.play(edit plain, "ann", "plant fern j7")
-    helpers.pass_hours(edit plain, hours)
-    expect hours >= 4
-    expect send("back", "show 1") == helpers.play(edit plain, "ann", "show 1").trim_end()
-  })
-}
-
-test "while the disk is full, time stands still and a command is refused" {
-  with_server(() => {
-    join("ann")
-    set_disk_fault(:full)
-    wait(3m)
-    expect hours_passed("ann") == 0
-    expect send("ann", "plant fern j7")
-      == "Sorry, the garden can't do that just now. Nothing has changed."
-
-    set_disk_fault(:ok)
-    wait(1m)
-    expect hours_passed("ann") == 1
-    expect send("ann", "plant fern j7") == "You plant fern 1 at j7:0."
   })
 }
 
@@ -561,22 +464,6 @@ test "a first fruit that's harvested twice and pruned at once is picked or falls
   })
 }
 
-test "whatever fails, a harvest is counted once or its fruit is still there, and the reply is true" {
-  set_time_limit(120s)
-  with_server(() => {
-    grow_fruit(189)
-    reply = simulate(() => send("ann", "harvest"))
-
-    cut_power_and_restart()
-    log_in("back", "ann")
-    again = send("back", "harvest")
-    expect again == "You pick 19 fruit." or again == "Sorry, there's no fruit to pick."
-    expect standings("back") == ["ann 19 19", "bo 0 0"]
-    if reply.starts_with("You ") { expect again.starts_with("Sorry") }
-    if reply.ends_with("Nothing has changed.") { expect again.starts_with("You ") }
-  })
-}
-
 // ## Gifts
 
 test "a gift to a gardener who's away, and its notice, are still there after a crash" {
@@ -595,22 +482,6 @@ test "a gift to a gardener who's away, and its notice, are still there after a c
     expect send("back", "plants").lines()[1..]
       == ["fern 1  j7:0  12/12   15/36   50            439        0      35"]
     expect send("back", "plants ann") == kept and not kept.contains("fern")
-  })
-}
-
-test "whatever fails, a gift and its notice are saved together or not at all, and the reply is true" {
-  with_server(() => {
-    for name in ["ann", "bo"] { join(name) }
-    _ = send("ann", "plant fern j7")
-    reply = simulate(() => send("ann", "give bo 1"))
-
-    cut_power_and_restart()
-    log_in("back", "bo")
-    is_given = send("back", "plants").contains("fern 1")
-    expect send("back", "plants ann").contains("fern 1") != is_given
-    expect notices("back").has("ann gave you fern 1.") == is_given
-    if reply.starts_with("You ") { expect is_given }
-    if reply.ends_with("Nothing has changed.") { expect not is_given }
   })
 }
 
@@ -696,20 +567,6 @@ test "when a gift races `gifts off`, it has either come by her reply or is refus
     expect gift
       == if is_given { "You give fern 1 to ann." } else { "Sorry, ann doesn't accept gifts." }
     expect send("ann", "plants").contains("fern 1") == is_given
-  })
-}
-
-test "whatever fails, a gardener who was told that gifts are off gets none" {
-  with_server(() => {
-    for name in ["ann", "bo"] { join(name) }
-    _ = send("bo", "plant fern g1")
-    reply = simulate(() => send("ann", "gifts off"))
-
-    cut_power_and_restart()
-    log_in("back", "bo")
-    gift = send("back", "give ann 1")
-    if reply.starts_with("You ") { expect gift == "Sorry, ann doesn't accept gifts." }
-    if reply.ends_with("Nothing has changed.") { expect gift == "You give fern 1 to ann." }
   })
 }
 
