@@ -1,5 +1,11 @@
 import ./helpers { fruiting_garden, losses_in, new_garden, news_of, pass_hours, play }
 
+// The words that follow "Sorry, ", or none if the line is carried out.
+fn refusal_of(edit garden: State, gardener: Name, line: Str) -> Text? {
+  _ = play(edit garden, gardener, line) catch refusal { return refusal.message() }
+  none
+}
+
 test "a seed goes on a free ledge" {
   var garden = new_garden()
   expect play(edit garden, "ann", "plant fern e6") == "You plant fern 1 at e6:3."
@@ -104,6 +110,14 @@ test "only its owner stakes a plant, and only to a place that it could grow in" 
   expect play(edit garden, "ann", "help plants").contains("fern  3")
 }
 
+test "`plants` needs a gardener who exists, but `revoke` doesn't, and `unstake` needs no stake" {
+  var garden = garden_with_fern()
+  expect refusal_of(edit garden, "ann", "plants zed") == "there's no gardener of that name."
+  expect refusal_of(edit garden, "ann", "revoke zed 1")
+    == "that gardener isn't allowed to prune it anyway."
+  expect play(edit garden, "ann", "unstake 1") == "Now ann's fern 1 will follow the light."
+}
+
 test "a pruning leaves the stake, the helpers and the energy, whoever prunes" {
   var garden = garden_with_fern()
   for line in ["allow bo 1", "allow cy 1", "stake 1 j9:2"] { _ = play(edit garden, "ann", line) }
@@ -139,6 +153,19 @@ test "each line does its one thing to the plant that it names, and nothing to th
   expect play(edit garden, "ann", "show 1")
     == if was == "" { shown } else { shown.replace(was, now) }
   expect garden.plant(PlantId(2)) == other
+}
+
+test "a plant's nights in the dark are shown from the eighth" {
+  var garden = new_garden()
+  _ = play(edit garden, "ann", "plant fern g1")
+  pass_hours(edit garden, 8 * 9 - 1)
+  expect not play(edit garden, "ann", "show 1").contains("dark")
+
+  pass_hours(edit garden, 1)
+  expect play(edit garden, "ann", "show 1").lines()[1..3] == [
+    "It has been in the dark for 8 nights, and withers after 29.",
+    "It has 0 fruit, and 48 nights left.",
+  ]
 }
 
 test "a plant withers after a whole year in the dark, but not if it's lit for part of each" {
@@ -330,6 +357,21 @@ test "equal harvests are all named, and a picker with no plants is listed until 
   expect standings(edit garden) == ["ann 0 19"]
 }
 
+test "equal harvests are ranked by recent light, but announced alphabetically" {
+  var garden = new_garden()
+  garden.add_gardener("di", "hash")
+  ferns = [("cy", "j10", 12), ("ann", "f10", 12), ("bo", "n10", 12), ("di", "j17", 5)]
+  for (gardener, spot, _) in ferns { _ = play(edit garden, gardener, "plant fern {spot}") }
+  pass_hours(edit garden, 251)
+  for (gardener, _, fruit) in ferns {
+    expect play(edit garden, gardener, "harvest") == "You pick {fruit} fruit."
+  }
+
+  expect standings(edit garden) == ["cy 12 12", "ann 12 12", "bo 12 12", "di 5 5"]
+  pass_hours(edit garden, 1)
+  expect news_of(edit garden, "di").has("The best harvest of year 1 was 12 fruit, by ann, bo, cy.")
+}
+
 test "fruit counts for the year in which it's picked, however long it has hung" {
   var garden = fruiting_garden()
   pass_hours(edit garden, 62)
@@ -462,7 +504,7 @@ test "a gift is refused for the first reason that applies, and changes nothing" 
     ("ann", "give 1 bo", "that goes: give NAME PLANT"),
   )
   before = (garden.all_plants(), garden.news.latest)
-  expect (play(edit garden, gardener, line) catch refusal { refusal.message() }) == reason
+  expect refusal_of(edit garden, gardener, line) == reason
   expect (garden.all_plants(), garden.news.latest) == before
   expect play(edit garden, gardener, "help").contains("give NAME PLANT")
 }
@@ -529,5 +571,5 @@ test "an unwanted gift is refused just after a gift to oneself would be" {
     ("ann", "give ann 1", "that plant is already yours."),
     ("bo", "give ann 2", "ann doesn't accept gifts."),  // It has fruit, and she has six plants.
   )
-  expect (play(edit garden, gardener, line) catch refusal { refusal.message() }) == reason
+  expect refusal_of(edit garden, gardener, line) == reason
 }

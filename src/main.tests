@@ -64,12 +64,16 @@ test "a stranger who says nothing is let go after five minutes" {
   })
 }
 
-test "a shutdown doesn't wait for an idle gardener" {
+test "a shutdown doesn't wait for an idle gardener or stranger, and says goodbye to both" {
   with_server(() => {
     join("ann")
+    connect("stranger")
     since = checkpoint()
     send_sigterm()
     expect since.exit_codes() == [0]
     expect checkpoint().at - since.at < 1000
+    for connection in ["ann", "stranger"] {
+      expect exchange(connection, "") == ("The garden is closing. Goodbye.\n\n", :closed)
+    }
   })
 }

@@ -10,8 +10,8 @@ from contextlib import contextmanager
 PORT = int(os.environ["PORT"])
 
 
-def command(hour):
-    return [os.environ["PROGRAM"], "--listen", f"127.0.0.1:{PORT}", "--hour", hour]
+def command(hour, port=PORT):
+    return [os.environ["PROGRAM"], "--listen", f"127.0.0.1:{port}", "--hour", hour]
 
 
 # The server is killed as the block ends, if it's still running.

@@ -30,6 +30,19 @@ test "gardeners hear each other, and those concerned hear of a permission and a 
   })
 }
 
+test "each of a gardener's connections hears of a gift once, and none hears her own speech" {
+  with_server(() => {
+    for name in ["ann", "bo"] { join(name) }
+    log_in("other", "ann")
+    expect exchange("ann", "say hi\n") == ("You say: hi\n\n", :open)
+    expect hear("bo") == "* ann says: hi\n" and hear("ann") == "" and hear("other") == ""
+    expect notices("ann") == ["ann says: hi"]
+
+    for line in ["plant fern j7", "give ann 1"] { _ = send("bo", line) }
+    for connection in ["ann", "other"] { expect hear(connection) == "* bo gave you fern 1.\n" }
+  })
+}
+
 test "a neighbor can't bury the news of his pruning under notices of permission" {
   with_server(() => {
     grow_fern()

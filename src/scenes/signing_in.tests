@@ -6,11 +6,11 @@ import server/saved_state
 import server/scenarios { count_writes_containing, write_bytes }
 import ../main
 import ../state { database }
-import ./stage { connect, cut_power_and_restart, join, log_in, send, with_server }
+import ./stage { connect, cut_power_and_restart, exchange, join, log_in, send, with_server }
 
 with scenarios
 
-// ## Joining
+// ## A stranger's lines
 
 test "a mistake in joining is explained, and can be put right" {
   with_server(() => {
@@ -21,6 +21,22 @@ test "a mistake in joining is explained, and can be put right" {
     expect send("new", "join b* moss-and-stone").starts_with("Sorry, a name is")
     expect send("new", "join bo short").starts_with("Sorry, choose a password")
     expect send("new", "JOIN Bo moss-and-stone").starts_with("Welcome, bo.")
+  })
+}
+
+test "a malformed name at login can be put right, and a stranger can quit" {
+  with_server(() => {
+    join("ann")
+    connect("back")
+    expect exchange("back", "login b* moss-and-stone\n")
+      == (
+        "Sorry, a name is 2 to 16 letters, digits or hyphens, and starts with a letter.\n\n",
+        :open,
+      )
+    expect send("back", "LOGIN ANN moss-and-stone").starts_with("Welcome, ann.")
+
+    connect("stranger")
+    expect exchange("stranger", "quit\n") == ("Goodbye.\n\n", :closed)
   })
 }
 
