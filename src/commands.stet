@@ -56,7 +56,8 @@ pub fn run(edit garden: State, gardener: Name, command: Command) -> Text {
   match command {
     :plant(species, spot) => {
       id = garden.sow(gardener, species, spot)
-      "You plant {species.name} {Int(id)} at {garden.plant(id).root.label()}."
+      plant = garden.plant(id)
+      "You plant {plant.short_name(id)} at {plant.root.label()}."
     }
     :stake(id, top) => {
       var plant = garden.plant(id)
@@ -103,11 +104,11 @@ pub fn run(edit garden: State, gardener: Name, command: Command) -> Text {
     :uproot(id) => {
       plant = garden.plant(id)
       garden.uproot(gardener, id)
-      "You pull up {plant.species.name} {Int(id)}{and_fruit_fell(plant.fruit.size)}."
+      "You pull up {plant.short_name(id)}{and_fruit_fell(plant.fruit.size)}."
     }
     :give(recipient, id) => {
       garden.give(gardener, recipient, id)
-      gift = "{garden.plant(id).species.name} {Int(id)}"
+      gift = garden.plant(id).short_name(id)
       garden.tell_of_permission(recipient, "{gardener} gave you {gift}.")
       "You give {gift} to {recipient}."
     }

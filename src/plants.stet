@@ -118,8 +118,11 @@ pub spec fn is_seedling(plant: Plant, owner: Name, species: Species, root: Cell)
     and plant.fruit_borne == 0
 }
 
+// Names it where its owner is understood, as in "fern 3".
+pub fn Plant.short_name(self, id: PlantId) -> Text { "{@species.name} {Int(id)}" }
+
 // Names it for other gardeners, as in "ann's fern 3".
-pub fn Plant.title(self, id: PlantId) -> Text { "{@owner}'s {@species.name} {Int(id)}" }
+pub fn Plant.title(self, id: PlantId) -> Text { "{@owner}'s {@short_name(id)}" }
 
 // ## Light
 

@@ -14,7 +14,7 @@ pub fn plants_of(garden: State, owner: Name) -> Text {
   ]
   for (id, plant) in owned {
     rows.push([
-      "{plant.species.name} {Int(id)}",
+      plant.short_name(id),
       plant.root.label(),
       "{plant.shoots.size}/{plant.species.max_shoots}",
       "{plant.energy}/{plant.species.max_energy()}",

@@ -100,7 +100,7 @@ pub fn report(garden: State, gardener: Name, days: Days) -> Text {
   for loss in found {
     rows.push([
       living[loss.caster].title(ids[loss.caster]),
-      "{living[loss.shaded].species.name} {Int(ids[loss.shaded])}",
+      living[loss.shaded].short_name(ids[loss.shaded]),
       "{loss.units()}",
       worst_shoots(loss),
     ])

@@ -540,7 +540,7 @@ fn State.save_living(edit self, living: [Plant]) {
     plant = living[position]
     if cause_of_death(plant) is some(cause) {
       @plants.remove(id)
-      @tell_of_plant(plant.owner, "Your {plant.species.name} {Int(id)} has {cause}.")
+      @tell_of_plant(plant.owner, "Your {plant.short_name(id)} has {cause}.")
     } else if @plants.get(id) != plant {
       @plants.put(id, plant)  // In most hours most plants are in the dark, and needn't be written.
     }
