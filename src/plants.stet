@@ -424,9 +424,14 @@ pub fn Plant.revoke(edit self, by: Name, helper: Name) {
 }
 
 // Nothing changes but whether that one gardener may prune.
-pub spec fn has_set_permission(before: Plant, after: Plant, helper: Name, is_given: Bool) -> Bool {
+pub spec fn has_set_permission(
+  before: Plant,
+  after: Plant,
+  helper: Name,
+  is_allowed: Bool,
+) -> Bool {
   identical(after, Plant { ..before, pruners: after.pruners })
-    and after.pruners.has(helper) == is_given
+    and after.pruners.has(helper) == is_allowed
     and every other: Name {
       other == helper or after.pruners.has(other) == before.pruners.has(other)
     }
@@ -434,13 +439,11 @@ pub spec fn has_set_permission(before: Plant, after: Plant, helper: Name, is_giv
 
 // ## Ownership
 
-pub fn Plant.give(edit self, by: Name, recipient: Name, accepts_gifts: Bool) {
-  claim succeeds == (accepts_gifts and may_give(old self, by, recipient))
+pub fn Plant.give(edit self, by: Name, recipient: Name) {
+  claim succeeds == may_give(old self, by, recipient)
   claim if succeeds { is_given(old self, self, recipient) } else { identical(self, old self) }
 
-  @check_owner(by)
-  if recipient == @owner { fail Refusal.already_yours }
-  if not accepts_gifts { fail Refusal.unwanted_gift(recipient) }
+  @check_offer(by, recipient)
   if not @fruit.is_empty() { fail Refusal.has_fruit }
   @owner = recipient
   @pruners.clear()  // They had the old owner's permission, and not the new one's.
@@ -454,6 +457,12 @@ pub spec fn may_give(plant: Plant, by: Name, recipient: Name) -> Bool {
 pub spec fn is_given(before: Plant, after: Plant, recipient: Name) -> Bool {
   identical(after, Plant { ..before, owner: recipient, pruners: after.pruners })
     and after.pruners.is_empty()
+}
+
+// Only its owner can offer it, and only to someone else.
+pub fn Plant.check_offer(self, by: Name, recipient: Name) {
+  @check_owner(by)
+  if recipient == @owner { fail Refusal.already_yours }
 }
 
 pub fn Plant.check_owner(self, by: Name) {

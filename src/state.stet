@@ -334,9 +334,12 @@ pub fn State.give(edit self, by: Name, recipient: Name, id: PlantId) {
   claim if (old self).is_valid() { @is_valid() }
   claim if (old self).is_within_quota() { @is_within_quota() }
 
+  // The giver is told the first reason that applies, in the order that NOTES.md gives.
   accepts_gifts = @gardener(recipient).accepts_gifts
   var plant = @plant(id)
-  plant.give(by, recipient, accepts_gifts)
+  plant.check_offer(by, recipient)
+  if not accepts_gifts { fail Refusal.unwanted_gift(recipient) }
+  plant.give(by, recipient)
   if @has_most_plants(recipient) { fail Refusal.recipient_full(recipient, max_plants_each) }
   @plants.put(id, plant)
   proof one_row_moves_one_plant(old @plants, @plants, id)
