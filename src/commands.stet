@@ -74,7 +74,7 @@ pub fn run(edit garden: State, gardener: Name, command: Command) -> Text {
       garden.save_plant(id, plant)
       shoots = fallen.shoots.with_noun("shoot", "shoots")
       cut = "cut {shoots} from {plant.title(id)}{and_fruit_fell(fallen.fruit)}."
-      if plant.owner != gardener { garden.tell_of_plant(plant.owner, "{gardener} {cut}") }
+      if plant.owner != gardener { garden.post(:plant_loss(plant.owner), "{gardener} {cut}") }
       "You {cut}"
     }
     :allow(helper, id) => {
@@ -84,7 +84,7 @@ pub fn run(edit garden: State, gardener: Name, command: Command) -> Text {
       plant.allow(gardener, helper)
       garden.save_plant(id, plant)
       if is_new {
-        garden.tell_of_permission(helper, "Now you may prune {plant.title(id)}.")
+        garden.post(:permission_or_gift(helper), "Now you may prune {plant.title(id)}.")
       }
 
       "Now {helper} may prune {plant.title(id)}."
@@ -93,12 +93,12 @@ pub fn run(edit garden: State, gardener: Name, command: Command) -> Text {
       var plant = garden.plant(id)
       plant.revoke(gardener, helper)
       garden.save_plant(id, plant)
-      garden.tell_of_permission(helper, "Now you may not prune {plant.title(id)}.")
+      garden.post(:permission_or_gift(helper), "Now you may not prune {plant.title(id)}.")
       "Now {helper} may not prune {plant.title(id)}."
     }
     :harvest(chosen) => "You pick {garden.harvest(gardener, chosen)} fruit."
     :say(speech) => {
-      garden.announce(speech, gardener)
+      garden.post(:public, speech, speaker: gardener)
       "You say: {speech}"
     }
     :uproot(id) => {
@@ -109,7 +109,7 @@ pub fn run(edit garden: State, gardener: Name, command: Command) -> Text {
     :give(recipient, id) => {
       garden.give(gardener, recipient, id)
       gift = garden.plant(id).short_name(id)
-      garden.tell_of_permission(recipient, "{gardener} gave you {gift}.")
+      garden.post(:permission_or_gift(recipient), "{gardener} gave you {gift}.")
       "You give {gift} to {recipient}."
     }
     :accept_gifts(accepts) => {

@@ -3,9 +3,14 @@ import server/store
 import ./calendar { Hour }
 import ./names { Name }
 
-// This many of each kind are kept, so that no kind can push out another: best harvests, other
-// public lines, notices about one gardener's plants, and their notices of permission. The notice of
-// a gift counts as one of permission.
+// The first two are for everyone, and the others for the gardener that they name.
+pub type Kind =
+  | public  // Speech, or a change of season.
+  | best_harvest
+  | plant_loss(Name)  // Someone else has pruned a plant of theirs, or it has died.
+  | permission_or_gift(Name)
+
+// This many of each kind are kept, so that no kind can push out another.
 const max_kept = 30
 
 // No gardener has this name.
@@ -34,40 +39,42 @@ pub News is store.Tables
 
 pub fn News.new() -> News { News {} }
 
-pub fn News.tell_of_plant(edit self, owner: Name, notice: Notice) {
-  post(edit @notices, edit @latest, edit @dropped, owner, notice)
-}
-
-pub fn News.tell_of_permission(edit self, helper: Name, notice: Notice) {
-  post(edit @permissions, edit @latest, edit @dropped, helper, notice)
-}
-
-pub fn News.announce(edit self, notice: Notice) {
-  post(edit @notices, edit @latest, edit @dropped, everyone, notice)
-}
-
-pub fn News.announce_best_harvest(edit self, notice: Notice) {
-  post(edit @best_harvests, edit @latest, edit @dropped, everyone, notice)
-}
-
-fn post(
-  edit notices: Notices,
-  edit latest: NoticeNumber,
-  edit dropped: Dropped,
-  audience: Str,
-  notice: Notice,
-) {
-  claim every other: Text, number: NoticeNumber {
-    other == audience or identical(notices.row((other, number)), (old notices).row((other, number)))
+pub fn News.post(edit self, kind: Kind, notice: Notice) {
+  claim kind is :best_harvest or identical(@best_harvests, old @best_harvests)
+  claim every owner: Name {
+    kind == :plant_loss(owner) or @has_same_plant_notices(old self, owner)
   }
 
-  latest += 1
-  notices.insert((audience, latest), notice)
+  // No other audience's notices change.
+  claim every other: Text, number: NoticeNumber {
+    key = (other, number)
+    other == kind.audience()
+      or (identical(@notices.row(key), (old @notices).row(key))
+        and identical(@permissions.row(key), (old @permissions).row(key))
+        and identical(@best_harvests.row(key), (old @best_harvests).row(key)))
+  }
+
+  audience = kind.audience()
+  edit notices = match kind {
+    :public | :plant_loss(_) => @notices
+    :permission_or_gift(_) => @permissions
+    :best_harvest => @best_harvests
+  }
+
+  @latest += 1
+  notices.insert((audience, @latest), notice)
   if notices.count_under(audience) > max_kept {
     for oldest in notices.all().under(audience).limit(1).keys() {
       notices.remove(oldest)
-      dropped.put(audience, max(oldest.1, dropped.get(audience) else 0))
+      @dropped.put(audience, max(oldest.1, @dropped.get(audience) else 0))
     }
+  }
+}
+
+fn Kind.audience(self) -> Str {
+  match self {
+    :public | :best_harvest => everyone
+    :plant_loss(gardener) | :permission_or_gift(gardener) => gardener
   }
 }
 

@@ -6,13 +6,13 @@ import ./state { State }
 
 test "a gardener gets their own notices and everyone's, in order, and chat doesn't push theirs out" {
   var news = News()
-  news.tell_of_plant("ann", Notice { hour: 0, text: "for ann" })
-  news.tell_of_plant("anna", Notice { hour: 0, text: "for anna" })
+  news.post(:plant_loss("ann"), Notice { hour: 0, text: "for ann" })
+  news.post(:plant_loss("anna"), Notice { hour: 0, text: "for anna" })
   for i in 0..100 {
-    news.announce(Notice { hour: 0, speaker: "bo", text: "{i}" })
+    news.post(:public, Notice { hour: 0, speaker: "bo", text: "{i}" })
   }
 
-  news.tell_of_plant("ann", Notice { hour: 0, text: "again" })
+  news.post(:plant_loss("ann"), Notice { hour: 0, text: "again" })
 
   lines = news.since(0, "ann").map(notice => notice.line())
   expect lines.size == 32 and lines[..2] == ["for ann", "bo says: 70"] and lines[31] == "again"
@@ -23,15 +23,18 @@ test "a gardener gets their own notices and everyone's, in order, and chat doesn
 test "pushing out an old best harvest doesn't hide that newer speech has gone" {
   var news = News()
   for _ in 0..30 {
-    news.announce_best_harvest(Notice { hour: 0, text: "a harvest" })
+    news.post(:best_harvest, Notice { hour: 0, text: "a harvest" })
   }
 
   expect not news.has_dropped_since(0, "ann")
-  news.announce_best_harvest(Notice { hour: 0, text: "the 31st" })
+  news.post(:best_harvest, Notice { hour: 0, text: "the 31st" })
   expect news.has_dropped_since(0, "ann") and not news.has_dropped_since(1, "ann")
 
-  for _ in 0..31 { news.announce(Notice { hour: 0, speaker: "bo", text: "hi" }) }
-  news.announce_best_harvest(Notice { hour: 0, text: "the 32nd" })
+  for _ in 0..31 {
+    news.post(:public, Notice { hour: 0, speaker: "bo", text: "hi" })
+  }
+
+  news.post(:best_harvest, Notice { hour: 0, text: "the 32nd" })
   expect news.has_dropped_since(31, "ann") and not news.has_dropped_since(32, "ann")
 }
 

@@ -261,16 +261,8 @@ pub fn State.set_accepts_gifts(edit self, name: Name, accepts_gifts: Bool) {
 
 // ## News
 
-pub fn State.tell_of_plant(edit self, owner: Name, text: Str) {
-  @news.tell_of_plant(owner, Notice { hour: @hour, text })
-}
-
-pub fn State.tell_of_permission(edit self, helper: Name, text: Str) {
-  @news.tell_of_permission(helper, Notice { hour: @hour, text })
-}
-
-pub fn State.announce(edit self, text: Str, speaker: Name? = none) {
-  @news.announce(Notice { hour: @hour, speaker, text })
+pub fn State.post(edit self, kind: news.Kind, text: Str, speaker: Name? = none) {
+  @news.post(kind, Notice { hour: @hour, speaker, text })
 }
 
 // ## Plants
@@ -485,7 +477,10 @@ pub fn State.pass_hour(edit self) {
 
   @hour += 1
   if @hour % calendar.hours_per_year == 0 { @end_year() }
-  if @hour % calendar.hours_per_season == 0 { @announce("It's {calendar.season(@hour).name} now.") }
+  if @hour % calendar.hours_per_season == 0 {
+    @post(:public, "It's {calendar.season(@hour).name} now.")
+  }
+
   @save_living(living)
 }
 
@@ -494,7 +489,7 @@ fn State.end_year(edit self) {
   (fruit, gardeners) = @harvests.best() else return
   year = @hour / calendar.hours_per_year
   text = "The best harvest of year {year} was {fruit} fruit, by {gardeners.join(", ")}."
-  @news.announce_best_harvest(Notice { hour: @hour, text })
+  @post(:best_harvest, text)
   @harvests.start_year()
 }
 
@@ -543,7 +538,7 @@ fn State.save_living(edit self, living: [Plant]) {
     plant = living[position]
     if cause_of_death(plant) is some(cause) {
       @plants.remove(id)
-      @tell_of_plant(plant.owner, "Your {plant.short_name(id)} has {cause}.")
+      @post(:plant_loss(plant.owner), "Your {plant.short_name(id)} has {cause}.")
     } else if @plants.get(id) != plant {
       @plants.put(id, plant)  // In most hours most plants are in the dark, and needn't be written.
     }
