@@ -28,14 +28,18 @@ type Notices = store.Table<(Text, NoticeNumber), Notice>
 type Dropped = store.Table<Text, NoticeNumber>
 
 pub type News {
-  notices: Notices = store.Table(),  // Speech, changes of season, and the notices about plants.
-  permissions: Notices = store.Table(),
+  // Saved gardens have these two kinds in one table, where their audiences keep them apart.
+  public_and_losses: Notices = store.Table(),
+  permissions_and_gifts: Notices = store.Table(),
   pub readonly best_harvests: Notices = store.Table(),
   pub readonly latest: NoticeNumber = 0,
   dropped: Dropped = store.Table(),
 }
 
-pub News is store.Tables
+pub News is store.Tables {
+  public_and_losses as "notices"
+  permissions_and_gifts as "permissions"
+}
 
 pub fn News.new() -> News { News {} }
 
@@ -49,15 +53,15 @@ pub fn News.post(edit self, kind: Kind, notice: Notice) {
   claim every other: Text, number: NoticeNumber {
     key = (other, number)
     other == kind.audience()
-      or (identical(@notices.row(key), (old @notices).row(key))
-        and identical(@permissions.row(key), (old @permissions).row(key))
+      or (identical(@public_and_losses.row(key), (old @public_and_losses).row(key))
+        and identical(@permissions_and_gifts.row(key), (old @permissions_and_gifts).row(key))
         and identical(@best_harvests.row(key), (old @best_harvests).row(key)))
   }
 
   audience = kind.audience()
   edit notices = match kind {
-    :public | :plant_loss(_) => @notices
-    :permission_or_gift(_) => @permissions
+    :public | :plant_loss(_) => @public_and_losses
+    :permission_or_gift(_) => @permissions_and_gifts
     :best_harvest => @best_harvests
   }
 
@@ -80,9 +84,9 @@ fn Kind.audience(self) -> Str {
 
 // Returns the notices after `seen` that are for this gardener, with the oldest first.
 pub fn News.since(self, seen: NoticeNumber, gardener: Name) -> List<Notice> {
-  of_plants = @notices.all().under(gardener).after((gardener, seen)).to_list()
-  of_permission = @permissions.all().under(gardener).after((gardener, seen)).to_list()
-  public = @notices.all().under(everyone).after((everyone, seen)).to_list()
+  of_plants = @public_and_losses.all().under(gardener).after((gardener, seen)).to_list()
+  of_permission = @permissions_and_gifts.all().under(gardener).after((gardener, seen)).to_list()
+  public = @public_and_losses.all().under(everyone).after((everyone, seen)).to_list()
   of_harvests = @best_harvests.all().after((everyone, seen)).to_list()
   unseen = of_plants + of_permission + public + of_harvests
   unseen.sorted_by((((_, number), _)) => number).map(((_, notice)) => notice)
@@ -96,7 +100,10 @@ pub fn News.has_dropped_since(self, seen: NoticeNumber, gardener: Name) -> Bool 
 // No notice about this gardener's plants has been added, changed or dropped.
 pub spec fn News.has_same_plant_notices(self, before: News, gardener: Name) -> Bool {
   every number: NoticeNumber {
-    identical(@notices.row((gardener, number)), before.notices.row((gardener, number)))
+    identical(
+      @public_and_losses.row((gardener, number)),
+      before.public_and_losses.row((gardener, number)),
+    )
   }
 }
 
