@@ -6,13 +6,13 @@ import ./shaft { Spot }
 
 test "the forecast for a cell is what a leaf there goes on to catch" (spot: Spot, day: u8) {
   root = spot.ground() else return
-  var garden: List<Plant> = [Plant("bo", :tree, spot.at(10)), Plant("bo", :tree, spot.at(11))]
+  var living: List<Plant> = [Plant("bo", :tree, spot.at(10)), Plant("bo", :tree, spot.at(11))]
   first = Int(day) * hours_per_day
-  forecast = light_in(root, first, first + hours_per_day, canopy.of(garden))
+  forecast = light_in(root, first, first + hours_per_day, canopy.of(living))
 
-  garden.push(Plant("ann", :fern, root))
-  for hour in first..first + hours_per_day { daylight.shine(edit garden, sun.rays(hour)) }
-  expect garden[2].gathered == forecast
+  living.push(Plant("ann", :fern, root))
+  for hour in first..first + hours_per_day { daylight.shine(edit living, sun.rays(hour)) }
+  expect living[2].gathered == forecast
 }
 
 test "the week's forecast begins at this hour, and runs into the next year" {

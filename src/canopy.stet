@@ -24,15 +24,15 @@ pub fn of(plants: [Plant]) -> Canopy {
   canopy
 }
 
-pub spec fn is_in_air(garden: [Plant]) -> Bool {
-  every plant in garden {
+pub spec fn is_in_air(living: [Plant]) -> Bool {
+  every plant in living {
     every _, shoot in plant.shoots { not shoot.cell.is_rock() }
   }
 }
 
-pub spec fn is_apart(garden: [Plant]) -> Bool {
-  every i, plant in garden {
-    every j, other in garden {
+pub spec fn is_apart(living: [Plant]) -> Bool {
+  every i, plant in living {
+    every j, other in living {
       every a, shoot in plant.shoots {
         every b, rival in other.shoots {
           if shoot.cell == rival.cell { i == j and a == b }
@@ -43,11 +43,11 @@ pub spec fn is_apart(garden: [Plant]) -> Bool {
 }
 
 // The canopy has one leaf in each cell, so shoots that all have their own entries are apart.
-pub spec fn is_canopy_of(garden: [Plant], leaves: Canopy) -> Bool {
+pub spec fn is_canopy_of(living: [Plant], leaves: Canopy) -> Bool {
   (every cell, leaf in leaves {
-    leaf.plant < garden.size and garden[leaf.plant].shoots.get(leaf.shoot)?.cell == cell
+    leaf.plant < living.size and living[leaf.plant].shoots.get(leaf.shoot)?.cell == cell
   })
-    and every i, plant in garden {
+    and every i, plant in living {
       every id, shoot in plant.shoots {
         leaves.get(shoot.cell) is some(leaf) and leaf.plant == i and leaf.shoot == id
       }

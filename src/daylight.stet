@@ -7,51 +7,51 @@ import ./shaft { Cell, height }
 import ./sun { Ray }
 
 // Each ray gives its unit to the leaf that it lands on, if there is one.
-pub fn shine(edit garden: List<Plant>, rays: [Ray]) {
-  claim garden.size == old garden.size
+pub fn shine(edit living: List<Plant>, rays: [Ray]) {
+  claim living.size == old living.size
 
   // Each plant gathers one unit for each ray that lands on it, and stores what it has room for.
   // It keeps its shoots, its stake and its pruners.
-  claim every i in 0..garden.size {
-    plants.has_caught((old garden)[i], garden[i], landing_on(i, rays, canopy.of(old garden)))
+  claim every i in 0..living.size {
+    plants.has_caught((old living)[i], living[i], landing_on(i, rays, canopy.of(old living)))
   }
 
   // Those are just the rays that meet one of its leaves before any other leaf or rock.
-  claim if canopy.is_apart(old garden) {
-    every i in 0..garden.size {
-      landing_on(i, rays, canopy.of(old garden)) == light_for((old garden)[i], old garden, rays)
+  claim if canopy.is_apart(old living) {
+    every i in 0..living.size {
+      landing_on(i, rays, canopy.of(old living)) == light_for((old living)[i], old living, rays)
     }
   }
 
   // Each unit adds to the recent light of the leaf that it landed on.
-  claim every i in 0..garden.size {
-    remembers_light(i, (old garden)[i], garden[i], rays, canopy.of(old garden))
+  claim every i in 0..living.size {
+    remembers_light(i, (old living)[i], living[i], rays, canopy.of(old living))
   }
 
   // No unit is counted twice, however the plants overlap.
-  claim garden.sum(plant => plant.gathered) <= (old garden).sum(plant => plant.gathered) + rays.size
+  claim living.sum(plant => plant.gathered) <= (old living).sum(plant => plant.gathered) + rays.size
 
-  leaves = canopy.of(garden)
-  prove every i in 0..garden.size {
-    if canopy.is_apart(garden) {
-      landing_on(i, rays, leaves) == light_for(garden[i], garden, rays)
+  leaves = canopy.of(living)
+  prove every i in 0..living.size {
+    if canopy.is_apart(living) {
+      landing_on(i, rays, leaves) == light_for(living[i], living, rays)
     }
   } by {
-    lands_on_first_leaf(i, garden, rays, leaves)
+    lands_on_first_leaf(i, living, rays, leaves)
   }
 
   for done, ray in rays {
-    invariant garden.size == old garden.size
-    invariant every i in 0..garden.size {
-      plants.has_caught((old garden)[i], garden[i], landing_on(i, rays[..done], leaves))
+    invariant living.size == old living.size
+    invariant every i in 0..living.size {
+      plants.has_caught((old living)[i], living[i], landing_on(i, rays[..done], leaves))
     }
 
-    invariant every i in 0..garden.size {
-      remembers_light(i, (old garden)[i], garden[i], rays[..done], leaves)
+    invariant every i in 0..living.size {
+      remembers_light(i, (old living)[i], living[i], rays[..done], leaves)
     }
 
     leaf = leaves.get(ray.landing(leaves)) else continue
-    garden[leaf.plant].catch_light(leaf.shoot)
+    living[leaf.plant].catch_light(leaf.shoot)
   }
 }
 
@@ -73,15 +73,15 @@ spec fn remembers_light(
 }
 
 // The spec's rule for light, with no canopy.
-pub spec fn light_for(plant: Plant, garden: [Plant], rays: [Ray]) -> Int {
-  rays.count(ray => meets_first(ray, plant, garden))
+pub spec fn light_for(plant: Plant, living: [Plant], rays: [Ray]) -> Int {
+  rays.count(ray => meets_first(ray, plant, living))
 }
 
-spec fn meets_first(ray: Ray, plant: Plant, garden: [Plant]) -> Bool {
+spec fn meets_first(ray: Ray, plant: Plant, living: [Plant]) -> Bool {
   any level in -1..height {
     has_leaf(plant, ray.cell_at(level)) and every above in level + 1..height {
       not ray.cell_at(above).is_rock()
-        and every other in garden { not has_leaf(other, ray.cell_at(above)) }
+        and every other in living { not has_leaf(other, ray.cell_at(above)) }
     }
   }
 }

@@ -8,9 +8,9 @@ const noon = 4
 fn leaf_at(cell: Cell) -> Plant { Plant("ann", :fern, cell) }
 
 fn gathered_by(cells: [Cell], rays: [Ray]) -> List<Size> {
-  var garden = cells.map(cell => leaf_at(cell))
-  shine(edit garden, rays)
-  garden.map(plant => plant.gathered)
+  var living = cells.map(cell => leaf_at(cell))
+  shine(edit living, rays)
+  living.map(plant => plant.gathered)
 }
 
 test "a leaf in the beam earns four units, and one beside it earns none" {
@@ -42,16 +42,16 @@ test "each unit is remembered by the leaf that caught it, and the plant keeps it
   var fern = leaf_at(ray.cell_at(4))
   upper = fern.sprout(plants.base, ray.cell_at(5))
   _ = fern.sprout(upper, Cell { ..ray.cell_at(6), x: 0 })
-  var garden: List<Plant> = [fern]
-  shine(edit garden, [ray, ray])
-  expect garden[0].shoots.values().map(shoot => shoot.recent_light) == [0, 2, 0]
-  expect model.cells_of(garden[0]) == model.cells_of(fern)
+  var living: List<Plant> = [fern]
+  shine(edit living, [ray, ray])
+  expect living[0].shoots.values().map(shoot => shoot.recent_light) == [0, 2, 0]
+  expect model.cells_of(living[0]) == model.cells_of(fern)
 }
 
 test "a full store wastes light, and each night halves the memory of it" {
-  var garden: List<Plant> = [leaf_at(sun.axis(noon).cell_at(6))]
-  for _ in 0..10 { shine(edit garden, sun.rays(noon)) }
-  expect garden[0].energy == 36 and garden[0].gathered == 40
-  garden[0].sleep()
-  expect garden[0].recent_light() == 20
+  var living: List<Plant> = [leaf_at(sun.axis(noon).cell_at(6))]
+  for _ in 0..10 { shine(edit living, sun.rays(noon)) }
+  expect living[0].energy == 36 and living[0].gathered == 40
+  living[0].sleep()
+  expect living[0].recent_light() == 20
 }

@@ -13,61 +13,61 @@ data Aim { x: Int, y: Int, level: Int }
 
 // Each plant that can afford it grows one shoot, or once it's full-grown, one fruit. The earlier
 // plant gets a cell that two want.
-pub fn grow(edit garden: List<Plant>) {
-  claim garden.size == old garden.size
-  claim every i in 0..garden.size { is_fair_growth((old garden)[i], garden[i]) }
+pub fn grow(edit living: List<Plant>) {
+  claim living.size == old living.size
+  claim every i in 0..living.size { is_fair_growth((old living)[i], living[i]) }
 
   // Each plant chooses in the garden as the older ones have left it, before any younger one has
   // grown.
-  claim if canopy.is_apart(old garden) {
-    every i in 0..garden.size {
-      takes_nearest((old garden)[i], garden[i], garden[..i] + (old garden)[i..])
+  claim if canopy.is_apart(old living) {
+    every i in 0..living.size {
+      takes_nearest((old living)[i], living[i], living[..i] + (old living)[i..])
     }
   }
 
   // Nothing grows into rock, or into a cell that's taken, even by a shoot of this same hour.
-  claim if canopy.is_in_air(old garden) { canopy.is_in_air(garden) }
-  claim if canopy.is_apart(old garden) { canopy.is_apart(garden) }
+  claim if canopy.is_in_air(old living) { canopy.is_in_air(living) }
+  claim if canopy.is_apart(old living) { canopy.is_apart(living) }
 
-  var leaves = canopy.of(garden)
-  for position in 0..garden.size {
-    invariant if canopy.is_apart(old garden) { canopy.is_canopy_of(garden, leaves) }
-    invariant every i in position..garden.size { identical(garden[i], (old garden)[i]) }
-    invariant if canopy.is_apart(old garden) {
+  var leaves = canopy.of(living)
+  for position in 0..living.size {
+    invariant if canopy.is_apart(old living) { canopy.is_canopy_of(living, leaves) }
+    invariant every i in position..living.size { identical(living[i], (old living)[i]) }
+    invariant if canopy.is_apart(old living) {
       every i in 0..position {
-        takes_nearest((old garden)[i], garden[i], garden[..i] + (old garden)[i..])
+        takes_nearest((old living)[i], living[i], living[..i] + (old living)[i..])
       }
     }
 
-    take_turn(edit garden, position, edit leaves)
+    take_turn(edit living, position, edit leaves)
   }
 }
 
-fn take_turn(edit garden: List<Plant>, position: Size, edit leaves: Canopy) {
-  require position < garden.size
-  claim garden.size == old garden.size
-  claim every i in 0..garden.size { i == position or identical(garden[i], (old garden)[i]) }
-  claim is_fair_growth((old garden)[position], garden[position])
-  claim if canopy.is_in_air(old garden) { canopy.is_in_air(garden) }
-  claim if canopy.is_canopy_of(old garden, old leaves) {
-    canopy.is_canopy_of(garden, leaves)
-      and takes_nearest((old garden)[position], garden[position], old garden)
+fn take_turn(edit living: List<Plant>, position: Size, edit leaves: Canopy) {
+  require position < living.size
+  claim living.size == old living.size
+  claim every i in 0..living.size { i == position or identical(living[i], (old living)[i]) }
+  claim is_fair_growth((old living)[position], living[position])
+  claim if canopy.is_in_air(old living) { canopy.is_in_air(living) }
+  claim if canopy.is_canopy_of(old living, old leaves) {
+    canopy.is_canopy_of(living, leaves)
+      and takes_nearest((old living)[position], living[position], old living)
   }
 
-  plant = garden[position]
-  if not plant.can_sprout() { return garden[position].bear_fruit() }
+  plant = living[position]
+  if not plant.can_sprout() { return living[position].bear_fruit() }
   aim = aim_of(plant) else return
-  bud = nearest_bud(plant, aim, garden, leaves) else return
-  shoot = garden[position].sprout(bud.parent, bud.cell)
+  bud = nearest_bud(plant, aim, living, leaves) else return
+  shoot = living[position].sprout(bud.parent, bud.cell)
   leaves[bud.cell] = Leaf { plant: position, shoot }
-  prove if canopy.is_canopy_of(old garden, old leaves) { canopy.is_canopy_of(garden, leaves) } by {
-    new_leaf_keeps_canopy(old garden, garden, old leaves, leaves, position, bud.cell)
+  prove if canopy.is_canopy_of(old living, old leaves) { canopy.is_canopy_of(living, leaves) } by {
+    new_leaf_keeps_canopy(old living, living, old leaves, leaves, position, bud.cell)
   }
 }
 
 // A plant with the energy, the room and an aim takes the nearest open cell, if there's any. No
 // other plant grows.
-pub spec fn takes_nearest(plant: Plant, grown: Plant, garden: [Plant]) -> Bool {
+pub spec fn takes_nearest(plant: Plant, grown: Plant, living: [Plant]) -> Bool {
   opaque
 
   new_shoot = grown.shoots.get(plant.last_shoot + 1)
@@ -77,18 +77,18 @@ pub spec fn takes_nearest(plant: Plant, grown: Plant, garden: [Plant]) -> Bool {
   (new_shoot is none
       or (new_shoot is some(shoot)
         and shoot.parent is some(parent)
-        and is_open(plant, parent, shoot.cell, garden)))
+        and is_open(plant, parent, shoot.cell, living)))
     and every parent: ShootId, cell: Cell {
-      if is_open(plant, parent, cell, garden) {
+      if is_open(plant, parent, cell, living) {
         new_shoot is some(shoot) and gap(aim, shoot.cell) <= gap(aim, cell)
       }
     }
 }
 
-spec fn is_open(plant: Plant, parent: ShootId, cell: Cell, garden: [Plant]) -> Bool {
+spec fn is_open(plant: Plant, parent: ShootId, cell: Cell, living: [Plant]) -> Bool {
   can_get_to(plant, parent, cell)
-    and (plant.species is not :vine or is_held(plant.stake, cell, garden))
-    and every other in garden {
+    and (plant.species is not :vine or is_held(plant.stake, cell, living))
+    and every other in living {
       every _, shoot in other.shoots { shoot.cell != cell }
     }
 }
@@ -104,9 +104,9 @@ spec fn gap(aim: Aim, cell: Cell) -> Int {
   east * east + south * south + up * up
 }
 
-spec fn is_held(stake: Cell?, cell: Cell, garden: [Plant]) -> Bool {
+spec fn is_held(stake: Cell?, cell: Cell, living: [Plant]) -> Bool {
   any near: Cell {
-    cell.touches(near) and (near.is_rock() or is_on_pole(near, stake) or is_in_tree(near, garden))
+    cell.touches(near) and (near.is_rock() or is_on_pole(near, stake) or is_in_tree(near, living))
   }
 }
 
@@ -114,8 +114,8 @@ spec fn is_on_pole(cell: Cell, stake: Cell?) -> Bool {
   stake is some(top) and cell.x == top.x and cell.y == top.y and cell.level <= top.level
 }
 
-spec fn is_in_tree(cell: Cell, garden: [Plant]) -> Bool {
-  any plant in garden {
+spec fn is_in_tree(cell: Cell, living: [Plant]) -> Bool {
+  any plant in living {
     plant.species is :tree and any _, shoot in plant.shoots { shoot.cell == cell }
   }
 }
@@ -189,29 +189,29 @@ fn Aim.squared_distance(self, cell: Cell) -> Int {
 }
 
 // Of equally near buds, this returns the one on the oldest shoot.
-fn nearest_bud(plant: Plant, aim: Aim, garden: [Plant], leaves: Canopy) -> Bud? {
+fn nearest_bud(plant: Plant, aim: Aim, living: [Plant], leaves: Canopy) -> Bud? {
   claim if result is some(bud) {
     can_get_to(plant, bud.parent, bud.cell) and not leaves.has(bud.cell)
   }
 
-  claim if canopy.is_canopy_of(garden, leaves) {
-    (if result is some(bud) { is_open(plant, bud.parent, bud.cell, garden) })
+  claim if canopy.is_canopy_of(living, leaves) {
+    (if result is some(bud) { is_open(plant, bud.parent, bud.cell, living) })
       and every parent: ShootId, cell: Cell {
-        if is_open(plant, parent, cell, garden) { is_as_near(result, cell, aim) }
+        if is_open(plant, parent, cell, living) { is_as_near(result, cell, aim) }
       }
   }
 
-  spec is_mapped = canopy.is_canopy_of(garden, leaves)
+  spec is_mapped = canopy.is_canopy_of(living, leaves)
   var best: Bud? = none
   for parent, shoot in plant.shoots {
     invariant if best is some(bud) {
       can_get_to(plant, bud.parent, bud.cell)
         and not leaves.has(bud.cell)
-        and (not is_mapped or is_open(plant, bud.parent, bud.cell, garden))
+        and (not is_mapped or is_open(plant, bud.parent, bud.cell, living))
     }
 
     invariant every done: ShootId, cell: Cell {
-      if is_mapped and not _rest.has(done) and is_open(plant, done, cell, garden) {
+      if is_mapped and not _rest.has(done) and is_open(plant, done, cell, living) {
         is_as_near(best, cell, aim)
       }
     }
@@ -222,12 +222,12 @@ fn nearest_bud(plant: Plant, aim: Aim, garden: [Plant], leaves: Canopy) -> Bud? 
       invariant if best is some(bud) {
         can_get_to(plant, bud.parent, bud.cell)
           and not leaves.has(bud.cell)
-          and (not is_mapped or is_open(plant, bud.parent, bud.cell, garden))
+          and (not is_mapped or is_open(plant, bud.parent, bud.cell, living))
       }
 
       invariant if earlier is some(bud) { is_as_near(best, bud.cell, aim) }
       invariant every i in 0..tried {
-        if is_mapped and is_open(plant, parent, around[i], garden) {
+        if is_mapped and is_open(plant, parent, around[i], living) {
           is_as_near(best, around[i], aim)
         }
       }
@@ -237,7 +237,7 @@ fn nearest_bud(plant: Plant, aim: Aim, garden: [Plant], leaves: Canopy) -> Bud? 
       }
 
       if cell.is_rock() or leaves.has(cell) or not plant.can_reach(cell) { continue }
-      if plant.species is :vine and not has_support(plant, cell, garden, leaves) { continue }
+      if plant.species is :vine and not has_support(plant, cell, living, leaves) { continue }
       best = Bud { parent, cell }
     }
   }
@@ -246,12 +246,12 @@ fn nearest_bud(plant: Plant, aim: Aim, garden: [Plant], leaves: Canopy) -> Bud? 
 }
 
 // A vine has to touch rock, a tree or its own stake.
-fn has_support(vine: Plant, cell: Cell, garden: [Plant], leaves: Canopy) -> Bool {
-  claim if canopy.is_canopy_of(garden, leaves) { result == is_held(vine.stake, cell, garden) }
+fn has_support(vine: Plant, cell: Cell, living: [Plant], leaves: Canopy) -> Bool {
+  claim if canopy.is_canopy_of(living, leaves) { result == is_held(vine.stake, cell, living) }
 
   cell.neighbors().any(near => {
     near.is_rock()
-      or (leaves.get(near) is some(leaf) and garden[leaf.plant].species is :tree)
+      or (leaves.get(near) is some(leaf) and living[leaf.plant].species is :tree)
       or (vine.stake is some(top) and near.spot() == top.spot() and near.level <= top.level)
   })
 }

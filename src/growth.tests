@@ -9,33 +9,33 @@ fn seedling(species: Species, light: Size, root: Cell = Cell { x: 12, y: 9, leve
 }
 
 // Makes the newest leaf of each plant its brightest, with plenty to spend, every hour.
-fn flourish(edit garden: List<Plant>, hours: Size) {
+fn flourish(edit living: List<Plant>, hours: Size) {
   for _ in 0..hours {
-    for edit plant in garden {
+    for edit plant in living {
       plant.sleep()
       for _ in 0..10 { plant.catch_light(plant.last_shoot) }
     }
 
-    grow(edit garden)
+    grow(edit living)
   }
 }
 
 test "a plant that has seen no light keeps its energy" {
-  var garden: List<Plant> = [seedling(each(Species.all), 0)]
-  before = copy garden
-  grow(edit garden)
-  expect garden == before
+  var living: List<Plant> = [seedling(each(Species.all), 0)]
+  before = copy living
+  grow(edit living)
+  expect living == before
 }
 
 test "a plant grows a shoot an hour, until its energy runs out" {
-  var garden: List<Plant> = [seedling(:tree, 1)]
+  var living: List<Plant> = [seedling(:tree, 1)]
   for size in [2, 3, 4, 4] {
-    grow(edit garden)
-    expect garden[0].shoots.size == size
+    grow(edit living)
+    expect living[0].shoots.size == size
   }
 
-  expect garden[0].energy == 1
-  expect cells_of(garden[0]).map(cell => cell.label())[..3] == ["m10:0", "m10:1", "m10:2"]
+  expect living[0].energy == 1
+  expect cells_of(living[0]).map(cell => cell.label())[..3] == ["m10:0", "m10:1", "m10:2"]
 }
 
 test "a plant turns toward whichever leaf has caught the most" {
@@ -44,24 +44,24 @@ test "a plant turns toward whichever leaf has caught the most" {
   south = tree.sprout(plants.base, Cell { x: 12, y: 10, level: 0 })
   (bright, dim) = each((north, south), (south, north))
   for shoot in [bright, bright, dim] { tree.catch_light(shoot) }
-  var garden: List<Plant> = [tree]
-  grow(edit garden)
-  expect cells_of(garden[0]).last() == Cell { ..garden[0].shoots[bright].cell, level: 1 }
+  var living: List<Plant> = [tree]
+  grow(edit living)
+  expect cells_of(living[0]).last() == Cell { ..living[0].shoots[bright].cell, level: 1 }
 }
 
 test "a tree leans toward the opening" {
-  var garden: List<Plant> = [seedling(:tree, 1, Cell { x: 17, y: 6, level: 8 })]
-  flourish(edit garden, 60)
-  expect cells_of(garden[0]).sum(cell => cell.x - 17) < 0
-  expect cells_of(garden[0]).map(cell => cell.level).max() == shaft.top_growing_level
+  var living: List<Plant> = [seedling(:tree, 1, Cell { x: 17, y: 6, level: 8 })]
+  flourish(edit living, 60)
+  expect cells_of(living[0]).sum(cell => cell.x - 17) < 0
+  expect cells_of(living[0]).map(cell => cell.level).max() == shaft.top_growing_level
 }
 
 test "each kind stops at its size, and a fern stays low" {
   species = each(Species.all)
-  var garden: List<Plant> = [seedling(species, 1)]
-  flourish(edit garden, 60)
-  expect garden[0].shoots.size == species.max_shoots
-  if species is :fern { expect cells_of(garden[0]).all(cell => cell.level <= 2) }
+  var living: List<Plant> = [seedling(species, 1)]
+  flourish(edit living, 60)
+  expect living[0].shoots.size == species.max_shoots
+  if species is :fern { expect cells_of(living[0]).all(cell => cell.level <= 2) }
 }
 
 test "a vine hugs the rock, unless it has a tree to climb" {
@@ -76,28 +76,28 @@ test "a vine hugs the rock, unless it has a tree to climb" {
 }
 
 test "a stake leads a plant away from its light, and lets a vine leave the rock" {
-  var garden: List<Plant> = [seedling(each(Species.tree, :vine), 1)]
+  var living: List<Plant> = [seedling(each(Species.tree, :vine), 1)]
   top = Cell { x: 12, y: 12, level: 7 }
-  garden[0].set_stake("ann", top)
-  flourish(edit garden, 10)
-  expect cells_of(garden[0]).has(top)
+  living[0].set_stake("ann", top)
+  flourish(edit living, 10)
+  expect cells_of(living[0]).has(top)
 }
 
 test "in the dark, a stake gets only the three shoots that the seed pays for" {
-  var garden: List<Plant> = [seedling(each(Species.all), 0)]
-  garden[0].set_stake("ann", Cell { x: 12, y: 11, level: 2 })
-  for _ in 0..9 { grow(edit garden) }
-  expect garden[0].shoots.size == 4 and garden[0].energy == 0
+  var living: List<Plant> = [seedling(each(Species.all), 0)]
+  living[0].set_stake("ann", Cell { x: 12, y: 11, level: 2 })
+  for _ in 0..9 { grow(edit living) }
+  expect living[0].shoots.size == 4 and living[0].energy == 0
 }
 
 test "the older plant gets a cell that two want" {
   (first, second) = each((8, 10), (10, 8))
   wanted = Cell { x: 12, y: 9, level: 1 }
-  var garden = [first, second].map(y => seedling(:fern, 0, Cell { x: 12, y, level: 0 }))
-  for edit plant in garden { plant.set_stake("ann", wanted) }
-  grow(edit garden)
-  expect cells_of(garden[0]).last() == wanted
-  expect garden[1].shoots.size == 2 and not cells_of(garden[1]).has(wanted)
+  var living = [first, second].map(y => seedling(:fern, 0, Cell { x: 12, y, level: 0 }))
+  for edit plant in living { plant.set_stake("ann", wanted) }
+  grow(edit living)
+  expect cells_of(living[0]).last() == wanted
+  expect living[1].shoots.size == 2 and not cells_of(living[1]).has(wanted)
 }
 
 test "a vine can hang from a tree, but not from a fern, another vine or another plant's stake" {
@@ -106,17 +106,17 @@ test "a vine can hang from a tree, but not from a fern, another vine or another 
   // Both are in midair, so only the neighbor could hold up a new shoot.
   var neighbor = seedling(species, 0, Cell { x: 10, y: 9, level: 6 })
   neighbor.set_stake("ann", Cell { x: 10, y: 9, level: 8 })
-  var garden: List<Plant> = [seedling(:vine, 1, Cell { x: 9, y: 9, level: 6 }), neighbor]
-  grow(edit garden)
-  expect garden[0].shoots.size == if species is :tree { 2 } else { 1 }
+  var living: List<Plant> = [seedling(:vine, 1, Cell { x: 9, y: 9, level: 6 }), neighbor]
+  grow(edit living)
+  expect living[0].shoots.size == if species is :tree { 2 } else { 1 }
 }
 
 test "a plant that's drawn down off its ledge stops where its droop ends" {
   (species, lowest) = each((Species.tree, 8), (Species.fern, 7))
-  var garden: List<Plant> = [seedling(species, 0, Cell { x: 15, y: 4, level: 8 })]
-  garden[0].set_stake("ann", Cell { x: 14, y: 5, level: lowest })
-  flourish(edit garden, 40)
-  expect cells_of(garden[0]).map(cell => cell.level).min() == lowest
+  var living: List<Plant> = [seedling(species, 0, Cell { x: 15, y: 4, level: 8 })]
+  living[0].set_stake("ann", Cell { x: 14, y: 5, level: lowest })
+  flourish(edit living, 40)
+  expect cells_of(living[0]).map(cell => cell.level).min() == lowest
 }
 
 // ## Every shoot of every hour, against the rules as a gardener is told them
@@ -151,10 +151,10 @@ fn block_around(cell: Cell) -> List<Cell> {
 }
 
 // Every cell that a plant may grow into, with the oldest shoot that touches it.
-fn open_cells(plant: Plant, garden: [Plant]) -> Map<Cell, ShootId> {
+fn open_cells(plant: Plant, living: [Plant]) -> Map<Cell, ShootId> {
   Habit { spread, rise, droop, .. } = habit(plant.species)
-  taken = model.leaves_of(garden)
-  var holds = model.leaves_of(garden.filter(other => other.species is :tree))
+  taken = model.leaves_of(living)
+  var holds = model.leaves_of(living.filter(other => other.species is :tree))
   if plant.stake is some(top) {
     for level in 0..=top.level { holds.add(Cell { ..top, level }) }
   }
@@ -219,24 +219,24 @@ fn next_fruit(plant: Plant) -> ShootId? {
   best
 }
 
-fn expect_fair_growth(edit garden: List<Plant>) {
-  before = copy garden
-  grow(edit garden)
+fn expect_fair_growth(edit living: List<Plant>) {
+  before = copy living
+  grow(edit living)
   for i, plant in before {
     Habit { cost, max_shoots, .. } = habit(plant.species)
-    open = open_cells(plant, garden[..i] + before[i..])  // The older plants have had their turns.
+    open = open_cells(plant, living[..i] + before[i..])  // The older plants have had their turns.
     can_grow = plant.energy >= cost and plant.shoots.size < max_shoots and not open.is_empty()
     if can_grow and goal(plant) is some(to) {
-      expect garden[i].last_shoot == plant.last_shoot + 1
-      shoot = garden[i].shoots[garden[i].last_shoot]
+      expect living[i].last_shoot == plant.last_shoot + 1
+      shoot = living[i].shoots[living[i].last_shoot]
       expect open.has(shoot.cell) and open.get(shoot.cell) == shoot.parent
       expect open.keys().map(cell => gap(cell, to)).min() == gap(shoot.cell, to)
-      expect garden[i].fruit == plant.fruit
+      expect living[i].fruit == plant.fruit
     } else if next_fruit(plant) is some(id) {
-      expect garden[i].fruit.keys() == plant.fruit.keys() + [id]
-      expect garden[i].energy == 0 and garden[i].shoots == plant.shoots
+      expect living[i].fruit.keys() == plant.fruit.keys() + [id]
+      expect living[i].energy == 0 and living[i].shoots == plant.shoots
     } else {
-      expect garden[i] == plant
+      expect living[i] == plant
     }
   }
 }
@@ -248,28 +248,28 @@ data Seed { species: Species, east: Near, south: Near, stake: (Near, Near, Near)
 type Seeds = List<Seed> where it.size <= 6
 
 fn expect_fair_season(seeds: [Seed]) {
-  var garden = List<Plant>()
+  var living = List<Plant>()
   for seed in seeds {
     root = shaft.Spot { x: 11 + seed.east, y: 4 + seed.south }.ground() else panic("it's a ledge")
-    if garden.any(plant => plant.root == root) { continue }
+    if living.any(plant => plant.root == root) { continue }
     var plant = seedling(seed.species, 0, root)
     if seed.stake is some((east, south, up)) {
       top = Cell { x: root.x + east - 2, y: root.y + south - 2, level: root.level + 2 * up - 4 }
       plant.set_stake("ann", top) catch _ {}
     }
 
-    garden.push(plant)
+    living.push(plant)
   }
 
   for hour in 0..20 {
-    for i in 0..garden.size {
-      garden[i].sleep()
-      ids = garden[i].shoots.keys()
+    for i in 0..living.size {
+      living[i].sleep()
+      ids = living[i].shoots.keys()
       lit = ids[ids.size - 1 - (seeds[i].bright * hour) % ids.size]
-      for _ in 0..(hour + i) % 12 { garden[i].catch_light(lit) }
+      for _ in 0..(hour + i) % 12 { living[i].catch_light(lit) }
     }
 
-    expect_fair_growth(edit garden)
+    expect_fair_growth(edit living)
   }
 }
 

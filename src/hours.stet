@@ -9,40 +9,40 @@ import ./growth
 import ./plants { Plant }
 import ./sun
 
-pub fn pass(edit garden: List<Plant>, hour: Hour) {
-  claim garden.size == old garden.size
-  claim if canopy.is_apart(old garden) {
-    every i, plant in old garden {
-      has_lived(plant, garden[i], daylight.light_for(plant, old garden, sun.rays(hour)), hour)
+pub fn pass(edit living: List<Plant>, hour: Hour) {
+  claim living.size == old living.size
+  claim if canopy.is_apart(old living) {
+    every i, plant in old living {
+      has_lived(plant, living[i], daylight.light_for(plant, old living, sun.rays(hour)), hour)
     }
   }
 
-  claim garden.sum(plant => plant.gathered)
-    <= (old garden).sum(plant => plant.gathered) + sun.rays_per_hour
-  claim if canopy.is_in_air(old garden) { canopy.is_in_air(garden) }
-  claim if canopy.is_apart(old garden) { canopy.is_apart(garden) }
+  claim living.sum(plant => plant.gathered)
+    <= (old living).sum(plant => plant.gathered) + sun.rays_per_hour
+  claim if canopy.is_in_air(old living) { canopy.is_in_air(living) }
+  claim if canopy.is_apart(old living) { canopy.is_apart(living) }
 
-  daylight.shine(edit garden, sun.rays(hour))
-  proof same_shoots_stay_in_place(old garden, garden)
-  spec lit = garden
-  growth.grow(edit garden)
-  spec grown = garden
+  daylight.shine(edit living, sun.rays(hour))
+  proof same_shoots_stay_in_place(old living, living)
+  spec lit = living
+  growth.grow(edit living)
+  spec grown = living
   if calendar.hour_of_day(hour + 1) == 0 {
-    for edit plant in garden { plant.sleep() }
+    for edit plant in living { plant.sleep() }
   }
 
-  proof same_shoots_stay_in_place(grown, garden)
-  prove every i, plant in old garden {
-    if canopy.is_apart(old garden) {
-      has_lived(plant, garden[i], daylight.light_for(plant, old garden, sun.rays(hour)), hour)
+  proof same_shoots_stay_in_place(grown, living)
+  prove every i, plant in old living {
+    if canopy.is_apart(old living) {
+      has_lived(plant, living[i], daylight.light_for(plant, old living, sun.rays(hour)), hour)
     }
   } by {
     steps_make_an_hour(
       plant,
       lit[i],
       grown[i],
-      garden[i],
-      daylight.light_for(plant, old garden, sun.rays(hour)),
+      living[i],
+      daylight.light_for(plant, old living, sun.rays(hour)),
       hour,
     )
   }

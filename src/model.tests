@@ -7,17 +7,17 @@ import ./sun { Ray }
 
 pub fn cells_of(plant: Plant) -> List<Cell> { plant.shoots.values().map(shoot => shoot.cell) }
 
-pub fn leaves_of(garden: [Plant]) -> Set<Cell> { Set.of(garden.flat_map(plant => cells_of(plant))) }
+pub fn leaves_of(living: [Plant]) -> Set<Cell> { Set.of(living.flat_map(plant => cells_of(plant))) }
 
 // The plants that haven't died of old age once the hours from `from` to just before `to` have
 // passed.
-pub fn survivors(garden: [Plant], from: Hour, to: Hour) -> List<Plant> {
+pub fn survivors(living: [Plant], from: Hour, to: Hour) -> List<Plant> {
   var nights = 0
   for hour in from..to {
     if calendar.clock_time(hour) == "16:00" { nights += 1 }
   }
 
-  garden.filter(
+  living.filter(
     plant => plant.age + nights < match plant.species {
       :fern => 56
       :vine => 84
@@ -40,8 +40,8 @@ pub fn lit_by(ray: Ray, leaves: Set<Cell>) -> List<Cell> {
 }
 
 // The units that get to each cell in those hours, if nothing grows.
-pub fn light_by_cell(garden: [Plant], from: Hour, hours: Size) -> Map<Cell, Int> {
-  leaves = leaves_of(garden)
+pub fn light_by_cell(living: [Plant], from: Hour, hours: Size) -> Map<Cell, Int> {
+  leaves = leaves_of(living)
   var units = Map<Cell, Int>()
   for hour in from..from + hours {
     for ray in sun.rays(hour) {

@@ -84,8 +84,8 @@ fn Game.pass_hour(edit self) {
   }
 }
 
-fn is_lit(plant: Plant, garden: [(PlantId, Plant)], hour: Hour) -> Bool {
-  light = model.light_by_cell(garden.map(((_, other)) => other), hour, 1)
+fn is_lit(plant: Plant, rows: [(PlantId, Plant)], hour: Hour) -> Bool {
+  light = model.light_by_cell(rows.map(((_, other)) => other), hour, 1)
   model.cells_of(plant).any(cell => light.has(cell))
 }
 

@@ -41,28 +41,28 @@ data Loss { caster: Size, shaded: Size, units_by_shoot: Map<ShootId, Int> }
 fn Loss.units(self) -> Int { @units_by_shoot.values().sum() }
 
 // Returns the largest first.
-fn losses(garden: [Plant], gardener: Name, from: Hour, hours: Size) -> List<Loss> {
+fn losses(living: [Plant], gardener: Name, from: Hour, hours: Size) -> List<Loss> {
   // It blames only the neighbors, and only for the gardener's own plants.
-  claim every loss in result { is_to_neighbor(loss, garden, gardener) }
+  claim every loss in result { is_to_neighbor(loss, living, gardener) }
 
   claim every i in 1..result.size {
     result[i - 1].units_by_shoot.values().sum() >= result[i].units_by_shoot.values().sum()
   }
 
-  var leaves = canopy.of(garden)
-  var own = leaves.filter((_, leaf) => garden[leaf.plant].owner == gardener)
+  var leaves = canopy.of(living)
+  var own = leaves.filter((_, leaf) => living[leaf.plant].owner == gardener)
   var found = Map<(Size, Size), Loss>()
   for hour in from..from + hours {
     invariant every cell, leaf in leaves {
-      leaf.plant < garden.size
-        and own.get(cell) == if garden[leaf.plant].owner == gardener { some(leaf) } else { none }
+      leaf.plant < living.size
+        and own.get(cell) == if living[leaf.plant].owner == gardener { some(leaf) } else { none }
     }
 
     invariant every cell, _ in own { leaves.has(cell) }
-    invariant every _, loss in found { is_to_neighbor(loss, garden, gardener) }
+    invariant every _, loss in found { is_to_neighbor(loss, living, gardener) }
 
     for ray in sun.rays(hour) {
-      invariant every _, loss in found { is_to_neighbor(loss, garden, gardener) }
+      invariant every _, loss in found { is_to_neighbor(loss, living, gardener) }
 
       Shadow { caster, shaded } = shadow(ray, leaves, own) else continue
       nothing_yet = Loss { caster: caster.plant, shaded: shaded.plant, units_by_shoot: Map() }
@@ -73,17 +73,17 @@ fn losses(garden: [Plant], gardener: Name, from: Hour, hours: Size) -> List<Loss
     // A plant that has died of old age neither takes light nor loses any.
     if calendar.hour_of_day(hour + 1) == 0 {
       nights = (hour + 1) / hours_per_day - from / hours_per_day
-      leaves.retain((_, leaf) => garden[leaf.plant].nights_left() > nights)
-      own = leaves.filter((_, leaf) => garden[leaf.plant].owner == gardener)
+      leaves.retain((_, leaf) => living[leaf.plant].nights_left() > nights)
+      own = leaves.filter((_, leaf) => living[leaf.plant].owner == gardener)
     }
   }
 
   found.values().sorted_by(loss => -loss.units())
 }
 
-spec fn is_to_neighbor(loss: Loss, garden: [Plant], gardener: Name) -> Bool {
-  garden.get(loss.shaded)?.owner == gardener
-    and garden.get(loss.caster) is some(caster)
+spec fn is_to_neighbor(loss: Loss, living: [Plant], gardener: Name) -> Bool {
+  living.get(loss.shaded)?.owner == gardener
+    and living.get(loss.caster) is some(caster)
     and caster.owner != gardener
 }
 

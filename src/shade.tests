@@ -8,27 +8,27 @@ import ./species
 // A leaf near the middle of the shaft, where leaves often line up along a ray.
 data Place { east: Bool, south: Bool, level: shaft.Level }
 
-fn gathered_by_ann(take garden: List<Plant>, from: Hour) -> Int {
-  for hour in from..from + hours_per_day { daylight.shine(edit garden, sun.rays(hour)) }
-  garden.filter(plant => plant.owner == "ann").sum(plant => plant.gathered)
+fn gathered_by_ann(take living: List<Plant>, from: Hour) -> Int {
+  for hour in from..from + hours_per_day { daylight.shine(edit living, sun.rays(hour)) }
+  living.filter(plant => plant.owner == "ann").sum(plant => plant.gathered)
 }
 
 test "the light reported lost is just what a gardener gains if the neighbors go" (
   leaves: List<(Place, Player)>,
   day: u8,
 ) {
-  var garden = List<Plant>()
+  var living = List<Plant>()
   for (place, owner) in leaves {
     cell = shaft.Cell { x: 9 + Int(place.east), y: 9 + Int(place.south), level: place.level }
-    if garden.all(plant => plant.root != cell) { garden.push(Plant(owner.name, :fern, cell)) }
+    if living.all(plant => plant.root != cell) { living.push(Plant(owner.name, :fern, cell)) }
   }
 
   from = Int(day) * hours_per_day
-  found = losses(garden, "ann", from, hours_per_day)
-  alone = gathered_by_ann(garden.filter(plant => plant.owner == "ann"), from)
-  expect found.sum(loss => loss.units()) == alone - gathered_by_ann(garden, from)
+  found = losses(living, "ann", from, hours_per_day)
+  alone = gathered_by_ann(living.filter(plant => plant.owner == "ann"), from)
+  expect found.sum(loss => loss.units()) == alone - gathered_by_ann(living, from)
   expect found.all(
-    loss => garden[loss.caster].owner != "ann" and garden[loss.shaded].owner == "ann"
+    loss => living[loss.caster].owner != "ann" and living[loss.shaded].owner == "ann"
   )
 }
 
@@ -51,16 +51,16 @@ test "the report names the shoots to prune, and pruning them brings the light ba
 }
 
 test "once the higher of two neighbors has died, the lower is blamed" {
-  var garden = List<Plant>()
+  var living = List<Plant>()
   for (owner, level) in [("ann", 1), ("bo", 5), ("cy", 9)] {
-    garden.push(Plant(owner, :tree, shaft.Cell { x: 9, y: 9, level }))
+    living.push(Plant(owner, :tree, shaft.Cell { x: 9, y: 9, level }))
   }
 
-  for _ in 0..111 { garden[2].sleep() }
+  for _ in 0..111 { living[2].sleep() }
   (last_day, next_day) = (2 * hours_per_day, 3 * hours_per_day)
-  due = losses(garden, "ann", last_day, hours_per_day)
-    + losses(garden[..2], "ann", next_day, hours_per_day)
-  found = losses(garden, "ann", last_day, 2 * hours_per_day)
+  due = losses(living, "ann", last_day, hours_per_day)
+    + losses(living[..2], "ann", next_day, hours_per_day)
+  found = losses(living, "ann", last_day, 2 * hours_per_day)
   for caster in [1, 2] {
     units = found.filter(loss => loss.caster == caster).sum(loss => loss.units())
     expect units > 0
@@ -71,13 +71,13 @@ test "once the higher of two neighbors has died, the lower is blamed" {
 test "of two neighbors in the way of a ray, only the higher is blamed" {
   noon = 3 * hours_per_day + 4  // On spring 4, the beam falls straight down.
   ray = sun.axis(noon)
-  garden: List<Plant> = [
+  living: List<Plant> = [
     Plant("ann", :fern, ray.cell_at(1)),
     Plant("bo", :tree, ray.cell_at(5)),
     Plant("cy", :tree, ray.cell_at(9)),
   ]
   size = each(2, 3)
-  found = losses(garden[..size], "ann", noon, 1)
+  found = losses(living[..size], "ann", noon, 1)
   expect found.map(loss => (loss.caster, loss.units())) == [(size - 1, 4)]
 }
 

@@ -73,9 +73,9 @@ fn line_for(move: Move) -> (Player, Text)? {
 }
 
 // Follows each ray down, and asks every plant in turn.
-fn light_due(garden: [Plant], hour: Hour) -> List<Int> {
-  var due = List.filled(garden.size, 0)
-  cells = garden.map(plant => cells_of(plant))
+fn light_due(living: [Plant], hour: Hour) -> List<Int> {
+  var due = List.filled(living.size, 0)
+  cells = living.map(plant => cells_of(plant))
   for ray in sun.rays(hour) {
     for level in reverse 0..shaft.height {
       cell = ray.cell_at(level)

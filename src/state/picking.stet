@@ -38,57 +38,57 @@ pub spec fn is_harvested(id: PlantId, plant: Plant, by: Name, chosen: PlantId?) 
   plant.fruit.size > 0 and plant.owner == by and (chosen is none or chosen == id)
 }
 
-fn pick_fruit(edit garden: Plants, by: Name, chosen: PlantId?) -> Size {
-  claim succeeds == if chosen is some(id) { (old garden).row(id)?.owner == by } else { true }
-  claim if fails or result == 0 { identical(garden, old garden) }
-  claim adds_no_plants(old garden, garden)
+fn pick_fruit(edit stored: Plants, by: Name, chosen: PlantId?) -> Size {
+  claim succeeds == if chosen is some(id) { (old stored).row(id)?.owner == by } else { true }
+  claim if fails or result == 0 { identical(stored, old stored) }
+  claim adds_no_plants(old stored, stored)
   claim if succeeds {
-    garden.sum_change(old garden, hanging_fruit) is some(change) and change == -result
+    stored.sum_change(old stored, hanging_fruit) is some(change) and change == -result
   }
 
   claim if succeeds {
     every id: PlantId {
-      if (old garden).row(id) is some(was) and is_harvested(id, was, by, chosen) {
-        result > 0 and garden.row(id) is some(now) and plants.is_picked(was, now)
+      if (old stored).row(id) is some(was) and is_harvested(id, was, by, chosen) {
+        result > 0 and stored.row(id) is some(now) and plants.is_picked(was, now)
       } else {
-        identical(garden.row(id), (old garden).row(id))
+        identical(stored.row(id), (old stored).row(id))
       }
     }
   }
 
   claim if succeeds and result > 0 {
     any id: PlantId {
-      (old garden).row(id) is some(was) and is_harvested(id, was, by, chosen)
+      (old stored).row(id) is some(was) and is_harvested(id, was, by, chosen)
     }
   }
 
   ids: List<PlantId> = match chosen {
     some(id) => [id]
-    none => garden.all_with_key(it => it.owner, by).keys()
+    none => stored.all_with_key(it => it.owner, by).keys()
   }
 
   var picked: Size = 0
   for done, id in ids {
-    invariant if picked == 0 { identical(garden, old garden) }
-    invariant adds_no_plants(old garden, garden)
+    invariant if picked == 0 { identical(stored, old stored) }
+    invariant adds_no_plants(old stored, stored)
 
     // All that has been counted so far has come off a plant.
-    invariant garden.sum_change(old garden, hanging_fruit) is some(change) and change == -picked
+    invariant stored.sum_change(old stored, hanging_fruit) is some(change) and change == -picked
     invariant every other: PlantId {
-      if ids[..done].has(other) and (old garden).row(other) is some(was) and was.fruit.size > 0 {
-        picked > 0 and garden.row(other) is some(now) and plants.is_picked(was, now)
+      if ids[..done].has(other) and (old stored).row(other) is some(was) and was.fruit.size > 0 {
+        picked > 0 and stored.row(other) is some(now) and plants.is_picked(was, now)
       } else {
-        identical(garden.row(other), (old garden).row(other))
+        identical(stored.row(other), (old stored).row(other))
       }
     }
 
-    invariant every i in 0..done { (old garden).row(ids[i])?.owner == by }
+    invariant every i in 0..done { (old stored).row(ids[i])?.owner == by }
     invariant picked == 0
-      or any i in 0..done { (old garden).row(ids[i]) is some(was) and was.fruit.size > 0 }
+      or any i in 0..done { (old stored).row(ids[i]) is some(was) and was.fruit.size > 0 }
 
-    var plant = garden.get(id) else fail Refusal.no_such_plant
+    var plant = stored.get(id) else fail Refusal.no_such_plant
     fruit = plant.pick(by)
-    if fruit > 0 { garden.put(id, plant) }
+    if fruit > 0 { stored.put(id, plant) }
     picked += fruit
   }
 

@@ -65,8 +65,8 @@ pub spec fn State.is_within_quota(self) -> Bool {
   every name: Name { count_owned(@plants, name) <= 6 }
 }
 
-spec fn count_owned(garden: Plants, owner: Name) -> Int {
-  garden.contents().filter((_, plant) => plant.owner == owner).size()
+spec fn count_owned(stored: Plants, owner: Name) -> Int {
+  stored.contents().filter((_, plant) => plant.owner == owner).size()
 }
 
 // Nobody has more plants than they had.
