@@ -10,21 +10,13 @@ import ./commands
 import ./gate
 import ./names { Name }
 import ./news { Notice, NoticeNumber }
+import ./pace
 import ./protocol
 import ./queries
 import ./refusal { Refusal }
 import ./state { database }
 
 const max_line_size = 400
-const max_lines_to_sign_in = 20
-const max_refused_in_a_row = 100  // This counts only refusals for pace.
-
-// These are far above what anyone types, and keep one script from crowding out the other gardeners.
-const lines_a_second = 10
-const lines_in_a_burst = 200
-const lines_per_gardener = rate.Rate { name: "lines", n: lines_a_second, burst: lines_in_a_burst }
-const lines_per_address = rate.Rate { name: "lines from one address", n: 100, burst: 2000 }
-const speeches = rate.Rate { name: "speeches", n: 20, per: 1m, burst: 20 }
 
 pub const options: listener.Options = listener.Options {
   idle_timeout: 5m,
@@ -45,8 +37,6 @@ const greeting = """
   {how_to_enter}
   """
 
-const too_many_lines = "Sorry, that's too many lines. Goodbye."
-
 pub fn handle_connection(edit connection: listener.Connection) {
   // A line is carried out for the gardener who signed in on this connection, and for nobody else.
   claim before commands.run(_, gardener, _) {
@@ -58,40 +48,25 @@ pub fn handle_connection(edit connection: listener.Connection) {
   name = admit(edit connection) else return
   connection.idle_timeout = 4h  // Gardeners spend most of their time waiting for things to grow.
   var seen = database.state().news.latest
-  welcomed_at = Clock.monotonic()
+  var tally = pace.Tally(Clock.monotonic())
   reply(
     edit connection,
     "Welcome, {name}. Type help for the commands, or news for what you missed.",
   )
-  var lines_read = 0, refused_in_a_row = 0
   loop {
     seen = send_news(edit connection, name, seen)
     line = read_line_or_news(edit connection, seen) else continue
-    lines_read += 1
     response = respond(name, connection.source(), line) catch e {
-      refused_in_a_row = if e is :too_fast | :address_too_fast { refused_in_a_row + 1 } else { 0 }
-
-      // Others can use up an address's pace, so only the gardener's own can end the connection.
-      if e is :too_fast
-          and refused_in_a_row >= max_refused_in_a_row
-          and is_ahead_of_pace(lines_read, Clock.monotonic() - welcomed_at) {
-        return reply(edit connection, too_many_lines)
-      }
-
+      tally.add_line(refusal: e)
+      if tally.is_flood(e, Clock.monotonic()) { return reply(edit connection, pace.goodbye) }
       reply(edit connection, apology(e))
       continue
     }
 
-    refused_in_a_row = 0
+    tally.add_line(refusal: none)
     text = response else return reply(edit connection, "Goodbye.")
     if not text.is_empty() { reply(edit connection, text) }
   }
-}
-
-// Lines pile up while the server is slow, and are then read all at once. So refusals alone don't
-// show a flood. It takes more lines than the pace would have let anyone send in that time.
-fn is_ahead_of_pace(lines: Int, time: Duration) -> Bool {
-  lines > lines_in_a_burst + time * lines_a_second / 1s
 }
 
 // Sends the news since `seen`, and returns how far it got. A client that has fallen behind what's
@@ -131,14 +106,14 @@ fn respond(gardener: Name, source: u64, line: Str) -> Text? {
   }
 
   // Every line but `quit` counts toward the gardener's pace.
-  claim protocol.parse returned :quit or rate.spend(lines_per_gardener, gardener, 1) called
+  claim protocol.parse returned :quit or rate.spend(pace.lines_per_gardener, gardener, 1) called
 
   request = protocol.parse(line) catch mistake {
-    check_pace(gardener, source, none)
+    pace.check_line(gardener, source, none)
     fail mistake
   }
 
-  if request is not :quit { check_pace(gardener, source, request) }
+  if request is not :quit { pace.check_line(gardener, source, request) }
   match request {
     // Other gardeners get their turns while a long forecast is worked out.
     :query(query) => {
@@ -151,16 +126,6 @@ fn respond(gardener: Name, source: u64, line: Str) -> Text? {
   }
 }
 
-// `request` is none for a mistyped line.
-fn check_pace(gardener: Name, source: u64, request: protocol.Request?) {
-  if not rate.spend(lines_per_gardener, gardener, 1) { fail Refusal.too_fast }
-  if not rate.spend(lines_per_address, "{source}", 1) { fail Refusal.address_too_fast }
-
-  // A gift or a change of permission sends a notice, so it could flood someone just as speech can.
-  is_speech = request is some(:command(:say(_) | :allow(_, _) | :revoke(_, _) | :give(_, _)))
-  if is_speech and not rate.spend(speeches, gardener, 1) { fail Refusal.too_fast }
-}
-
 // Returns the gardener who signed in, or none if the connection should close. It closes at any line
 // that isn't a command, since the client may be speaking some other protocol.
 fn admit(edit connection: listener.Connection) -> Name? {
@@ -168,7 +133,7 @@ fn admit(edit connection: listener.Connection) -> Name? {
   claim before sign_in(_, _, _) { read_line.calls.size <= 20 }
   claim read_line.calls.size <= 21
 
-  for _ in 0..max_lines_to_sign_in {
+  for _ in 0..pace.max_lines_to_sign_in {
     line = read_line(edit connection)
     words = line.words().list()
     verb = (words.first() else continue).lower_ascii()
@@ -193,7 +158,7 @@ fn admit(edit connection: listener.Connection) -> Name? {
   }
 
   _ = read_line(edit connection) catch :too_long {}
-  reply(edit connection, too_many_lines)
+  reply(edit connection, pace.goodbye)
   none
 }
 
