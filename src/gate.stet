@@ -1,4 +1,4 @@
-// Signing up and signing in.
+// Signing up and signing in, with all the rules for passwords.
 import unicode
 import server/account
 import server/credentials
@@ -7,6 +7,7 @@ import server/rate
 import ./names { Name }
 import ./refusal { Refusal }
 import ./state { State, database }
+import ./wire
 
 const sign_ups = rate.Rate { name: "sign-ups", n: 100, per: 1h }
 
@@ -24,6 +25,7 @@ pub fn join(connection: listener.Connection, typed_name: Str, password: Str) -> 
     any account.check_and_hash(hashed, _) returned hash { hashed == password and hash == saved }
   }
 
+  if "login {typed_name} {password}".size > wire.max_line_size { fail Refusal.long_password }
   name = names.parse(typed_name) else fail Refusal.bad_name
   if password.char_list().has(garbled) { fail Refusal.garbled_password }
 

@@ -7,6 +7,7 @@ import server/account
 import server/listener
 import server/rate
 import ./commands
+import ./entrance
 import ./gate
 import ./names { Name }
 import ./news { Notice, NoticeNumber }
@@ -15,8 +16,7 @@ import ./protocol
 import ./queries
 import ./refusal { Refusal }
 import ./state { database }
-
-const max_line_size = 400
+import ./wire { apology, reply }
 
 pub const options: listener.Options = listener.Options {
   idle_timeout: 5m,
@@ -26,17 +26,6 @@ pub const options: listener.Options = listener.Options {
   limits: tasks.Limits { cpu: :per_slice(10s), memory: account.hash_memory_bytes + (8 << 20) },
 }
 
-const how_to_enter = """
-  New here?     join NAME PASSWORD
-  Been before?  login NAME PASSWORD
-  """
-
-const greeting = """
-  The Sinkhole Garden
-  Far above you, one small opening lets in one beam of sun.
-  {how_to_enter}
-  """
-
 pub fn handle_connection(edit connection: listener.Connection) {
   // A line is carried out for the gardener who signed in on this connection, and for nobody else.
   claim before commands.run(_, gardener, _) {
@@ -44,8 +33,8 @@ pub fn handle_connection(edit connection: listener.Connection) {
       or (any gate.log_in returned known { known == gardener })
   }
 
-  reply(edit connection, greeting)
-  name = admit(edit connection) else return
+  reply(edit connection, entrance.greeting)
+  name = entrance.admit(edit connection) else return
   connection.idle_timeout = 4h  // Gardeners spend most of their time waiting for things to grow.
   var seen = database.state().news.latest
   var tally = pace.Tally(Clock.monotonic())
@@ -94,7 +83,7 @@ fn read_line_or_news(edit connection: listener.Connection, seen: NoticeNumber) -
   }
 
   connection.mark_idle()
-  connection.read_line_or(max_line_size, watch.key, () => watch.is_due())?.utf8_lossy()
+  connection.read_line_or(wire.max_line_size, watch.key, () => watch.is_due())?.utf8_lossy()
 }
 
 // Returns none if the gardener is leaving.
@@ -125,63 +114,6 @@ fn respond(gardener: Name, source: u64, line: Str) -> Text? {
     :quit => none
   }
 }
-
-// Returns the gardener who signed in, or none if the connection should close. It closes at any line
-// that isn't a command, since the client may be speaking some other protocol.
-fn admit(edit connection: listener.Connection) -> Name? {
-  // A stranger has 20 lines to sign in with, and nothing is read after the 21st.
-  claim before sign_in(_, _, _) { read_line.calls.size <= 20 }
-  claim read_line.calls.size <= 21
-
-  for _ in 0..pace.max_lines_to_sign_in {
-    line = read_line(edit connection)
-    words = line.words().list()
-    verb = (words.first() else continue).lower_ascii()
-    if verb == "help" {
-      reply(edit connection, how_to_enter)
-      continue
-    }
-
-    if verb != "join" and verb != "login" {
-      reply(
-        edit connection,
-        if verb == "quit" { "Goodbye." } else { "Sorry, join or login first." },
-      )
-      return none
-    }
-
-    return sign_in(connection, verb, words[1..]) catch e {
-      reply(edit connection, apology(e))
-      if e is :wrong_password | :too_garbled_to_check { return none }
-      continue
-    }
-  }
-
-  _ = read_line(edit connection) catch :too_long {}
-  reply(edit connection, pace.goodbye)
-  none
-}
-
-fn sign_in(connection: listener.Connection, verb: Str, arguments: [Str]) -> Name {
-  [name, password] = arguments else fail Refusal.usage("{verb} NAME PASSWORD")
-  if verb == "join" {
-    if "login {name} {password}".size > max_line_size { fail Refusal.long_password }
-    gate.join(connection, name, password)
-  } else {
-    gate.log_in(connection, name, password)
-  }
-}
-
-fn read_line(edit connection: listener.Connection) -> Text {
-  connection.mark_idle()  // A shutdown doesn't wait for a connection that is between requests.
-  connection.read_line(max_line_size).utf8_lossy()
-}
-
-fn reply(edit connection: listener.Connection, text: Str) {
-  connection.send("{text.trim_end()}\n\n")
-}
-
-fn apology(refusal: Refusal) -> Text { "Sorry, {refusal.message()}" }
 
 pub fn send_goodbye(socket: net.Conn, reason: listener.EndReason) {
   message = match reason {
