@@ -1,5 +1,5 @@
-// Handles one connection. Each reply ends with an empty line, and is sent only once what it reports
-// is on disk. News may come between replies, in lines that begin with "* ".
+// Handles one connection. A reply is sent only once what it reports is on disk, and news may come
+// between replies.
 import cores
 import net
 import tasks
@@ -8,9 +8,9 @@ import server/listener
 import server/rate
 import ./commands
 import ./entrance
+import ./feed
 import ./gate
 import ./names { Name }
-import ./news { Notice, NoticeNumber }
 import ./pace
 import ./protocol
 import ./queries
@@ -43,8 +43,8 @@ pub fn handle_connection(edit connection: listener.Connection) {
     "Welcome, {name}. Type help for the commands, or news for what you missed.",
   )
   loop {
-    seen = send_news(edit connection, name, seen)
-    line = read_line_or_news(edit connection, seen) else continue
+    seen = feed.send_news(edit connection, name, seen)
+    line = feed.read_line_or_news(edit connection, seen) else continue
     response = respond(name, connection.source(), line) catch e {
       tally.add_line(refusal: e)
       if tally.is_flood(e, Clock.monotonic()) { return reply(edit connection, pace.goodbye) }
@@ -56,34 +56,6 @@ pub fn handle_connection(edit connection: listener.Connection) {
     text = response else return reply(edit connection, "Goodbye.")
     if not text.is_empty() { reply(edit connection, text) }
   }
-}
-
-// Sends the news since `seen`, and returns how far it got. A client that has fallen behind what's
-// kept is told so, and skips ahead.
-fn send_news(edit connection: listener.Connection, name: Name, seen: NoticeNumber) -> NoticeNumber {
-  (has_missed, notices, latest) = unseen_news(name, seen)
-  if has_missed { connection.send("* You missed some news.\n") }
-  for notice in notices {
-    if notice.speaker != name { connection.send("* {notice.line()}\n") }
-  }
-
-  latest
-}
-
-fn unseen_news(name: Name, seen: NoticeNumber) -> (Bool, List<Notice>, NoticeNumber) {
-  garden = database.state()
-  (garden.news.has_dropped_since(seen, name), garden.news.since(seen, name), garden.news.latest)
-}
-
-// Returns none if there may be news before a line has arrived.
-fn read_line_or_news(edit connection: listener.Connection, seen: NoticeNumber) -> Text? {
-  watch = database.watch(garden => garden.news.latest != seen) catch trouble {
-    Log.line("can't watch for news: {trouble}")
-    fail listener.EndReason.aborted
-  }
-
-  connection.mark_idle()
-  connection.read_line_or(wire.max_line_size, watch.key, () => watch.is_due())?.utf8_lossy()
 }
 
 // Returns none if the gardener is leaving.
