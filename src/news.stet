@@ -45,9 +45,7 @@ pub fn News.new() -> News { News {} }
 
 pub fn News.post(edit self, kind: Kind, notice: Notice) {
   claim kind is :best_harvest or identical(@best_harvests, old @best_harvests)
-  claim every owner: Name {
-    kind == :plant_loss(owner) or @has_same_plant_notices(old self, owner)
-  }
+  claim kind is :public | :plant_loss(_) or identical(@public_and_losses, old @public_and_losses)
 
   // No other audience's notices change.
   claim every other: Text, number: NoticeNumber {
@@ -69,6 +67,7 @@ pub fn News.post(edit self, kind: Kind, notice: Notice) {
   notices.insert((audience, @latest), notice)
   if notices.count_under(audience) > max_kept {
     for oldest in notices.all().under(audience).limit(1).keys() {
+      prove oldest.0 == audience
       notices.remove(oldest)
       @dropped.put(audience, max(oldest.1, @dropped.get(audience) else 0))
     }

@@ -58,6 +58,7 @@ fn State.save_living(edit self, living: [Plant]) {
   claim @hour == old @hour
     and identical(@gardeners, old @gardeners)
     and identical(@harvests, old @harvests)
+    and identical(@news.best_harvests, (old @news).best_harvests)
     and @plants_sown == old @plants_sown
 
   claim keeps_plant_notices(old self, self)
@@ -71,6 +72,7 @@ fn State.save_living(edit self, living: [Plant]) {
         <= living[..position].sum(plant => plant.gathered)
           - (old self).rows()[..position].sum(plant => plant.gathered)
     invariant every i in position..rows.size { identical(@plants.row(rows[i].0), some(rows[i].1)) }
+    invariant identical(@news.best_harvests, (old @news).best_harvests)
     invariant adds_no_plants(old @plants, @plants)
 
     // Only those whose plants have died are told anything.
