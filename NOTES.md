@@ -19,45 +19,55 @@
 16. Only a later best harvest can push a best harvest out of the news.
 
 ## Other rules
+These add to what SPEC.md and README.md say.
+
+### Light and growth
 - A ray meets one cell on each level, and a leaf fills its cell. Stakes cast no shade and take no room.
-- Each hour the light is absorbed first, and then the plants grow. The older plant gets a cell that two want.
+- Each hour the light is absorbed first, and then the plants grow. Time stands still while the server is stopped, or can't save.
 - A seed holds the energy for 3 shoots, and a plant stores enough for 12. Light beyond that is wasted, but still counts as caught.
-- Each night halves a leaf's recent light, rounding down. Of equally lit leaves, the newest leads. With no recent light and no stake, a plant doesn't grow.
+- A leaf's recent light is rounded down when it's halved. Of equally lit leaves, the newest leads.
 - Nothing grows above level 14, so nobody can cap the opening.
-- A staked plant grows toward and around the top of its stake, in place of its best light, until it's unstaked.
+- A plant that has reached the top of its stake goes on growing around it, until it's unstaked.
 - A vine needs support only as it grows, and stays when its tree or stake goes.
-- Permission to prune is for one plant and one gardener, and lasts until the owner takes it back or gives the plant away. Nobody is told that a gift has ended their permission, and it doesn't return if the plant does. Only the owner may uproot.
-- Everyone accepts gifts until they send `gifts off`, in old gardens too. `gifts off` and `gifts on` get the same reply even if that was already so, tell nobody, and don't count as speech.
-- A gardener who accepts gifts isn't asked about each, and needn't be signed in. The plant is then wholly theirs: they may give it on or back, and later notices about it go to them. The giver keeps their fruit counts and notices.
-- A gift keeps its energy, so its new owner may pick a fruit that the giver's light mostly paid for.
-- A gift is refused for the first of these that's so: there's no such gardener, there's no such plant, it isn't the giver's, it's a gift to oneself, the other gardener doesn't accept gifts, it has fruit on it, or they have 6 plants.
-- Pruning gives no energy back, and the plant may grow into the same place again. Shoot 1 can't be pruned, since that would be uprooting.
-- A plant's or a shoot's number is never used again, so a late command can't hit a newer one.
-- A plant withers on its 29th night since it last caught light, or since it was sown.
-- A fern dies of old age on its 56th night since it was sown, a vine on its 84th and a tree on its 112th, whatever a gardener does. If it also withers that night, only the notice of withering is sent. Those are the two ways to lose a plant without its owner's say.
-- At its turn to grow, a plant that has its most shoots and a full store spends the whole store on one fruit. So it never adds a shoot and a fruit in one hour. The fruit sets on the shoot with the most recent light among those that have none, the newest of equals, even if that's no light. If every shoot has one, the plant keeps its energy.
-- Fruit takes no room, casts no shade and stays on its shoot from year to year. It's lost with its shoot. The reply to `prune` or `uproot`, and the owner's notice of a cut, then say how much fell. The notice of a death doesn't.
-- Only the owner may pick, even where others may prune. Anyone else is told that, whether or not the plant has fruit.
-- Fruit counts for the year in which it's picked, however long it has hung. When a year in which anyone picked ends, a public line names all who picked the most, alphabetically, just before "It's spring now." Each count for the year then starts again at 0.
-- `gardeners` lists whoever has a plant or has picked this year, by this year's fruit, then by recent light, then by name.
-- In a garden that was saved before there was fruit or old age, the plants have no fruit, and their lives count from when it's first opened.
-- `almanac` supposes that today's leaves stay as they are. So does `shade`, except that a plant neither takes light nor loses any from the night that it will die of old age. It doesn't foresee withering, and it leaves out the light that a gardener's own leaves take from each other.
+- If a plant withers on the night that it would die of old age, only the notice of withering is sent. Those are the two ways to lose a plant without its owner's say.
+- `almanac` and `shade` suppose that nothing grows, is cut or withers. In `shade`, a plant neither takes light nor loses any from the night that it will die of old age.
 - A season's map has one mark for each spot: its light in tens, rounded up, or + for over 90 units.
-- Time stands still while the server is stopped, or can't save.
-- A gardener may allow 20 others to prune each plant. The garden takes 100,000 gardeners, and 100 tries at signing up an hour from one address. A weak password uses up a try.
-- A name is 2 to 16 letters, digits or hyphens, starts with a letter and ignores case. A password is one word of 8 characters or more, in UTF-8, that fits on a `login` line. It can't be changed or recovered.
-- `news` is one list, oldest first, of the last 30 best harvests, the last 30 other public lines, the gardener's last 30 notices about their own plants (prunings by others, witherings and deaths of old age) and their last 30 notices of permission, which include those of gifts. Notices that were saved before those were kept apart all count as being about plants, and best harvests that were saved before they were kept apart count as other public lines.
-- `* You missed some news.` is sent just when a line for that gardener came after the connection's welcome, and was pushed out before it could be sent. Their own speech counts. The warning isn't in `news`.
+
+### Pruning, fruit and gifts
+- Permission to prune is for one plant and one gardener, and never runs out by itself. A plant may have 20 such pruners. An `allow` for someone who's already allowed gets the usual reply, and sends no notice.
+- A pruned plant may grow into the same place again. A shoot's number is never used again, so a late command can't hit a newer one.
+- A plant never adds a shoot and a fruit in one hour. A fruit may set on a shoot with no recent light, and a plant that has one on every shoot keeps its energy.
+- Fruit takes no room and casts no shade. If any falls, the reply to `prune` or `uproot`, and the owner's notice of a cut, say how much. The notice of a death doesn't.
+- Whoever tries to harvest another's plant is told that only its owner can, whether or not it has fruit.
+- A best harvest names its gardeners alphabetically, in a line for everyone just before "It's spring now."
+- `gardeners` lists whoever has a plant or has picked this year, by this year's fruit, then by recent light, then by name.
+- Everyone accepts gifts until they send `gifts off`. They aren't asked about each, and needn't be signed in.
+  - `gifts off` and `gifts on` get the same reply even if that was already so, and tell nobody.
+  - A gift is refused for the first of these that's so: there's no such gardener, there's no such plant, it isn't the giver's, it's a gift to oneself, the other gardener doesn't accept gifts, it has fruit on it, or they have 6 plants.
+  - Its new owner may give it on or back, gets the later notices about it, and may pick a fruit that the giver's light mostly paid for. The giver keeps their fruit counts and notices.
+  - Its pruners aren't told that their permission has ended, and it doesn't return if the plant does.
+
+### News
+- `news` is one list, oldest first, of four kinds: best harvests, other public lines, notices about the gardener's own plants (prunings by others, witherings and deaths of old age), and their notices of permissions and gifts.
+- The warning of missed news is sent just when a line for that gardener came after the connection's welcome, and was pushed out before it could be sent. Their own speech counts. The warning isn't in `news`.
 - Long speech may wrap on a listener's screen so that part of it looks like a notice.
-- An `allow` for someone who's already allowed gets the usual reply, and sends no notice.
+
+### Accounts
+- The garden takes 100 tries at signing up an hour from one address, and a weak password uses up a try. Accounts are free and nothing removes one, so 49 of them can plant every ledge.
+- A name is 2 to 16 letters, digits or hyphens, starts with a letter and ignores case.
+- A password is one word of 8 characters or more, in UTF-8, that fits on a `login` line. It can't be changed or recovered. Both `join` and `login` count its characters in NFC. A `login` with too little UTF-8 is refused for that whatever the name, even one that no gardener could have.
+
+### Connections and pace
+- One gardener may hold any number of connections.
 - After a burst, a gardener may send 10 lines a second and 20 of `say`, `allow`, `revoke` and `give` a minute, and an address may send 100 lines a second. After sign-in every line but `quit` counts, even a blank or mistyped one, and is refused if it's over.
-- The 100th line in a row on one connection that's refused for pace gets `Sorry, that's too many lines. Goodbye.` instead, and that connection closes. The gardener's others stay open, and they may log in again.
-- That goodbye also waits until the connection has sent, since its welcome, more than 200 lines plus one for each tenth of a second. Lines that were sent ahead of the welcome count too, and earn no time.
-- A line that's over only the address's pace counts among those 100, but the goodbye waits for one that's over the gardener's own.
-- Before sign-in a connection may send 20 lines, counting blank and refused ones. A 21st, whatever it says and however long, isn't carried out. It gets that same goodbye, and the connection closes.
-- After a goodbye, what a client still sends is discarded for at most a second, so that the goodbye reaches it. Nothing limits how often it may connect again.
-- The connection closes after a wrong password, a line of over 400 bytes, or before sign-in any line that isn't `join`, `login`, `help` or blank. It also closes after 5 silent minutes before sign-in, or 4 silent hours after.
-- A `login` whose password has too little UTF-8 is refused for that whatever the name, even one that no gardener could have. Its characters are counted in NFC, as they are for `join`.
-- Accounts are free and nothing removes one, so 49 of them can plant every ledge.
-- The server speaks plain TCP, and one gardener may hold any number of connections.
-- Behind a tunnel everyone has one address, and shares its limits on sign-ups, lines, connections and wrong passwords.
+- A line that's one too many isn't carried out. It gets `Sorry, that's too many lines. Goodbye.`, and just that connection closes. Before sign-in that's the 21st, whatever it says and however long, counting blank and refused ones. After sign-in it's the first line for which all three of these are so:
+  - It's over the gardener's own pace, and not only the address's.
+  - It's at least the 100th in a row on that connection to be refused for either pace.
+  - Since its welcome, the connection has sent more than 200 lines plus one for each tenth of a second. Lines that were sent after the sign-in but ahead of the welcome count too, and earn no time.
+- A connection also closes after a wrong password, a line of over 400 bytes, or before sign-in any line that isn't `join`, `login`, `help` or blank. So it does after 5 silent minutes before sign-in, or 4 silent hours after.
+- After a goodbye, what a client still sends is discarded for at most a second, so that the goodbye reaches it. It may log in again, and nothing limits how often it may connect.
+
+### Gardens that an older server saved
+- If there was no fruit or old age then, the plants have no fruit, and their lives count from when the garden is first opened.
+- If there was no `gifts` command then, everyone accepts gifts.
+- Of the news that was saved before its kinds were kept apart, notices of permission count as being about plants, and best harvests count as other public lines.
