@@ -1,7 +1,7 @@
 # The Sinkhole Garden
 This is the server for a game in which several people share a garden at the bottom of a deep shaft. One small opening lets in a beam of sun, which crosses the floor each day and swings north and south with the seasons. You plant ferns, vines and trees, prune and stake them, pick their fruit, and talk to the neighbors whose leaves take your light. You play a line at a time, with any plain TCP client.
 
-The rules of light, growth, pruning, fruit and gifts are [proved](#whats-proved). Reading your lines, wording the replies, drawing the pictures and surviving a crash are [only tested](#whats-only-tested).
+Among other rules, it's [proved](#whats-proved) that each ray feeds only the first leaf that it meets, that a plant pays for all that it grows, and that `prune` cuts just the chosen branch, with its owner's permission. Reading your lines, wording the replies, drawing the pictures and surviving a crash are [only tested](#whats-only-tested).
 
 ## A first game
 Build the server and start it. It holds that terminal until you stop it with Ctrl-C.
@@ -101,7 +101,7 @@ The garden is saved in `data`, or in the folder that `--data` names. Its hour la
 
 Passwords cross the network unencrypted, so put a tunnel in front of a public server. Have the tunnel limit each client, since the server then sees them all as one address. They share that address's limits on sign-ups, lines, connections and wrong passwords.
 
-A garden that an older server saved still opens. Back it up first, since the older server won't open it afterward.
+A garden that an older server saved still opens. Back it up first, since the older server may not open it afterward.
 
 Early builds took passwords that weren't UTF-8. If a `login` password has any U+FFFD or bytes that aren't UTF-8, it needs 8 other characters, or it's refused and the connection closes. A gardener whose old password has fewer is locked out. In one that has enough, any bytes that aren't UTF-8 match in the same places.
 
@@ -112,7 +112,7 @@ Early builds took passwords that weren't UTF-8. If a `login` password has any U+
 These hold of every change that the server can save, in a garden that began empty.
 - **Light.** In an hour, each plant gathers one unit for each ray that meets one of its leaves before any other leaf or rock, and stores as much of that as it has room for. Together the plants gather no more than has shone. Between hours they gather none.
 - **Growth.** In an hour a plant keeps all its shoots, and adds at most one, whose full cost comes out of its store. That shoot touches its parent, and is within the plant's spread, rise and droop.
-- **Energy.** Between hours no plant gains a shoot or any energy, and a new one is only a seedling. Over its life, a plant's shoots and fruit together never cost more than its seed and the light that it has caught.
+- **Energy.** Between hours no plant gains a shoot or any energy, and a new plant is only a seedling. Over its life, a plant's shoots and fruit together never cost more than its seed and the light that it has caught.
 - **Room.** No shoot is ever in rock, or in the same cell as another.
 - **Fruit.** In an hour a plant keeps all its fruit. It adds one, for a whole store, just when it has its most shoots, a full store and a shoot without one. Between hours no plant gains any.
 - **Counting fruit.** A gardener's counts go up only by the amount of fruit that the same change takes from that gardener's own plants, which keep all their shoots. Nothing else changes a count, except that the year's goes back to 0 as the year ends.
@@ -130,7 +130,7 @@ These hold of the code that carries out a command. The limits on pace, or a disk
 - **Giving.** It makes the chosen plant the other gardener's, ends every permission to prune it, and changes nothing else in it. It's accepted just when the plant is the giver's and has no fruit, and the other is a different gardener who accepts gifts and has fewer than six plants.
 - **Refusing gifts.** `gifts` sets the gardener's own choice and nobody else's, and no other command changes one.
 - **The other commands.** `stake`, `unstake`, `allow`, `revoke` and `uproot` work only for the plant's owner, and do only what they say. `plant` adds one seedling. Each is accepted just when its rules allow it, as `plant` is on a free ledge for a gardener with fewer than six plants.
-- **Other plants.** No command touches any other plant, even the gardener's own, and one that's refused touches none.
+- **Other plants.** A command touches no plant but those that it's about, even among the gardener's own, and one that's refused touches none.
 - **Who's asking.** A command runs only under the name that `join` or `login` accepted on that connection. `join` saves the hash of the password that it was given, and `login` lets nobody in without a password check. A password with any U+FFFD gets in only if it has 8 other characters.
 - **Passwords.** No reply or refusal, to a command or to a question such as `show`, depends on anyone's password hash.
 
